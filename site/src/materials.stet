@@ -1,11 +1,13 @@
 // The five materials, and mixtures of them. Weights are whole grams, so they add up exactly.
 
-pub table Material | label: Str {
-  paper            | "Paper"
-  plastic          | "Plastic"
-  glass            | "Glass"
-  steel            | "Steel"
-  aluminum         | "Aluminum"
+// `density` is relative to water's. `magnetism` is relative to steel's, and `conductivity`, which
+// is for each gram, to aluminum's.
+pub table Material | label: Str | density: F32 | magnetism: F32 | conductivity: F32 {
+  paper            | "Paper"    | 0.8          | 0              | 0
+  plastic          | "Plastic"  | 1.2          | 0              | 0
+  glass            | "Glass"    | 2.5          | 0              | 0
+  steel            | "Steel"    | 7.8          | 1              | 0.05
+  aluminum         | "Aluminum" | 2.7          | 0              | 1
 }
 
 pub type Grams = Size

@@ -1,0 +1,78 @@
+// The pieces that the shredder makes, what they weigh, and how they break.
+import ./body { Body, Properties }
+import ./materials { Material, Mix }
+
+// `thickness` is in millimeters, and counts the layers of a shape that's folded over itself.
+pub table Shape | label: Str | thickness: F32 {
+  foil          | "foil"     | 0.2
+  strip         | "strip"    | 0.3
+  wad           | "wad"      | 0.45
+  curl          | "curl"     | 0.6
+  flake         | "flake"    | 0.8
+  cap           | "cap"      | 1.05
+  shard         | "shard"    | 3.0
+}
+
+// Brittle pieces that are lighter than this survive a blow.
+const lightest_to_shatter = 12
+
+pub type PieceGrams = Int where 1 <= it <= 100
+
+pub data Piece { material: Material, shape: Shape, grams: PieceGrams }
+
+// A scrap is one piece, or two that are still stuck together.
+pub data Scrap { piece: Piece, stuck: Piece? = none, body: Body = Body {} }
+
+pub fn Piece.mix(self) -> Mix { Mix.only(@material, @grams) }
+
+pub fn Scrap.mix(self) -> Mix {
+  claim every material: Material { result.grams(material) == @grams(material) }
+
+  var mix = @piece.mix()
+  if @stuck is some(other) { mix.add(other.mix()) }
+  mix
+}
+
+pub spec fn Piece.grams_of(self, material: Material) -> Int {
+  if @material == material { @grams } else { 0 }
+}
+
+pub spec fn Scrap.grams(self, material: Material) -> Int {
+  @piece.grams_of(material) + (if @stuck is some(other) { other.grams_of(material) } else { 0 })
+}
+
+// What a hard blow leaves, or none if the scrap stays whole. Stuck pieces come apart, and a large
+// shard splits in two.
+pub fn Scrap.fragments(self) -> (Piece, Piece)? {
+  claim if @stuck is some(other) { result == some((@piece, other)) }
+  claim if result is some((first, second)) {
+    every material: Material {
+      first.grams_of(material) + second.grams_of(material) == @grams(material)
+    }
+  }
+
+  if @stuck is some(other) { return (@piece, other) }
+  if @piece.shape != :shard or @piece.grams < lightest_to_shatter { return none }
+  chip = @piece.grams * 2 / 5
+  (Piece { ..@piece, grams: @piece.grams - chip }, Piece { ..@piece, grams: chip })
+}
+
+// This is the only way in which a scrap's material and shape affect its flight.
+pub fn Scrap.properties(self) -> Properties {
+  own = @piece.properties()
+  other = @stuck else return own
+  (theirs, share) = (other.properties(), F32(other.grams) / F32(@piece.grams + other.grams))
+  Properties {
+    sail: own.sail + (theirs.sail - own.sail) * share,
+    magnetism: own.magnetism + (theirs.magnetism - own.magnetism) * share,
+    conductivity: own.conductivity + (theirs.conductivity - own.conductivity) * share,
+  }
+}
+
+fn Piece.properties(self) -> Properties {
+  Properties {
+    sail: 1.0 / (@material.density * @shape.thickness),
+    magnetism: @material.magnetism,
+    conductivity: @material.conductivity,
+  }
+}
