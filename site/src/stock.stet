@@ -1,0 +1,123 @@
+// All the waste in the plant, and every way in which it passes from one place to the next. Other
+// modules can't write a Stock's fields, so its rules hold whatever they do.
+import ./body { Body }
+import ./grading { is_pure_enough }
+import ./materials { Material, Mix }
+import ./scraps { Scrap }
+
+// `pressed_at` is in seconds since the shift began.
+pub data Bale { wanted: Material, mix: Mix, is_accepted: Bool, pressed_at: F64 }
+
+// `scraps` are loose, on a belt or in the air. `bins` has one Mix for each material's bin, and
+// `bales` are on their way from the presses. `shipped` has what each material's buyer has received.
+pub type Stock {
+  pub readonly delivered: Mix = Mix {},
+  pub readonly hopper: Mix = Mix {},
+  pub readonly scraps: List<Scrap> = [],
+  pub readonly bins: List<Mix>,
+  pub readonly bales: List<Bale> = [],
+  pub readonly shipped: List<Mix>,
+} where bins.size == 5 and shipped.size == 5
+  // Every gram of every material that was delivered is in exactly one place.
+  claim every material: Material {
+    @delivered.grams(material)
+      == @hopper.grams(material)
+        + @scraps.sum(scrap => scrap.grams(material))
+        + @bins.sum(bin => bin.grams(material))
+        + @bales.sum(bale => bale.mix.grams(material))
+        + @shipped.sum(sold => sold.grams(material))
+  }
+  // A bale is accepted if it's pure enough, and not otherwise.
+  claim every bale in @bales { bale.is_accepted == is_pure_enough(bale.mix, bale.wanted) }
+  // No buyer ever ends up with a load that's over the limit.
+  claim every wanted: Material {
+    @shipped[Int(wanted)] == Mix {} or is_pure_enough(@shipped[Int(wanted)], wanted)
+  }
+
+pub fn Stock.new() -> Stock {
+  claim result.delivered == Mix {}
+
+  Stock { bins: List.filled(5, Mix {}), shipped: List.filled(5, Mix {}) }
+}
+
+pub fn Stock.bin(self, wanted: Material) -> Mix { @bins[Int(wanted)] }
+
+// This is the only method that changes how much waste there is.
+pub fn Stock.deliver(edit self, load: Mix) {
+  claim every material: Material {
+    @delivered.grams(material) == old @delivered.grams(material) + load.grams(material)
+  }
+
+  @delivered.add(load)
+  @hopper.add(load)
+}
+
+// Cuts a scrap out of what's in the hopper. Returns false if there isn't enough there.
+pub fn Stock.shred(edit self, take scrap: Scrap) -> Bool {
+  claim @delivered == old @delivered
+  claim result == old @hopper.holds(scrap.mix())
+
+  mix = scrap.mix()
+  if not @hopper.holds(mix) { return false }
+  @hopper.remove(mix)
+  @scraps.push(scrap)
+  true
+}
+
+// Flight, belts and the lift all come down to this, so none of them can change a weight.
+pub fn Stock.move(edit self, index: Size, body: Body) {
+  require index < @scraps.size
+  claim @delivered == old @delivered
+
+  @scraps[index].body = body
+}
+
+// Breaks a scrap, if it's one that breaks. The second fragment is added at the end of the list,
+// with the body `flung`.
+pub fn Stock.break_up(edit self, index: Size, flung: Body) -> Bool {
+  require index < @scraps.size
+  claim @delivered == old @delivered
+
+  (first, second) = @scraps[index].fragments() else return false
+  @scraps[index] = Scrap { piece: first, body: @scraps[index].body }
+  @scraps.push(Scrap { piece: second, body: flung })
+  true
+}
+
+// Drops a scrap in a bin. The last scrap in the list takes its place.
+pub fn Stock.collect(edit self, index: Size, wanted: Material) {
+  require index < @scraps.size
+  claim @delivered == old @delivered
+  claim every material: Material {
+    @bin(wanted).grams(material)
+      == old @bin(wanted).grams(material) + old @scraps[index].grams(material)
+  }
+
+  scrap = @scraps.swap_remove(index)
+  @bins[Int(wanted)].add(scrap.mix())
+}
+
+// Presses all that's in a bin into a bale, and grades it.
+pub fn Stock.press(edit self, wanted: Material, now: F64) {
+  claim @delivered == old @delivered
+  claim @bin(wanted) == Mix {} and @bales.size == old @bales.size + 1
+  claim @bales[@bales.size - 1].mix == old @bin(wanted)
+  claim @bales[@bales.size - 1].wanted == wanted
+
+  mix = replace(edit @bins[Int(wanted)], Mix {})
+  @bales.push(Bale {
+    wanted,
+    mix,
+    is_accepted: grading.is_acceptable(mix, wanted),
+    pressed_at: now,
+  })
+}
+
+// Ends a bale's journey. An accepted one goes to its buyer, and any other back into the shredder.
+pub fn Stock.unload(edit self, index: Size) {
+  require index < @bales.size
+  claim @delivered == old @delivered
+
+  bale = @bales.swap_remove(index)
+  if bale.is_accepted { @shipped[Int(bale.wanted)].add(bale.mix) } else { @hopper.add(bale.mix) }
+}
