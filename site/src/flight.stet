@@ -1,0 +1,75 @@
+// How a loose scrap moves. This sees its body and its properties, and never its material.
+import shading { Vec2, sin, vec2 }
+import ./body { Body, Properties }
+import ./hall
+import ./surfaces { Surface }
+
+// The hall is in slow motion, so that the eye can follow an arc.
+const gravity = vec2(0, 40)
+const air_drag = 0.45
+const top_speed = 120
+const lift_speed = 42
+
+// All that a scrap can meet.
+pub data Course { surfaces: List<Surface> }
+
+// Moves a body on by one short step, and returns the speed of the hardest blow that it took.
+pub fn Course.fly(self, edit body: Body, properties: Properties, seconds: F32) -> F32 {
+  body.angle = (body.angle + body.spin * seconds).floor_mod(6.2831855)
+  if body.at.x < hall.left_wall {
+    ride_lift(edit body, seconds)
+    return 0
+  }
+
+  body.velocity += (gravity + air_force(body, properties, Vec2.zero())) * seconds
+  speed = body.velocity.length()
+  if speed > top_speed { body.velocity *= top_speed / speed }
+
+  var blow: F32 = 0
+  for surface in @surfaces {
+    if surface.is_near(body.at) { blow = max(blow, surface.deflect(edit body, seconds)) }
+  }
+
+  body.at += body.velocity * seconds
+  keep_inside(edit body)
+  blow
+}
+
+// The air drags a scrap along with it. It also pushes a flat one from side to side as it tumbles.
+fn air_force(body: Body, properties: Properties, wind: Vec2) -> Vec2 {
+  rush = wind - body.velocity
+  (rush + rush.perpendicular() * (0.3 * sin(2 * body.angle))) * (properties.sail * air_drag)
+}
+
+// The walls are padded, so they break nothing.
+fn keep_inside(edit body: Body) {
+  if body.at.x > hall.right_wall {
+    body.at = vec2(hall.right_wall, body.at.y)
+    body.velocity *= vec2(-0.3, 1)
+  }
+
+  if body.at.x < hall.left_wall and body.at.y < hall.lift_entry {
+    body.at = vec2(hall.left_wall, body.at.y)
+    body.velocity *= vec2(-0.3, 1)
+  }
+
+  if body.at.y < hall.ceiling {
+    body.at = vec2(body.at.x, hall.ceiling)
+    body.velocity *= vec2(1, -0.3)
+  }
+}
+
+// The lift sucks scraps off the return belt, up a shaft and out over the conveyor.
+fn ride_lift(edit body: Body, seconds: F32) {
+  lane = 6 + body.perch * 3
+  wanted = if body.at.y < hall.lift_exit {
+    vec2(24, 0)
+  } else if body.at.x > lane + 5 and body.at.y > hall.lift_entry {
+    vec2(-lift_speed, 0)
+  } else {
+    vec2((lane - body.at.x) * 3, -lift_speed)
+  }
+
+  body.velocity = body.velocity.mix(wanted, 8 * seconds)
+  body.at += body.velocity * seconds
+}
