@@ -1,0 +1,116 @@
+// What's brought to the plant, and how the shredder cuts it up.
+import random { Rng }
+import shading { direction, vec2 }
+import ./body { Body }
+import ./hall
+import ./materials { Material, Mix }
+import ./scraps { Piece, PieceGrams, Scrap, Shape }
+import ./stock { Stock }
+
+pub table Goods  | material: Material | grams: Size {
+  letters        | :paper             | 100
+  plastic_bottle | :plastic           | 100
+  glass_bottle   | :glass             | 280
+  tin            | :steel             | 190
+  drink_can      | :aluminum          | 55
+  foil_tray      | :aluminum          | 30
+}
+
+// Goods that are falling toward the rollers. They count as delivered once they get there.
+pub data Arrival { goods: Goods, progress: F32 = 0, tilt: F32 }
+
+// The pieces that the rollers make, at their usual weights.
+const cuts = [
+  Piece { material: :paper, shape: :strip, grams: 3 },
+  Piece { material: :paper, shape: :wad, grams: 4 },
+  Piece { material: :plastic, shape: :flake, grams: 4 },
+  Piece { material: :plastic, shape: :cap, grams: 5 },
+  Piece { material: :glass, shape: :shard, grams: 15 },
+  Piece { material: :steel, shape: :curl, grams: 9 },
+  Piece { material: :aluminum, shape: :curl, grams: 5 },
+  Piece { material: :aluminum, shape: :foil, grams: 2 },
+]
+
+// The shredder waits while this many scraps are loose, and deliveries wait while it has enough.
+pub const most_scraps = 2200
+const enough_grams = 700
+const fall_seconds = 0.8
+
+// `clumping` is the chance that a scrap comes out stuck to a piece of something else.
+pub type Shredder {
+  goods: List<Goods>,
+  clumping: F64,
+  rng: Rng,
+  due: List<Goods> = [],
+  pub readonly arrivals: List<Arrival> = [],
+}
+
+pub fn Shredder.new(take goods: List<Goods>, clumping: F64, seed: Int) -> Shredder {
+  Shredder { goods, clumping, rng: random.new(seed) }
+}
+
+pub fn Shredder.step(edit self, edit stock: Stock, seconds: F32) {
+  @receive(edit stock, seconds)
+  for _ in 0..2 {
+    if stock.scraps.size < most_scraps and @next_scrap(stock.hopper) is some(scrap) {
+      _ = stock.shred(scrap)
+    }
+  }
+}
+
+fn Shredder.receive(edit self, edit stock: Stock, seconds: F32) {
+  for edit arrival in @arrivals {
+    arrival.progress += seconds / fall_seconds
+    if arrival.progress >= 1 {
+      stock.deliver(Mix.only(arrival.goods.material, arrival.goods.grams))
+    }
+  }
+
+  @arrivals.retain(arrival => arrival.progress < 1)
+  has_room = @arrivals.all(arrival => arrival.progress > 0.19)
+  if has_room and stock.hopper.total() < enough_grams and @next_goods() is some(goods) {
+    @arrivals.push(Arrival { goods, tilt: F32(@rng.float() * 2 - 1) })
+  }
+}
+
+// Goods are dealt like cards, so that no bin waits long for its material.
+fn Shredder.next_goods(edit self) -> Goods? {
+  if @due.is_empty() {
+    @due = @goods
+    @rng.shuffle(edit @due)
+  }
+
+  @due.pop()
+}
+
+fn Shredder.next_scrap(edit self, hopper: Mix) -> Scrap? {
+  piece = try @next_piece(hopper)
+  other = if @rng.chance(@clumping) { @next_piece(hopper) } else { none }
+  stuck = if other?.material == piece.material { none } else { other }
+  Scrap { piece, stuck, body: @next_body() }
+}
+
+// The more there is of a material in the hopper, the likelier it is to be cut next.
+fn Shredder.next_piece(edit self, hopper: Mix) -> Piece? {
+  cut = cuts[try @rng.weighted(cuts.map(cut => pieces_left(hopper, cut.material)))]
+  grams = min(@rng.between(cut.grams * 2 / 3, cut.grams * 4 / 3), hopper.grams(cut.material))
+  Piece { ..cut, grams: try PieceGrams.of(grams) }
+}
+
+// About how many of each of its cuts a material in the hopper will make.
+fn pieces_left(hopper: Mix, material: Material) -> F64 {
+  F64(hopper.grams(material))
+    / F64(cuts.sum(cut => if cut.material == material { cut.grams } else { 0 }))
+}
+
+fn Shredder.next_body(edit self) -> Body {
+  (across, heap) = @rng.float32_pair()
+  (turn, tumble) = @rng.float32_pair()
+  Body {
+    at: hall.shredder + vec2(across * 3 - 1.5, 1),
+    velocity: vec2(across * 14 - 3, 6 + heap * 8),
+    angle: turn * 6,
+    spin: (tumble - 0.5) * 16,
+    perch: 0.4 + heap * heap * 1.8,
+  }
+}

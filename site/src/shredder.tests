@@ -1,0 +1,26 @@
+fn stock_after(goods: List<Goods>, clumping: F64, seconds: Size) -> Stock {
+  var shredder = Shredder(goods, clumping, 7), stock = Stock()
+  for _ in 0..seconds * 60 { shredder.step(edit stock, 1.0 / 60.0) }
+  stock
+}
+
+test "only what's delivered is shredded, and into each of its shapes" {
+  stock = stock_after([:letters, :drink_can], 0.0, 5)
+  shapes = Set.of(stock.scraps.map(scrap => scrap.piece.shape))
+  expect shapes.size == 4 and [Shape.strip, :wad, :curl, :foil].all(shape => shapes.has(shape))
+  expect stock.scraps.all(
+    scrap => scrap.piece.material is :paper | :aluminum and scrap.stuck is none
+  )
+}
+
+test "a clump is always of two different materials" {
+  clumps = stock_after([:letters, :tin], 0.5, 5).scraps.filter(scrap => scrap.stuck is not none)
+  expect clumps.size > 60
+  expect clumps.all(clump => clump.stuck?.material != clump.piece.material)
+}
+
+test "when nothing leaves the line, the shredder and then the deliveries wait" {
+  (full, later) = (stock_after([:tin], 0.0, 30), stock_after([:tin], 0.0, 40))
+  expect full.scraps.size == most_scraps
+  expect later.delivered == full.delivered
+}
