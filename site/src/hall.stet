@@ -29,6 +29,19 @@ pub const return_belt = Surface {
   speed: -32,
 }
 
+// Accepted bales ride this one, which is in front, to the foot of the stack.
+pub const shipping_belt = Surface {
+  from: vec2(22, 98.6),
+  to: vec2(189, 98.6),
+  radius: 1.1,
+  finish: :rubber,
+  speed: 26,
+}
+
+pub const stack_x: F32 = 183.3
+pub const lift_x: F32 = 9.5
+pub const bale_size = vec2(13, 9)
+
 // The left wall is open below `lift_entry`, and the lift lets go above `lift_exit`.
 pub const lift_entry: F32 = 84
 pub const lift_exit: F32 = 17

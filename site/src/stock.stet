@@ -4,9 +4,9 @@ import ./body { Body }
 import ./grading { is_pure_enough }
 import ./materials { Material, Mix }
 import ./scraps { Scrap }
+import ./trips { Trip }
 
-// `pressed_at` is in seconds since the shift began.
-pub data Bale { wanted: Material, mix: Mix, is_accepted: Bool, pressed_at: F64 }
+pub data Bale { wanted: Material, mix: Mix, is_accepted: Bool, trip: Trip }
 
 // `scraps` are loose, on a belt or in the air. `bins` has one Mix for each material's bin, and
 // `bales` are on their way from the presses. `shipped` has what each material's buyer has received.
@@ -98,19 +98,14 @@ pub fn Stock.collect(edit self, index: Size, wanted: Material) {
 }
 
 // Presses all that's in a bin into a bale, and grades it.
-pub fn Stock.press(edit self, wanted: Material, now: F64) {
+pub fn Stock.press(edit self, wanted: Material, trip: Trip) {
   claim @delivered == old @delivered
   claim @bin(wanted) == Mix {} and @bales.size == old @bales.size + 1
   claim @bales[@bales.size - 1].mix == old @bin(wanted)
   claim @bales[@bales.size - 1].wanted == wanted
 
   mix = replace(edit @bins[Int(wanted)], Mix {})
-  @bales.push(Bale {
-    wanted,
-    mix,
-    is_accepted: grading.is_acceptable(mix, wanted),
-    pressed_at: now,
-  })
+  @bales.push(Bale { wanted, mix, is_accepted: grading.is_acceptable(mix, wanted), trip })
 }
 
 // Ends a bale's journey. An accepted one goes to its buyer, and any other back into the shredder.
