@@ -6,7 +6,9 @@ import ./materials { Material, Mix }
 import ./scraps { Scrap }
 import ./trips { Trip }
 
-pub data Bale { wanted: Material, mix: Mix, is_accepted: Bool, trip: Trip }
+pub data Bale { wanted: Material, mix: Mix, trip: Trip }
+
+pub fn Bale.is_accepted(self) -> Bool { @trip.way == :out }
 
 // `scraps` are loose, on a belt or in the air. `bins` has one Mix for each material's bin, and
 // `bales` are on their way from the presses. `shipped` has what each material's buyer has received.
@@ -28,7 +30,7 @@ pub type Stock {
         + @shipped.sum(sold => sold.grams(material))
   }
   // A bale is accepted if it's pure enough, and not otherwise.
-  claim every bale in @bales { bale.is_accepted == is_pure_enough(bale.mix, bale.wanted) }
+  claim every bale in @bales { bale.is_accepted() == is_pure_enough(bale.mix, bale.wanted) }
   // No buyer ever ends up with a load that's over the limit.
   claim every wanted: Material {
     @shipped[Int(wanted)] == Mix {} or is_pure_enough(@shipped[Int(wanted)], wanted)
@@ -97,15 +99,16 @@ pub fn Stock.collect(edit self, index: Size, wanted: Material) {
   @bins[Int(wanted)].add(scrap.mix())
 }
 
-// Presses all that's in a bin into a bale, and grades it.
+// Presses all that's in a bin into a bale. Its trip has to lead where its grade says.
 pub fn Stock.press(edit self, wanted: Material, trip: Trip) {
+  proved require (trip.way == :out) == is_pure_enough(@bin(wanted), wanted)
   claim @delivered == old @delivered
   claim @bin(wanted) == Mix {} and @bales.size == old @bales.size + 1
   claim @bales[@bales.size - 1].mix == old @bin(wanted)
   claim @bales[@bales.size - 1].wanted == wanted
 
   mix = replace(edit @bins[Int(wanted)], Mix {})
-  @bales.push(Bale { wanted, mix, is_accepted: grading.is_acceptable(mix, wanted), trip })
+  @bales.push(Bale { wanted, mix, trip })
 }
 
 // Ends a bale's journey. An accepted one goes to its buyer, and any other back into the shredder.
@@ -114,5 +117,5 @@ pub fn Stock.unload(edit self, index: Size) {
   claim @delivered == old @delivered
 
   bale = @bales.swap_remove(index)
-  if bale.is_accepted { @shipped[Int(bale.wanted)].add(bale.mix) } else { @hopper.add(bale.mix) }
+  if bale.is_accepted() { @shipped[Int(bale.wanted)].add(bale.mix) } else { @hopper.add(bale.mix) }
 }

@@ -20,8 +20,8 @@ test "the shredder can't cut more than is in the hopper" {
 test "a clump that's baled whole is refused, and goes back to the shredder" {
   var stock = with_labeled_tin()
   stock.collect(0, :steel)
-  stock.press(:steel, trip)
-  expect not stock.bales[0].is_accepted
+  expect not grading.is_acceptable(stock.bin(:steel), :steel)
+  stock.press(:steel, Trip { ..trip, way: :back })
   stock.unload(0)
   expect stock.hopper == Mix { steel: 10, paper: 2 }
   expect stock.shipped.all(sold => sold == Mix {})

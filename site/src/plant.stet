@@ -1,0 +1,124 @@
+// The whole plant at work: shredding, flight, bins and bales.
+import shading { Vec2, direction }
+import ./body { Body }
+import ./flight { Course }
+import ./grading
+import ./hall { Bay }
+import ./materials { Material }
+import ./shredder { Goods, Shredder }
+import ./stock { Bale, Stock }
+import ./surfaces { Surface }
+import ./trips
+
+pub const step_seconds = 1.0 / 60.0
+
+// A blow on something hard has to be this fast to break a scrap.
+const breaking_speed = 13
+const stack_height = 12
+pub const spark_seconds = 0.35
+
+// A bin is pressed once it holds this much.
+pub table bale_grams(wanted: Material) -> Int {
+  :paper    => 1500
+  :plastic  => 1700
+  :glass    => 4000
+  :steel    => 3000
+  :aluminum => 1600
+}
+
+// What comes in, and which material's bin stands in each bay.
+pub data Order { goods: List<Goods>, clumping: F64, bays: [Material?; 5] }
+
+// The flash where a scrap broke.
+pub data Spark { at: Vec2, struck_at: F64 }
+
+// `stack` is a record of the last few bales that were shipped, newest first.
+pub type Plant {
+  pub readonly order: Order,
+  pub readonly stock: Stock,
+  pub readonly shredder: Shredder,
+  pub readonly time: F64 = 0.0,
+  pub readonly sparks: List<Spark> = [],
+  pub readonly stack: List<Bale> = [],
+  course: Course,
+}
+
+pub fn Plant.new(order: Order, seed: Int) -> Plant {
+  var surfaces = List<Surface>()
+  surfaces.extend([hall.conveyor, hall.return_belt])
+  for (bay, _) in order.bins() { surfaces.extend(hall.bin_sides(bay)) }
+  shredder = Shredder(order.goods, order.clumping, seed)
+  Plant { order, stock: Stock(), shredder, course: Course { surfaces } }
+}
+
+pub fn Order.bins(self) -> List<(Bay, Material)> {
+  var bins = List<(Bay, Material)>()
+  for bay, wanted in @bays {
+    if wanted is some(material) { bins.push((bay, material)) }
+  }
+
+  bins
+}
+
+pub fn Plant.step(edit self) {
+  @time += step_seconds
+  @sparks.retain(spark => @time - spark.struck_at < spark_seconds)
+  @shredder.step(edit @stock, F32(step_seconds))
+
+  // Going backward, a scrap that's added or moved at the end of the list isn't met twice.
+  for index in reverse 0..@stock.scraps.size { @move_scrap(index) }
+  @press_full_bins()
+  @unload_bales()
+}
+
+pub fn Plant.run_for(edit self, seconds: F64) {
+  for _ in 0..(seconds / step_seconds).round().to_int_clamped() { @step() }
+}
+
+// How full a bin is, where 1 is a bale's worth.
+pub fn Plant.fullness(self, wanted: Material) -> F32 {
+  F32(@stock.bin(wanted).total()) / F32(bale_grams(wanted))
+}
+
+fn Plant.move_scrap(edit self, index: Size) {
+  var body = copy @stock.scraps[index].body
+  blow = @course.fly(edit body, @stock.scraps[index].properties(), F32(step_seconds))
+  @stock.move(index, body)
+  if blow > breaking_speed and @stock.break_up(index, flung_from(body)) {
+    @sparks.push(Spark { at: body.at, struck_at: @time })
+  }
+
+  if @bin_that_catches(body.at) is some(wanted) { @stock.collect(index, wanted) }
+}
+
+// A fragment leaves a little to one side, and spins the other way.
+fn flung_from(body: Body) -> Body {
+  Body { ..body, velocity: body.velocity + direction(body.angle) * 1.5, spin: 6 - body.spin }
+}
+
+// A scrap is caught when it reaches the top of a bin's pile.
+fn Plant.bin_that_catches(self, at: Vec2) -> Material? {
+  wanted = try @order.bays[try hall.bay_at(at)]
+  if at.y > hall.bin_floor - 0.5 - @fullness(wanted) * hall.bale_size.y { wanted } else { none }
+}
+
+// A press has to be clear of its last bale before it can make another.
+fn Plant.press_full_bins(edit self) {
+  for (bay, wanted) in @order.bins() {
+    if @fullness(wanted) < 1 { continue }
+    under_way = @stock.bales.map(bale => bale.trip)
+    if under_way.any(trip => trip.bay == bay and @time < trip.dropped_at) { continue }
+    way: trips.Way = if grading.is_acceptable(@stock.bin(wanted), wanted) { :out } else { :back }
+    @stock.press(wanted, trips.plan(bay, way, @time, under_way))
+  }
+}
+
+fn Plant.unload_bales(edit self) {
+  index = @stock.bales.find_where(bale => bale.trip.ends_at() <= @time) else return
+  if @stock.bales[index].is_accepted() {
+    @stack.insert(0, @stock.bales[index])
+    @stack.truncate(stack_height)
+  }
+
+  @stock.unload(index)
+}

@@ -1,0 +1,29 @@
+import ./materials { Mix }
+
+// With no machines, heavy scraps fall into the middle bay.
+fn run(goods: List<Goods>, middle_bin: Material?, seconds: F64) -> Plant {
+  var plant = Plant(Order { goods, clumping: 0.0, bays: [none, none, middle_bin, none, none] }, 1)
+  plant.run_for(seconds)
+  plant
+}
+
+test "a stream of one material is baled, shipped and stacked" {
+  plant = run([:tin], :steel, 20.0)
+  shipped = plant.stock.shipped[Int(Material.steel)]
+  expect plant.stack.size >= 2
+  expect plant.stack.all(bale => bale.mix.steel >= 3000 and bale.is_accepted())
+  expect shipped == Mix { steel: plant.stack.sum(bale => bale.mix.steel) }
+}
+
+test "a mixed stream is baled, but every bale goes back" {
+  plant = run([:tin, :glass_bottle], :steel, 20.0)
+  expect plant.stock.bales.size > 0
+  expect plant.stock.bales.all(bale => not bale.is_accepted())
+  expect plant.stack.is_empty() and plant.stock.shipped.all(sold => sold == Mix {})
+}
+
+test "with no bin to catch them, scraps go round again" {
+  plant = run([:tin], none, 15.0)
+  expect plant.stock.bins.all(bin => bin == Mix {})
+  expect plant.stock.scraps.count(scrap => scrap.body.at.x < hall.left_wall) > 100
+}
