@@ -2,6 +2,7 @@
 import shading { Vec2, sin, vec2 }
 import ./body { Body, Properties }
 import ./hall
+import ./machines { Field, Machine }
 import ./surfaces { Surface }
 
 // The hall is in slow motion, so that the eye can follow an arc.
@@ -11,7 +12,12 @@ const top_speed = 120
 const lift_speed = 42
 
 // All that a scrap can meet.
-pub data Course { surfaces: List<Surface> }
+pub type Course { surfaces: List<Surface>, fields: List<Field> }
+
+pub fn Course.new(fixtures: [Surface], machines: [Machine]) -> Course {
+  fields = machines.map(machine => machine.field())
+  Course { surfaces: fields.filter_map(field => field.surface()) + fixtures, fields }
+}
 
 // Moves a body on by one short step, and returns the speed of the hardest blow that it took.
 pub fn Course.fly(self, edit body: Body, properties: Properties, seconds: F32) -> F32 {
@@ -21,7 +27,7 @@ pub fn Course.fly(self, edit body: Body, properties: Properties, seconds: F32) -
     return 0
   }
 
-  body.velocity += (gravity + air_force(body, properties, Vec2.zero())) * seconds
+  body.velocity += @acceleration(body, properties) * seconds
   speed = body.velocity.length()
   if speed > top_speed { body.velocity *= top_speed / speed }
 
@@ -33,6 +39,16 @@ pub fn Course.fly(self, edit body: Body, properties: Properties, seconds: F32) -
   body.at += body.velocity * seconds
   keep_inside(edit body)
   blow
+}
+
+fn Course.acceleration(self, body: Body, properties: Properties) -> Vec2 {
+  var force = gravity, wind = Vec2.zero()
+  for field in @fields {
+    force += field.force(body, properties)
+    wind += field.wind_at(body.at)
+  }
+
+  force + air_force(body, properties, wind)
 }
 
 // The air drags a scrap along with it. It also pushes a flat one from side to side as it tumbles.

@@ -1,14 +1,9 @@
 const heavy = Properties { sail: 0.1 }
 const light = Properties { sail: 4 }
-const belts = Course { surfaces: [hall.conveyor, hall.return_belt] }
+const belts = Course([hall.conveyor, hall.return_belt], [])
 
 // Where a body is after some seconds, and the hardest blow that it took.
-pub fn flown(
-  course: Course,
-  take start: Body,
-  properties: Properties,
-  seconds: F32,
-) -> (Body, F32) {
+fn flown(course: Course, take start: Body, properties: Properties, seconds: F32) -> (Body, F32) {
   var body = start, hardest: F32 = 0
   for _ in 0..(seconds * 60).to_int_clamped() {
     hardest = max(hardest, course.fly(edit body, properties, 1.0 / 60.0))
@@ -29,8 +24,8 @@ test "the conveyor carries a scrap to the right, and is too soft to break it" {
   expect hardest == 0
 }
 
-test "a plate stops a scrap at any speed, and reports the blow" (speed: u8) {
-  course = Course { surfaces: [Surface { from: vec2(100, 40), to: vec2(120, 40), radius: 0.5 }] }
+test "a divider stops a scrap at any speed, and reports the blow" (speed: u8) {
+  course = Course([], [Machine { kind: :divider, at: vec2(110, 40) }])
   (body, hardest) =
     flown(course, Body { at: vec2(110, 30), velocity: vec2(0, F32(speed)) }, heavy, 2)
   expect body.at.y < 40
@@ -47,4 +42,40 @@ test "a scrap that misses the bins rides the lift back to the conveyor" {
   }
 
   expect 40 < body.at.x and body.at.y < 24
+}
+
+const magnetic = Properties { sail: 0.1, magnetism: 1 }
+const conductive = Properties { sail: 0.1, conductivity: 1 }
+
+// How far a machine moves the end of a fall past it.
+fn shift_by(machine: Machine, properties: Properties) -> Vec2 {
+  start = Body { at: vec2(100, 20) }
+  flown(Course([], [machine]), start, properties, 1.5).0.at
+    - flown(Course([], []), start, properties, 1.5).0.at
+}
+
+test "a jet lifts a light scrap, and hardly moves a heavy one" {
+  jet = Machine { kind: :jet, at: vec2(90, 42), degrees: -45 }
+  lifted = shift_by(jet, light)
+  expect lifted.x > 12 and lifted.y < -12
+  expect shift_by(jet, heavy).length() < 2
+}
+
+test "a magnet pulls only what's magnetic, and only on the side that it faces" {
+  magnet = Machine { kind: :magnet, at: vec2(110, 35), degrees: 180 }
+  expect shift_by(magnet, magnetic).x > 10
+  expect shift_by(magnet, conductive) == Vec2.zero()
+  expect shift_by(Machine { ..magnet, degrees: 0 }, magnetic).length() < 1
+}
+
+test "a rotor flings only what conducts, in the direction of its aim" {
+  rotor = Machine { kind: :rotor, at: vec2(105, 35), degrees: -45 }
+  flung = shift_by(rotor, conductive)
+  expect flung.x > 15 and flung.y < -15
+  expect shift_by(rotor, magnetic) == Vec2.zero()
+}
+
+test "more power has more effect" {
+  jet = Machine { kind: :jet, at: vec2(90, 35), power: 30 }
+  expect shift_by(Machine { ..jet, power: 60 }, light).x > 1.3 * shift_by(jet, light).x > 0
 }

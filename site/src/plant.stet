@@ -4,6 +4,7 @@ import ./body { Body }
 import ./flight { Course }
 import ./grading
 import ./hall { Bay }
+import ./machines { Machine }
 import ./materials { Material }
 import ./shredder { Goods, Shredder }
 import ./stock { Bale, Stock }
@@ -44,11 +45,19 @@ pub type Plant {
 }
 
 pub fn Plant.new(order: Order, seed: Int) -> Plant {
-  var surfaces = List<Surface>()
-  surfaces.extend([hall.conveyor, hall.return_belt])
-  for (bay, _) in order.bins() { surfaces.extend(hall.bin_sides(bay)) }
   shredder = Shredder(order.goods, order.clumping, seed)
-  Plant { order, stock: Stock(), shredder, course: Course { surfaces } }
+  Plant { order, stock: Stock(), shredder, course: Course(order.fixtures(), []) }
+}
+
+// Replaces all of the machines.
+pub fn Plant.install(edit self, machines: [Machine]) {
+  @course = Course(@order.fixtures(), machines)
+}
+
+fn Order.fixtures(self) -> List<Surface> {
+  var fixtures: List<Surface> = [hall.conveyor, hall.return_belt]
+  for (bay, _) in @bins() { fixtures.extend(hall.bin_sides(bay)) }
+  fixtures
 }
 
 pub fn Order.bins(self) -> List<(Bay, Material)> {

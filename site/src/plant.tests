@@ -1,3 +1,4 @@
+import shading { vec2 }
 import ./materials { Mix }
 
 // With no machines, heavy scraps fall into the middle bay.
@@ -26,4 +27,14 @@ test "with no bin to catch them, scraps go round again" {
   plant = run([:tin], none, 15.0)
   expect plant.stock.bins.all(bin => bin == Mix {})
   expect plant.stock.scraps.count(scrap => scrap.body.at.x < hall.left_wall) > 100
+}
+
+test "clumps come apart on a divider, and not in the open air" {
+  var open = Plant(Order { goods: [:tin, :letters], clumping: 1.0, bays: [none; 5] }, 1)
+  var struck = copy open
+  struck.install([Machine { kind: :divider, at: vec2(85, 40), degrees: -20, power: 100 }])
+  open.run_for(6.0)
+  struck.run_for(6.0)
+  expect open.sparks.is_empty() and struck.sparks.size > 5
+  expect struck.stock.scraps.size > open.stock.scraps.size + 30
 }
