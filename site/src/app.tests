@@ -1,0 +1,32 @@
+import test_tabs { open_tab, wait }
+import ./looking { colors_along, develop, material_seen, open_hall }
+import ./materials { Material }
+
+with test_tabs
+
+test "the conveyor carries scraps of every color" {
+  set_time_limit(120s)
+  tab = open_hall()
+  develop(tab)
+  seen = colors_along(tab, (40.0, 23.0), (64.0, 23.0), 60)
+    .filter_map(color => material_seen(color, brighter_than: 150))
+  expect Material.all.all(material => seen.has(material))
+}
+
+test "each material flies to its own bin in an arc of its own color" {
+  set_time_limit(120s)
+  tab = open_hall()
+  develop(tab, 1s)
+  for bay, material in Material.all {
+    left = 20.0 + 31.2 * F64(bay)
+    seen = colors_along(tab, (left, 64.0), (left + 27.0, 64.0), 28)
+      .filter_map(color => material_seen(color, brighter_than: 70))
+    expect seen.count(other => other == material) >= max(3, seen.size / 2)
+  }
+}
+
+test "a browser with no GPU is told so" {
+  tab = open_tab("/")
+  wait(100ms)
+  expect tab.is_visible("This page needs a browser with WebGPU.")
+}

@@ -1,0 +1,53 @@
+// Helpers for tests that open the page and look at its picture. Places are in the hall's units.
+import test_tabs { BrowserTab, TestColor, css, open_blank_tab, wait }
+import ./materials { Material }
+
+// Opens the page in a small window. Drawing in software is slow, so it's off until `develop`.
+pub fn open_hall() -> BrowserTab {
+  tab = open_blank_tab()
+  tab.add_gpu()
+  tab.resize(800, 600)
+  tab.set_frame_rate(10)
+  tab.set_gpu_drawing(false)
+  tab.visit("/")
+  wait(300ms)
+  tab
+}
+
+// Draws for long enough that there's a picture to look at.
+pub fn develop(tab: BrowserTab, time: Duration = 200ms) {
+  tab.set_gpu_drawing(true)
+  wait(time)
+  tab.set_gpu_drawing(false)
+}
+
+// The colors at evenly spaced points of a line.
+pub fn colors_along(
+  tab: BrowserTab,
+  from: (F64, F64),
+  to: (F64, F64),
+  count: Size,
+) -> List<TestColor> {
+  unit = tab.bounding_box(css("canvas")).width / 192.0
+  List.filled_by(count, k => {
+    share = F64(k) / F64(max(count - 1, 1))
+    (x, y) = (from.0 + (to.0 - from.0) * share, from.1 + (to.1 - from.1) * share)
+    tab.color_at(css("canvas"), x * unit, y * unit)
+  })
+}
+
+pub fn color_at(tab: BrowserTab, x: F64, y: F64) -> TestColor {
+  colors_along(tab, (x, y), (x, y), 1)[0]
+}
+
+// The material that a person would take this color for. The wall is too dark to be any of them.
+pub fn material_seen(color: TestColor, brighter_than: Int = 110) -> Material? {
+  (r, g, b) = (color.r, color.g, color.b)
+  if max(r, max(g, b)) <= brighter_than { return none }
+  if g * 10 > r * 16 and g * 10 > b * 12 { return :glass }
+  if b * 10 > r * 16 and b > g { return :aluminum }
+  if r * 10 > g * 16 and b > g { return :plastic }
+  if r * 10 > g * 14 and g > b { return :steel }
+  if r >= g and g * 10 > b * 11 and g * 10 > r * 8 { return :paper }
+  none
+}

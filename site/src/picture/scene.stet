@@ -1,0 +1,33 @@
+// Draws the plant, from far to near.
+import browser
+import gpu
+import graphics { Frame }
+import shading { Camera2d, Vec2, black }
+import ../hall
+import ../plant { Plant }
+import ./backdrop
+import ./shreds
+import ./trails
+
+const camera = Camera2d { top_left: Vec2.zero(), size: hall.size }
+
+// The picture is of the plant `lag` seconds ago, and `elapsed` seconds after the last picture.
+pub fn draw(canvas: HTMLCanvasElement, plant: Plant, lag: F32, elapsed: F32) {
+  var frame = Frame.new(canvas)
+  pixel_size = hall.size.y / F32(frame.height)
+  time = F32(plant.time.floor_mod(3600.0)) - lag
+  arcs = trails.render(edit frame, camera, plant.stock.scraps, lag, elapsed)
+  frame.render_to_screen(black, (edit pass) => {
+    pass.camera = camera
+    pass.fill(
+      pixel => backdrop.color_at(pixel.position_2d(), time, pixel_size)
+        + trails.light_at(arcs, pixel.uv)
+    )
+    pass.draw_quads(
+      gpu.Buffer.of(shreds.all_of(plant.stock.scraps, lag)),
+      :alpha,
+      shred => shred.quad(),
+      (pixel, shred) => shred.color_at(pixel, pixel_size),
+    )
+  })
+}

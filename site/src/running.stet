@@ -1,0 +1,55 @@
+// Keeps the plant running, and draws it on each frame.
+import browser
+import gpu
+import graphics
+import ./picture/scene
+import ./plant { Plant, step_seconds }
+import ./shifts
+
+// The plant has been running for this long when a visitor walks in.
+const head_start = 8.0
+
+// This is none while the page is still finding out.
+pub var has_gpu: Bool? = none
+var screen: HTMLCanvasElement? = none
+
+pub fn draw_on(canvas: HTMLCanvasElement) { @screen = canvas }
+
+// A browser may take its GPU away, as after a long sleep. The plant is kept on the CPU, so it loses
+// nothing.
+task find_gpu {
+  loop {
+    @has_gpu = await gpu.start()
+    if @has_gpu == true {
+      await gpu.lost()
+      @has_gpu = none
+    }
+
+    await sleep(2s)
+  }
+}
+
+task run_plant {
+  var line = Plant(shifts.open_day, 1)
+  line.install(shifts.open_day_machines)
+  line.run_for(head_start)
+
+  var last_frame = await Window.next_frame(), lag = 0.0
+  loop {
+    now = await Window.next_frame()
+
+    // A hidden tab gets no frames, so the gap is limited.
+    elapsed = min((now - last_frame) / 1000.0, 0.1)
+    last_frame = now
+    lag -= elapsed
+    while lag < 0.0 {
+      line.step()
+      lag += step_seconds
+    }
+
+    if @has_gpu == true and @screen is some(canvas) {
+      graphics.resize_to_display(canvas, most_pixels: 2_500_000)
+      scene.draw(canvas, line, F32(lag), F32(elapsed))
+    }
+  }
+}
