@@ -1,5 +1,5 @@
 import test_tabs { open_tab, wait }
-import ./looking { colors_along, develop, material_seen, open_hall }
+import ./looking { color_at, colors_along, develop, material_seen, open_hall }
 import ./materials { Material }
 
 with test_tabs
@@ -23,6 +23,18 @@ test "each material flies to its own bin in an arc of its own color" {
       .filter_map(color => material_seen(color, brighter_than: 70))
     expect seen.count(other => other == material) >= max(3, seen.size / 2)
   }
+}
+
+test "the bins stand in their own colors, and goods fall between the shredder's rollers" {
+  set_time_limit(120s)
+  tab = open_hall()
+  develop(tab)
+  floors = colors_along(tab, (33.6, 82.4), (158.4, 82.4), 5)
+  expect floors.map(color => material_seen(color)) == Material.all.map(material => some(material))
+  expect color_at(tab, 32.2, 11.9).b > 130
+  expect colors_along(tab, (35.0, 2.0), (35.0, 10.0), 9)
+      .count(color => material_seen(color) is not none)
+    >= 3
 }
 
 test "a browser with no GPU is told so" {
