@@ -14,7 +14,7 @@ import ./trips
 pub const step_seconds = 1.0 / 60.0
 
 // A blow on something hard has to be this fast to break a scrap.
-const breaking_speed = 13
+const breaking_speed = 10
 const stack_height = 12
 pub const spark_seconds = 0.35
 
@@ -41,7 +41,7 @@ pub type Plant {
   pub readonly time: F64 = 0.0,
   pub readonly sparks: List<Spark> = [],
   pub readonly stack: List<Bale> = [],
-  course: Course,
+  pub readonly course: Course,
 }
 
 pub fn Plant.new(order: Order, seed: Int) -> Plant {
