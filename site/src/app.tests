@@ -1,6 +1,8 @@
-import test_tabs { open_tab, wait }
+import test_tabs { BrowserTab, TestColor, open_tab, wait }
 import ./looking { color_at, colors_along, develop, material_seen, open_hall }
+import ./machines { Kind }
 import ./materials { Material }
+import ./shifts
 
 with test_tabs
 
@@ -35,6 +37,29 @@ test "the bins stand in their own colors, and goods fall between the shredder's 
   expect colors_along(tab, (35.0, 2.0), (35.0, 10.0), 9)
       .count(color => material_seen(color) is not none)
     >= 3
+}
+
+// The color at some distance from a machine's center, in the direction of its aim.
+fn color_ahead(tab: BrowserTab, kind: Kind, distance: F32) -> TestColor {
+  machine =
+    shifts.open_day_machines.first_where(other => other.kind == kind) else panic("no such machine")
+  at = machine.at + machine.field().aim * distance
+  color_at(tab, F64(at.x), F64(at.y))
+}
+
+test "each machine is drawn where it stands, facing the way that it's aimed" {
+  set_time_limit(120s)
+  tab = open_hall()
+  develop(tab)
+  nozzle = color_ahead(tab, :jet, 3.5)
+  expect nozzle.g > 100 and nozzle.r < nozzle.g / 2
+  (shoe, back) = (color_ahead(tab, :magnet, 2.3), color_ahead(tab, :magnet, -2.3))
+  expect shoe.r > 180 and shoe.g < 80 and back.g > 120
+  poles = color_ahead(tab, :rotor, -2.3)
+  expect poles.b > 110 and poles.g < poles.r < poles.b
+  expect [F32(2), 2.5, 3, 3.5, 4]
+    .map(distance => color_ahead(tab, :divider, distance))
+    .any(color => color.r > 180 and color.b < 90)
 }
 
 test "a browser with no GPU is told so" {

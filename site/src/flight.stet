@@ -12,7 +12,7 @@ const top_speed = 120
 const lift_speed = 42
 
 // All that a scrap can meet.
-pub type Course { surfaces: List<Surface>, fields: List<Field> }
+pub type Course { surfaces: List<Surface>, pub readonly fields: List<Field> }
 
 pub fn Course.new(fixtures: [Surface], machines: [Machine]) -> Course {
   fields = machines.map(machine => machine.field())

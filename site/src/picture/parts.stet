@@ -8,6 +8,7 @@ import ./paint { box_distance, coverage }
 pub type Pattern =
   | flat
   | beveled
+  | half    // Only the side toward its aim.
   | hazard  // Diagonal stripes of the color and of black.
   | tread   // A belt round the edge, which has moved `phase` units clockwise.
   | spokes  // A wheel that has turned by `phase` radians, as the next two have.
@@ -99,8 +100,11 @@ pub fn Part.color_at(self, point: Vec2, pixel_size: F32) -> Rgba {
 
 fn Part.distance_to(self, at: Vec2) -> F32 {
   distance = box_distance(at, @half, @rounding)
-  if @pattern != :teeth { return distance }
-  distance + fract((at.y.atan2(at.x) - @phase) * 9 / tau) * 0.3 * @rounding
+  match @pattern {
+    :half => max(distance, -at.x)
+    :teeth => distance + fract((at.y.atan2(at.x) - @phase) * 9 / tau) * 0.3 * @rounding
+    else => distance
+  }
 }
 
 // Edges that face up catch the lamps, and those that face down are in shadow.

@@ -4,10 +4,13 @@ import gpu
 import graphics { Frame, RenderPass }
 import shading { Camera2d, Vec2, black }
 import ../hall
+import ../machines { Field }
 import ../plant { Plant }
 import ./backdrop
 import ./fixtures
+import ./forces
 import ./goods
+import ./hardware
 import ./parts { Part }
 import ./shreds
 import ./trails
@@ -33,6 +36,7 @@ pub fn draw(canvas: HTMLCanvasElement, plant: Plant, lag: F32, elapsed: F32) {
       fixtures.behind(plant.order, time) + plant.shredder.arrivals.flat_map(goods.parts_of),
       pixel_size,
     )
+    draw_machines(edit pass, plant.course.fields, time, pixel_size)
     pass.draw_quads(
       gpu.Buffer.of(shreds.all_of(plant.stock.scraps, lag)),
       :alpha,
@@ -45,6 +49,20 @@ pub fn draw(canvas: HTMLCanvasElement, plant: Plant, lag: F32, elapsed: F32) {
       pixel_size,
     )
   })
+}
+
+fn draw_machines(edit pass: RenderPass, fields: [Field], time: F32, pixel_size: F32) {
+  pass.draw_quads(
+    gpu.Buffer.of(fields),
+    :add,
+    field => forces.quad(field),
+    (pixel, field) => forces.light_at(field, pixel.position_2d(), time),
+  )
+  draw_parts(
+    edit pass,
+    fields.map(hardware.wire) + fields.flat_map(field => hardware.parts_of(field, time)),
+    pixel_size,
+  )
 }
 
 fn draw_parts(edit pass: RenderPass, list: [Part], pixel_size: F32) {
