@@ -62,6 +62,25 @@ test "each machine is drawn where it stands, facing the way that it's aimed" {
     .any(color => color.r > 180 and color.b < 90)
 }
 
+test "piles grow in the bins, and shipped bales are stacked with a green stamp" {
+  set_time_limit(120s)
+  tab = open_hall()
+  wait(30s)
+  develop(tab)
+  for bay, material in Material.all {
+    x = 33.6 + 31.2 * F64(bay)
+    seen = colors_along(tab, (x - 5.0, 81.6), (x + 5.0, 81.6), 10)
+      .filter_map(color => material_seen(color))
+    expect seen.count(other => other == material) >= 5
+  }
+
+  stack =
+    colors_along(tab, (182.0, 93.0), (182.0, 47.5), 6).filter_map(color => material_seen(color))
+  expect stack.size >= 5 and Set.of(stack).size >= 3
+  stamp = color_at(tab, 187.7, 95.0)
+  expect material_seen(stamp) == :glass
+}
+
 test "a browser with no GPU is told so" {
   tab = open_tab("/")
   wait(100ms)

@@ -7,7 +7,7 @@ import ./plant { Plant, step_seconds }
 import ./shifts
 
 // The plant has been running for this long when a visitor walks in.
-const head_start = 8.0
+const head_start = 36.0
 
 // This is none while the page is still finding out.
 pub var has_gpu: Bool? = none

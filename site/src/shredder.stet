@@ -33,7 +33,7 @@ const cuts = [
 
 // The shredder waits while this many scraps are loose, and deliveries wait while it has enough.
 pub const most_scraps = 2200
-const enough_grams = 700
+const enough_grams = 2000
 const fall_seconds = 0.8
 
 // `clumping` is the chance that a scrap comes out stuck to a piece of something else.

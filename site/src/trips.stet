@@ -12,7 +12,7 @@ const lift_seconds = 2.4
 const toss_seconds = 0.9
 
 // Bales on one belt reach its end at least this far apart, so that they never overlap.
-const headway = 0.6
+const headway = 0.9
 
 pub type Way = out | back
 

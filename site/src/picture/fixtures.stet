@@ -10,7 +10,8 @@ import ./parts { Part, box, chrome, dark_iron, disc, enamel, iron, rod, safety_y
 pub fn behind(order: Order, time: F32) -> List<Part> {
   var all = roof() + shafts() + conveyor_frame()
   for (bay, wanted) in order.bins() { all.append(bin_back(bay, wanted)) }
-  all + belt(hall.conveyor, time) + belt(hall.return_belt, time)
+  all
+    + [hall.conveyor, hall.return_belt, hall.shipping_belt].flat_map(surface => belt(surface, time))
 }
 
 pub fn in_front(order: Order, time: F32) -> List<Part> {
@@ -19,7 +20,7 @@ pub fn in_front(order: Order, time: F32) -> List<Part> {
   all
 }
 
-pub fn belt(surface: Surface, time: F32) -> List<Part> {
+fn belt(surface: Surface, time: F32) -> List<Part> {
   moved = surface.speed * time
   var all: List<Part> = [
     rod(surface.from, surface.to, surface.radius, iron * 1.4, pattern: :tread, phase: moved),
