@@ -1,4 +1,4 @@
-import test_tabs { BrowserTab, TestColor, open_tab, wait }
+import test_tabs { BrowserTab, TestColor, css, open_tab, wait }
 import ./looking { color_at, colors_along, develop, material_seen, open_hall }
 import ./machines { Kind }
 import ./materials { Material }
@@ -79,6 +79,20 @@ test "piles grow in the bins, and shipped bales are stacked with a green stamp" 
   expect stack.size >= 5 and Set.of(stack).size >= 3
   stamp = color_at(tab, 187.7, 95.0)
   expect material_seen(stamp) == :glass
+}
+
+test "each gauge stands under its own bin, and reads its contamination" {
+  set_time_limit(120s)
+  tab = open_hall()
+  expect tab.texts(css(".gauge b")) == ["Paper", "Plastic", "Glass", "Steel", "Aluminum"]
+  expect tab.texts(css(".gauge .reading")).all(reading => reading.ends_with("% other"))
+  canvas = tab.bounding_box(css("canvas"))
+  for bay, box in tab.bounding_boxes(css(".gauge")) {
+    expect ((box.x + box.width / 2.0 - canvas.x) * 192.0 / canvas.width).is_near(
+      33.6 + 31.2 * F64(bay),
+      0.5,
+    )
+  }
 }
 
 test "a browser with no GPU is told so" {

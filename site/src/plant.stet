@@ -33,7 +33,8 @@ pub data Order { goods: List<Goods>, clumping: F64, bays: [Material?; 5] }
 // The flash where a scrap broke.
 pub data Spark { at: Vec2, struck_at: F64 }
 
-// `stack` is a record of the last few bales that were shipped, newest first.
+// `stack` is a record of the last few bales that were shipped, newest first. `bales_shipped` counts
+// them all, for each material.
 pub type Plant {
   pub readonly order: Order,
   pub readonly stock: Stock,
@@ -41,6 +42,7 @@ pub type Plant {
   pub readonly time: F64 = 0.0,
   pub readonly sparks: List<Spark> = [],
   pub readonly stack: List<Bale> = [],
+  pub readonly bales_shipped: [Int; 5] = [0; 5],
   pub readonly course: Course,
 }
 
@@ -125,6 +127,7 @@ fn Plant.press_full_bins(edit self) {
 fn Plant.unload_bales(edit self) {
   index = @stock.bales.find_where(bale => bale.trip.ends_at() <= @time) else return
   if @stock.bales[index].is_accepted() {
+    @bales_shipped[Int(@stock.bales[index].wanted)] += 1
     @stack.insert(0, @stock.bales[index])
     @stack.truncate(stack_height)
   }

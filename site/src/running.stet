@@ -4,13 +4,18 @@ import gpu
 import graphics
 import ./picture/scene
 import ./plant { Plant, step_seconds }
+import ./report { Report }
 import ./shifts
 
 // The plant has been running for this long when a visitor walks in.
 const head_start = 36.0
 
+// Figures that change more often than this are hard to read.
+const report_milliseconds = 250.0
+
 // This is none while the page is still finding out.
 pub var has_gpu: Bool? = none
+pub var report = Report {}
 var screen: HTMLCanvasElement? = none
 
 pub fn draw_on(canvas: HTMLCanvasElement) { @screen = canvas }
@@ -34,7 +39,7 @@ task run_plant {
   line.install(shifts.open_day_machines)
   line.run_for(head_start)
 
-  var last_frame = await Window.next_frame(), lag = 0.0
+  var last_frame = await Window.next_frame(), lag = 0.0, next_report = 0.0
   loop {
     now = await Window.next_frame()
 
@@ -45,6 +50,10 @@ task run_plant {
     while lag < 0.0 {
       line.step()
       lag += step_seconds
+    }
+
+    if now >= next_report {
+      (@report, next_report) = (Report.of(line), now + report_milliseconds)
     }
 
     if @has_gpu == true and @screen is some(canvas) {

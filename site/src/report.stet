@@ -1,0 +1,41 @@
+// The figures that the page shows beside the picture.
+import ./grading
+import ./hall { Bay }
+import ./materials { Material }
+import ./plant { Plant }
+import ./shredder
+
+// `contamination` is in tenths of a percent, or none while the bin is empty.
+pub data Gauge {
+  bay: Bay,
+  key wanted: Material,
+  contamination: Int?,
+  is_too_dirty: Bool,
+  bales_shipped: Int,
+}
+
+pub data Report { gauges: List<Gauge> = [], is_full: Bool = false }
+
+pub fn Report.of(plant: Plant) -> Report {
+  Report {
+    gauges: plant.order.bins().map(((bay, wanted)) => gauge(plant, bay, wanted)),
+    is_full: plant.stock.scraps.size > shredder.most_scraps * 9 / 10,
+  }
+}
+
+fn gauge(plant: Plant, bay: Bay, wanted: Material) -> Gauge {
+  mix = plant.stock.bin(wanted)
+  is_empty = mix.total() == 0
+  Gauge {
+    bay,
+    wanted,
+    contamination: if is_empty { none } else { grading.contamination(mix, wanted) },
+    is_too_dirty: not is_empty and not grading.is_acceptable(mix, wanted),
+    bales_shipped: plant.bales_shipped[Int(wanted)],
+  }
+}
+
+pub fn Gauge.reading(self) -> Text {
+  tenths = @contamination else return "empty"
+  "{tenths / 10}.{tenths % 10}% other"
+}
