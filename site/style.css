@@ -45,3 +45,25 @@ canvas { display: block; width: 100%; height: 100%; border-radius: 10px; }
 .gauge .bar::after { content: ""; position: absolute; inset: -0.2em auto -0.2em 25%; border-left: 1px solid white; }
 .gauge .shipped { min-width: 6.3em; color: #8b94a7; font-size: 0.9em; text-align: right; }
 .gauge .shipped.some { color: white; }
+
+.handle, .knob { position: absolute; translate: -50% -50%; border-radius: 50%; cursor: grab; touch-action: none; }
+.handle:active, .knob:active { cursor: grabbing; }
+.handle { width: calc(9 * var(--unit)); height: calc(9 * var(--unit)); min-height: 0; padding: 0; background: none; transition: box-shadow 0.15s; }
+.handle:hover { box-shadow: 0 0 0 2px #fff6; }
+.handle[aria-pressed="true"] { box-shadow: 0 0 0 2px #fffd; }
+.knob { box-sizing: content-box; width: 16px; height: 16px; border: 10px solid transparent; background: white padding-box; filter: drop-shadow(0 0 3px black); }
+.tether { position: absolute; inset: 0; width: 100%; height: 100%; pointer-events: none; stroke: #fffb; stroke-width: 0.25; stroke-dasharray: 0.6 0.6; }
+
+.bench { display: flex; flex-wrap: wrap; align-items: center; gap: 0.5rem 1.5rem; padding: 0.6rem 1rem; }
+.tray { display: flex; gap: 0.4rem; }
+.spare { cursor: grab; touch-action: none; }
+.spare svg { color: var(--kind); }
+.spare small { min-width: 1.5em; border-radius: 1em; background: #ffffff1c; color: inherit; }
+.kind-jet { --kind: #59d3da; }
+.kind-magnet { --kind: #ff5a5f; }
+.kind-rotor { --kind: #ad85ff; }
+.kind-divider { --kind: #ffc94d; }
+.hint, .settings { flex: 1 1 18rem; min-width: 0; min-height: 2.5rem; margin: 0; display: flex; align-items: center; gap: 1rem; }
+.hint { color: var(--muted-foreground); }
+.settings label { display: flex; flex: 0 1 15rem; min-width: 0; align-items: center; gap: 0.5rem; }
+.settings input { min-width: 0; flex: 1; }

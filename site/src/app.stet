@@ -1,7 +1,11 @@
 // The page.
 import browser
+import widgets/tooltips
 import ./running
+import ./views/bench { Bench }
 import ./views/gauges { BinGauge }
+import ./views/handles { Handles }
+import ./workshop
 
 view Page() {
   <main>
@@ -11,7 +15,9 @@ view Page() {
           role="img"
           aria-label="Shredded waste falls from a conveyor, past the machines, toward a row of bins."
           on.mount={running.draw_on(element)}
+          on.pointerdown={workshop.choose(none)}
         ></canvas>
+        <Handles/>
         for gauge in running.report.gauges { <BinGauge gauge={gauge}/> }
         if running.report.is_full {
           <p class="notice" role="status">
@@ -23,5 +29,7 @@ view Page() {
         }
       </div>
     </div>
+    <Bench/>
+    <tooltips.Tooltips/>
   </main>
 }

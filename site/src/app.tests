@@ -1,5 +1,5 @@
 import test_tabs { BrowserTab, TestColor, css, open_tab, wait }
-import ./looking { color_at, colors_along, develop, material_seen, open_hall }
+import ./looking { color_at, colors_along, develop, drag_to, is_at, material_seen, open_hall }
 import ./machines { Kind }
 import ./materials { Material }
 import ./shifts
@@ -21,7 +21,7 @@ test "each material flies to its own bin in an arc of its own color" {
   develop(tab, 1s)
   for bay, material in Material.all {
     left = 20.0 + 31.2 * F64(bay)
-    seen = colors_along(tab, (left, 64.0), (left + 27.0, 64.0), 28)
+    seen = colors_along(tab, (left, 64.0), (left + 27.0, 64.0), 55)
       .filter_map(color => material_seen(color, brighter_than: 70))
     expect seen.count(other => other == material) >= max(3, seen.size / 2)
   }
@@ -93,6 +93,35 @@ test "each gauge stands under its own bin, and reads its contamination" {
       0.5,
     )
   }
+}
+
+test "a machine is dragged from the tray, aimed by its knob, nudged and taken down" {
+  set_time_limit(120s)
+  tab = open_hall()
+  drag_to(tab, "Add magnet", 150.0, 12.0)
+  expect tab.count(css(".handle")) == 6 and is_at(tab, "Magnet 6", 150.0, 12.0)
+
+  drag_to(tab, css(".knob"), 150.0, 24.0)
+  expect (tab.value("Aim").to_int() else 0) is 88..=92
+    and (tab.value("Power").to_int() else 0) is 48..=52
+  develop(tab)
+  expect color_at(tab, 150.0, 14.4).g < 80 and color_at(tab, 150.0, 14.4).r > 180
+
+  drag_to(tab, "Magnet 6", 60.0, 10.0)
+  tab.press_in("Magnet 6", "down")
+  expect is_at(tab, "Magnet 6", 60.0, 11.0)
+  tab.click("Take down")
+  expect tab.count(css(".handle")) == 5 and tab.texts(css(".spare small")) == ["2", "3", "3", "3"]
+}
+
+test "turning the magnet away sends steel into the wrong bin" {
+  set_time_limit(120s)
+  tab = open_hall()
+  expect tab.count(css(".gauge.dirty.material-glass")) == 0
+  tab.click("Magnet 2")
+  tab.type("Aim", "0")
+  wait(8s)
+  expect tab.count(css(".gauge.dirty.material-glass")) == 1
 }
 
 test "a browser with no GPU is told so" {

@@ -40,6 +40,23 @@ pub fn color_at(tab: BrowserTab, x: F64, y: F64) -> TestColor {
   colors_along(tab, (x, y), (x, y), 1)[0]
 }
 
+// Presses the pointer on a target, and lets go at a place in the hall.
+pub fn drag_to(tab: BrowserTab, target: Str, x: F64, y: F64) {
+  unit = tab.bounding_box(css("canvas")).width / 192.0
+  tab.hover(target)
+  tab.pointer_down()
+  tab.point_at(css("canvas"), x * unit, y * unit)
+  tab.pointer_up()
+}
+
+// Whether an element's center is within half a unit of a place in the hall.
+pub fn is_at(tab: BrowserTab, target: Str, x: F64, y: F64) -> Bool {
+  (canvas, box) = (tab.bounding_box(css("canvas")), tab.bounding_box(target))
+  unit = canvas.width / 192.0
+  ((box.x + box.width / 2.0 - canvas.x) / unit).is_near(x, 0.5)
+    and ((box.y + box.height / 2.0 - canvas.y) / unit).is_near(y, 0.5)
+}
+
 // The material that a person would take this color for. The wall is too dark to be any of them.
 pub fn material_seen(color: TestColor, brighter_than: Int = 110) -> Material? {
   (r, g, b) = (color.r, color.g, color.b)

@@ -6,6 +6,7 @@ import ./picture/scene
 import ./plant { Plant, step_seconds }
 import ./report { Report }
 import ./shifts
+import ./workshop
 
 // The plant has been running for this long when a visitor walks in.
 const head_start = 36.0
@@ -36,7 +37,7 @@ task find_gpu {
 
 task run_plant {
   var line = Plant(shifts.open_day, 1)
-  line.install(shifts.open_day_machines)
+  line.install(workshop.layout.machines)
   line.run_for(head_start)
 
   var last_frame = await Window.next_frame(), lag = 0.0, next_report = 0.0
@@ -46,6 +47,7 @@ task run_plant {
     // A hidden tab gets no frames, so the gap is limited.
     elapsed = min((now - last_frame) / 1000.0, 0.1)
     last_frame = now
+    line.install(workshop.layout.machines)
     lag -= elapsed
     while lag < 0.0 {
       line.step()

@@ -1,0 +1,81 @@
+// The machines that a visitor has put up, out of a limited kit.
+import shading { Vec2, direction, vec2 }
+import ./hall
+import ./machines { Kind, Machine }
+
+// Machines hang in the open air above the bins.
+const top_left = vec2(hall.left_wall + 4, 5)
+const bottom_right = vec2(hall.right_wall - 4, hall.bin_rim - 4)
+
+// A new machine is hung at the first of these that's free.
+const hooks = [
+  vec2(88, 36), vec2(104, 26), vec2(120, 16), vec2(136, 26), vec2(120, 38), vec2(152, 16),
+  vec2(152, 38),
+]
+
+pub const least_power = 10
+
+// A machine's knob is this far from its center, and farther by the second for each percent of
+// power.
+const knob_base: F32 = 5
+const knob_travel: F32 = 0.14
+
+// `kit` has an entry for each machine that may be used.
+pub type Layout { kit: List<Kind>, pub readonly machines: List<Machine> = [] }
+  claim every kind: Kind {
+    @machines.count(machine => machine.kind == kind) <= @kit.count(other => other == kind)
+  }
+
+pub fn Layout.new(take kit: List<Kind>, machines: [Machine] = []) -> Layout {
+  var layout = Layout { kit }
+  for machine in machines { _ = layout.put_up(machine) }
+  layout
+}
+
+pub fn Layout.spare(self, kind: Kind) -> Int {
+  @kit.count(other => other == kind) - @machines.count(machine => machine.kind == kind)
+}
+
+// Adds a machine at the end of the list. Returns false if the kit has no more of its kind.
+pub fn Layout.add(edit self, kind: Kind) -> Bool {
+  free = hooks.first_where(hook => @machines.all(machine => (machine.at - hook).length() > 9))
+  @put_up(Machine {
+    kind,
+    at: free else hooks[0],
+    degrees: if kind == :magnet { 180 } else { -20 },
+  })
+}
+
+fn Layout.put_up(edit self, machine: Machine) -> Bool {
+  if @spare(machine.kind) == 0 { return false }
+  @machines.push(machine)
+  true
+}
+
+pub fn Layout.remove(edit self, index: Size) { _ = @machines.remove(index) }
+
+pub fn Layout.move(edit self, index: Size, to: Vec2) {
+  @machines[index].at = to.max(top_left).min(bottom_right)
+}
+
+pub fn Layout.tune(edit self, index: Size, degrees: Int, power: Int) {
+  @machines[index].degrees = if degrees.abs() <= 180 {
+    degrees
+  } else {
+    (degrees + 180).floor_mod(360) - 180
+  }
+
+  @machines[index].power = power.clamp(least_power, 100)
+}
+
+// The knob's direction from a machine is its aim, and its distance is its power.
+pub fn knob_of(machine: Machine) -> Vec2 {
+  machine.at
+    + direction(F32(machine.degrees).to_radians()) * (knob_base + knob_travel * F32(machine.power))
+}
+
+pub fn Layout.pull_knob(edit self, index: Size, to: Vec2) {
+  offset = to - @machines[index].at
+  degrees = offset.y.atan2(offset.x).to_degrees().round().to_int_clamped(-180, 180)
+  @tune(index, degrees, ((offset.length() - knob_base) / knob_travel).round().to_int_clamped())
+}

@@ -1,0 +1,96 @@
+// The bar below the picture: a tray of spare machines, and the chosen machine's settings.
+import icons { Icon }
+import ../hall
+import ../layout { least_power }
+import ../machines { Kind, Machine }
+import ../workshop
+import ./handles
+
+table purpose(kind: Kind) -> Str {
+  :jet     => "Blows light, flat scraps a long way."
+  :magnet  => "Its red side pulls steel. The drum carries it under, and lets go."
+  :rotor   => "Flings aluminum along its arrow."
+  :divider => "Steers any scrap, and knocks clumps apart."
+}
+
+pub view Bench() {
+  <footer class="bench">
+    <div class="tray" role="group" aria-label="Spare machines">
+      for kind in Kind.all { <Spare kind={kind}/> }
+    </div>
+    if workshop.chosen_machine is some(machine) {
+      <Settings machine={machine}/>
+    } else {
+      <p class="hint">"Drag a machine to move it, and its knob to aim it."</p>
+    }
+  </footer>
+}
+
+// A click hangs a machine on a free hook, and a drag carries it to the pointer.
+view Spare(kind: Kind) {
+  var is_held = false
+  var is_carrying = false
+  live left = workshop.layout.spare(kind)
+
+  fn carry(event: PointerEvent) {
+    place = handles.place_of(event) else return
+    if not @is_carrying and place.y < hall.size.y { @is_carrying = workshop.add(kind) }
+    if @is_carrying { workshop.move_chosen(place) }
+  }
+
+  // It's never really disabled, since that would end a drag of the last one.
+  <button
+    class="spare kind-{kind.name}"
+    aria-label="Add {kind.label.lower_ascii()}"
+    aria-disabled={@left == 0}
+    data-tip={purpose(kind)}
+    data-tip-side="top"
+    on.pointerdown={(@is_held, @is_carrying) = (true, false)}
+    on.pointermove={if @is_held { carry(event) }}
+    on.pointerup={@is_held = false}
+    on.pointercancel={(@is_held, @is_carrying) = (false, false)}
+    on.click={if not replace(edit @is_carrying, false) { _ = workshop.add(kind) }}
+  >
+    match kind {
+      :jet => <Icon name={icons.fan}/>
+      :magnet => <Icon name={icons.magnet}/>
+      :rotor => <Icon name={icons.refresh_cw}/>
+      :divider => <Icon name={icons.slash}/>
+    }
+    {kind.label}
+    <small>"{@left}"</small>
+  </button>
+}
+
+view Settings(machine: Machine) {
+  <div class="settings" role="group" aria-label={machine.kind.label}>
+    <label>
+      "Aim"
+      <input
+        type="range"
+        min="-180"
+        max="180"
+        value={machine.degrees}
+        on.input={workshop.tune_chosen(value, machine.power)}
+      />
+    </label>
+    <label>
+      if machine.kind == :divider { "Length" } else { "Power" }
+      <input
+        type="range"
+        min={least_power}
+        max="100"
+        value={machine.power}
+        on.input={workshop.tune_chosen(machine.degrees, value)}
+      />
+    </label>
+    <button
+      class="ghost icon"
+      aria-label="Take down"
+      data-tip="Take down"
+      on.click={workshop.remove_chosen()}
+    >
+      <Icon name={icons.trash_2}/>
+    </button>
+  </div>
+}
