@@ -67,3 +67,11 @@ canvas { display: block; width: 100%; height: 100%; border-radius: 10px; }
 .hint { color: var(--muted-foreground); }
 .settings label { display: flex; flex: 0 1 15rem; min-width: 0; align-items: center; gap: 0.5rem; }
 .settings input { min-width: 0; flex: 1; }
+
+.masthead { display: flex; flex-wrap: wrap; align-items: center; gap: 0.2rem 1.5rem; padding: 0.4rem 1rem 0; }
+.masthead h1 { margin: 0; font-size: 1.15rem; white-space: nowrap; }
+.masthead [role="tablist"] { flex: 1 1 auto; min-width: 0; margin: 0; border: 0; box-shadow: none; }
+.done { display: inline-flex; color: #8df0b0; }
+.brief { margin: 0; padding: 0.35rem 1rem 0.5rem; }
+.brief span { color: var(--muted-foreground); }
+.toasts { --toasts-inset: 6rem 1rem auto auto; }

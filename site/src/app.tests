@@ -1,8 +1,9 @@
-import test_tabs { BrowserTab, TestColor, css, open_tab, wait }
+import test_tabs { BrowserTab, TestColor, becomes_true, css, open_tab, wait }
 import ./looking { color_at, colors_along, develop, drag_to, is_at, material_seen, open_hall }
 import ./machines { Kind }
 import ./materials { Material }
-import ./shifts
+import ./plant { Plant }
+import ./shifts { Shift }
 
 with test_tabs
 
@@ -34,32 +35,38 @@ test "the bins stand in their own colors, and goods fall between the shredder's 
   floors = colors_along(tab, (33.6, 82.4), (158.4, 82.4), 5)
   expect floors.map(color => material_seen(color)) == Material.all.map(material => some(material))
   expect color_at(tab, 32.2, 11.9).b > 130
-  expect colors_along(tab, (35.0, 2.0), (35.0, 10.0), 9)
-      .count(color => material_seen(color) is not none)
-    >= 3
-}
 
-// The color at some distance from a machine's center, in the direction of its aim.
-fn color_ahead(tab: BrowserTab, kind: Kind, distance: F32) -> TestColor {
-  machine =
-    shifts.open_day_machines.first_where(other => other.kind == kind) else panic("no such machine")
-  at = machine.at + machine.field().aim * distance
-  color_at(tab, F64(at.x), F64(at.y))
+  // A new shift's hopper is still filling, so deliveries don't pause.
+  tab.click("Tins")
+  develop(tab)
+  goods = colors_along(tab, (35.0, 1.5), (35.0, 10.0), 18).filter_map(color => material_seen(color))
+  expect goods.has(:steel) or goods.has(:glass)
 }
 
 test "each machine is drawn where it stands, facing the way that it's aimed" {
   set_time_limit(120s)
   tab = open_hall()
+  tab.click("Rush hour")
+
+  // They're put in a row, away from the stream, and all point down.
+  for k, kind in Kind.all {
+    drag_to(tab, "Add {kind.label.lower_ascii()}", 110.0 + 18.0 * F64(k), 20.0)
+    tab.type("Aim", "90")
+  }
+
   develop(tab)
-  nozzle = color_ahead(tab, :jet, 3.5)
+  nozzle = color_at(tab, 110.0, 23.5)
   expect nozzle.g > 100 and nozzle.r < nozzle.g / 2
-  (shoe, back) = (color_ahead(tab, :magnet, 2.3), color_ahead(tab, :magnet, -2.3))
+  (shoe, back) = (color_at(tab, 128.0, 22.3), color_at(tab, 128.0, 17.7))
   expect shoe.r > 180 and shoe.g < 80 and back.g > 120
-  poles = color_ahead(tab, :rotor, -2.3)
+  poles = color_at(tab, 146.0, 17.7)
   expect poles.b > 110 and poles.g < poles.r < poles.b
-  expect [F32(2), 2.5, 3, 3.5, 4]
-    .map(distance => color_ahead(tab, :divider, distance))
+  expect colors_along(tab, (164.0, 25.0), (164.0, 28.0), 7)
     .any(color => color.r > 180 and color.b < 90)
+
+  // The jet's wind is teal, and the magnet's field is red.
+  expect colors_along(tab, (106.0, 30.0), (114.0, 30.0), 17).any(color => color.g > color.r + 30)
+  expect colors_along(tab, (122.0, 27.0), (134.0, 27.0), 25).any(color => color.r > color.b + 15)
 }
 
 test "piles grow in the bins, and shipped bales are stacked with a green stamp" {
@@ -77,21 +84,37 @@ test "piles grow in the bins, and shipped bales are stacked with a green stamp" 
   stack =
     colors_along(tab, (182.0, 93.0), (182.0, 47.5), 6).filter_map(color => material_seen(color))
   expect stack.size >= 5 and Set.of(stack).size >= 3
-  stamp = color_at(tab, 187.7, 95.0)
-  expect material_seen(stamp) == :glass
+  stamps = colors_along(tab, (188.6, 97.0), (188.6, 60.0), 75)
+  expect stamps.count(color => color.r < 45 and color.g is 185..=191 and color.b is 94..=100) >= 4
 }
 
-test "each gauge stands under its own bin, and reads its contamination" {
+test "each gauge stands under its own bin" {
   set_time_limit(120s)
   tab = open_hall()
   expect tab.texts(css(".gauge b")) == ["Paper", "Plastic", "Glass", "Steel", "Aluminum"]
-  expect tab.texts(css(".gauge .reading")).all(reading => reading.ends_with("% other"))
   canvas = tab.bounding_box(css("canvas"))
   for bay, box in tab.bounding_boxes(css(".gauge")) {
     expect ((box.x + box.width / 2.0 - canvas.x) * 192.0 / canvas.width).is_near(
       33.6 + 31.2 * F64(bay),
       0.5,
     )
+  }
+}
+
+test "the gauges read what's in the bins" {
+  set_time_limit(120s)
+  job = Shift.open_day.job()
+  var twin = Plant(job.order, 1)
+  twin.install(job.solution)
+  twin.run_for(30.0)
+
+  tab = open_tab("/")
+  for bay, wanted in Material.all {
+    bin = twin.stock.bin(wanted)
+    tenths = 1000 * (bin.total() - bin.grams(wanted)) / bin.total()
+    expect tab.texts(css(".gauge .reading"))[bay] == "{(F64(tenths) / 10.0).to_fixed(1)}% other"
+    expect tab.texts(css(".gauge .shipped"))[bay]
+      == twin.stack.count(bale => bale.wanted == wanted).with_noun("bale", "bales")
   }
 }
 
@@ -122,6 +145,36 @@ test "turning the magnet away sends steel into the wrong bin" {
   tab.type("Aim", "0")
   wait(8s)
   expect tab.count(css(".gauge.dirty.material-glass")) == 1
+}
+
+test "a shift begins bare, is done when each bin has shipped, and stays done after a reload" {
+  set_time_limit(120s)
+  tab = open_tab("/")
+  tab.set_frame_rate(10)
+  tab.click("Tins")
+  expect tab.texts(css(".gauge b")) == ["Steel", "Glass"] and tab.count(css(".handle")) == 0
+  expect tab.count(css(".spare")) == 2 and tab.count(css(".done")) == 0
+
+  tab.click("Show me a way")
+  expect becomes_true(30s, () => tab.is_visible("Tins is done: every bin has shipped a bale."))
+  tab.click("Next shift")
+  expect tab.texts(css(".gauge b")) == ["Paper", "Glass", "Aluminum"]
+  tab.reload()
+  expect tab.count(css(".done")) == 1
+}
+
+test "each shift keeps its machines, and clearing them can be undone" {
+  set_time_limit(120s)
+  tab = open_tab("/")
+  tab.click("Letters")
+  for _ in 0..2 { tab.click("Add air jet") }
+  tab.click("Tins")
+  expect tab.count(css(".handle")) == 0
+  tab.click("Letters")
+  tab.click("Clear")
+  expect tab.count(css(".handle")) == 0
+  tab.click("Undo")
+  expect tab.count(css(".handle")) == 2
 }
 
 test "a browser with no GPU is told so" {

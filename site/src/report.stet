@@ -23,6 +23,10 @@ pub fn Report.of(plant: Plant) -> Report {
   }
 }
 
+pub fn Report.is_done(self) -> Bool {
+  not @gauges.is_empty() and @gauges.all(bin => bin.bales_shipped > 0)
+}
+
 fn gauge(plant: Plant, bay: Bay, wanted: Material) -> Gauge {
   mix = plant.stock.bin(wanted)
   is_empty = mix.total() == 0

@@ -5,11 +5,8 @@ import graphics
 import ./picture/scene
 import ./plant { Plant, step_seconds }
 import ./report { Report }
-import ./shifts
+import ./shifts { Shift }
 import ./workshop
-
-// The plant has been running for this long when a visitor walks in.
-const head_start = 36.0
 
 // Figures that change more often than this are hard to read.
 const report_milliseconds = 250.0
@@ -36,10 +33,10 @@ task find_gpu {
 }
 
 task run_plant {
-  var line = Plant(shifts.open_day, 1)
-  line.install(workshop.layout.machines)
-  line.run_for(head_start)
+  restart on workshop.shift
 
+  var line = warmed_up(workshop.shift)
+  @report = Report.of(line)
   var last_frame = await Window.next_frame(), lag = 0.0, next_report = 0.0
   loop {
     now = await Window.next_frame()
@@ -55,7 +52,8 @@ task run_plant {
     }
 
     if now >= next_report {
-      (@report, next_report) = (Report.of(line), now + report_milliseconds)
+      publish(Report.of(line))
+      next_report = now + report_milliseconds
     }
 
     if @has_gpu == true and @screen is some(canvas) {
@@ -63,4 +61,21 @@ task run_plant {
       scene.draw(canvas, line, F32(lag), F32(elapsed))
     }
   }
+}
+
+// A shift begins with its line already running. When the page opens, it has been running for long
+// enough to have shipped some bales, which takes a moment to work out.
+fn warmed_up(shift: Shift) -> Plant {
+  var line = Plant(shift.job().order, 1)
+  line.install(workshop.layout.machines)
+  line.run_for(if @report.gauges.is_empty() { 30.0 } else { 4.0 })
+  line
+}
+
+fn publish(take latest: Report) {
+  if latest.is_done() and not @report.is_done() and workshop.shift != :open_day {
+    workshop.finish()
+  }
+
+  @report = latest
 }

@@ -1,35 +1,72 @@
-// What the visitor has arranged, and which machine they're working on.
+// The shift that the visitor is on, what they've arranged, and which machine they're working on.
+import json { Json }
 import shading { Vec2 }
+import storage
+import widgets/toasts
 import ./layout { Layout }
 import ./machines { Kind, Machine }
-import ./shifts
+import ./shifts { Shift }
 
-pub var layout = Layout(shifts.open_day_kit, shifts.open_day_machines)
+pub var shift = Shift.open_day
 pub var chosen: Size? = none
+
+// Each shift keeps its own machines while the visitor looks at another.
+var layouts = Shift.all.map(each_shift => each_shift.first_layout())
+pub live layout = @layouts[Int(@shift)]
 pub live chosen_machine = machine_at(@chosen)
 
+// The names of the shifts that have been done in this browser.
+data Progress { finished: List<Text> = [] }
+Progress is Json
+
+live progress = storage.slot("shreds.progress", Progress {})
+
 fn machine_at(index: Size?) -> Machine? { @layout.machines.get(try index) }
+
+pub fn begin(next: Shift) { (@shift, @chosen) = (next, none) }
+
+pub fn is_finished(asked: Shift) -> Bool { @progress.value.finished.has(asked.name) }
+
+pub action finish() {
+  restart if running
+
+  (name, notice) = (@shift.name, "{@shift.title} is done: every bin has shipped a bale.")
+  if not is_finished(@shift) { @progress.change(it => it.finished.push(name)) }
+  next = @shift.next() else return toasts.show(notice, kind: :success)
+  if await toasts.show_with_button(notice, "Next shift", kind: :success) { begin(next) }
+}
+
+// Replaces all of the machines, and offers to put them back.
+pub action rearrange(machines: List<Machine>, notice: Text) {
+  restart if running
+
+  (changed, before) = (@shift, @layout)
+  (@layouts[Int(changed)], @chosen) = (Layout(changed.job().kit, machines), none)
+  if await toasts.show_with_button(notice, "Undo") {
+    (@layouts[Int(changed)], @chosen) = (before, none)
+  }
+}
 
 pub fn choose(index: Size?) { @chosen = index }
 
 pub fn add(kind: Kind) -> Bool {
-  if not @layout.add(kind) { return false }
+  if not @layouts[Int(@shift)].add(kind) { return false }
   @chosen = @layout.machines.size - 1
   true
 }
 
 pub fn remove_chosen() {
-  if @chosen.take() is some(index) { @layout.remove(index) }
+  if @chosen.take() is some(index) { @layouts[Int(@shift)].remove(index) }
 }
 
 pub fn move_chosen(to: Vec2) {
-  if @chosen is some(index) { @layout.move(index, to) }
+  if @chosen is some(index) { @layouts[Int(@shift)].move(index, to) }
 }
 
 pub fn pull_knob(to: Vec2) {
-  if @chosen is some(index) { @layout.pull_knob(index, to) }
+  if @chosen is some(index) { @layouts[Int(@shift)].pull_knob(index, to) }
 }
 
 pub fn tune_chosen(degrees: Int, power: Int) {
-  if @chosen is some(index) { @layout.tune(index, degrees, power) }
+  if @chosen is some(index) { @layouts[Int(@shift)].tune(index, degrees, power) }
 }

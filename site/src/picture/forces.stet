@@ -20,8 +20,8 @@ pub fn quad(field: Field) -> Quad {
 pub fn light_at(field: Field, point: Vec2, time: F32) -> Rgba {
   at = paint.unturned(point - field.at, field.aim)
   brightness = match field.kind {
-    :jet => field.wind_at(point).length() * gusts(at, time) * 0.0016
-    :magnet => sqrt(field.pull_at(point).length()) * field_lines(at, time) * 0.012
+    :jet => field.wind_at(point).length() * gusts(at, time) * 0.0021
+    :magnet => sqrt(field.pull_at(point).length()) * field_lines(at, time) * 0.022
     :rotor => field.eddies_at(point) * (0.4 + field.strength) * chevrons(at, time) * 0.2
     :divider => 0
   }
@@ -39,7 +39,7 @@ fn gusts(at: Vec2, time: F32) -> F32 {
 fn field_lines(at: Vec2, time: F32) -> F32 {
   distance = at.length()
   bend = at.y.atan2(at.x) / sqrt(distance + 4) * 11
-  line = smoothstep(0.09, 0, abs(fract(bend) - 0.5))
+  line = smoothstep(0.11, 0, abs(fract(bend) - 0.5))
   0.12 + line * (0.55 + 0.45 * sin(distance * 0.7 + time * 6))
 }
 

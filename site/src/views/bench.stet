@@ -16,13 +16,36 @@ table purpose(kind: Kind) -> Str {
 pub view Bench() {
   <footer class="bench">
     <div class="tray" role="group" aria-label="Spare machines">
-      for kind in Kind.all { <Spare kind={kind}/> }
+      for kind in Kind.all {
+        if workshop.shift.job().kit.has(kind) { <Spare kind={kind}/> }
+      }
     </div>
     if workshop.chosen_machine is some(machine) {
       <Settings machine={machine}/>
     } else {
-      <p class="hint">"Drag a machine to move it, and its knob to aim it."</p>
+      <p class="hint">
+        if workshop.layout.machines.is_empty() {
+          "Drag a machine from this tray into the hall."
+        } else {
+          "Drag a machine to move it, and its knob to aim it."
+        }
+      </p>
     }
+    <div class="row">
+      <button
+        class="ghost"
+        disabled={workshop.layout.machines.is_empty()}
+        on.click={workshop.rearrange([], "The machines were taken down.")}
+      >
+        "Clear"
+      </button>
+      <button
+        class="ghost"
+        on.click={workshop.rearrange(workshop.shift.job().solution, "Here's one way to do it.")}
+      >
+        "Show me a way"
+      </button>
+    </div>
   </footer>
 }
 
