@@ -45,6 +45,13 @@ canvas { display: block; width: 100%; height: 100%; border-radius: 10px; }
 .gauge .bar::after { content: ""; position: absolute; inset: -0.2em auto -0.2em 25%; border-left: 1px solid white; }
 .gauge .shipped { min-width: 6.3em; color: #8b94a7; font-size: 0.9em; text-align: right; }
 .gauge .shipped.some { color: white; }
+.verdict {
+  position: absolute; top: calc(-15.5 * var(--unit)); left: 50%; translate: -50%; padding: 0.25em 0.8em;
+  border-radius: 1em; background: #157a3c; color: white; font-weight: 600; text-shadow: none;
+  box-shadow: 0 0.1em 0.6em black; animation: stamp 0.2s ease-out;
+}
+.verdict.refused { background: #c81e28; }
+@keyframes stamp { from { scale: 1.5; opacity: 0; } }
 
 .handle, .knob { position: absolute; translate: -50% -50%; border-radius: 50%; cursor: grab; touch-action: none; }
 .handle:active, .knob:active { cursor: grabbing; }

@@ -147,6 +147,31 @@ test "turning the magnet away sends steel into the wrong bin" {
   expect tab.count(css(".gauge.dirty.material-glass")) == 1
 }
 
+test "a mixed bale shows its mixture, is refused, and rides back to the lift" {
+  set_time_limit(120s)
+  tab = open_hall()
+
+  // With no machines, the tins and the bottles all fall in the glass bin.
+  tab.click("Tins")
+  expect becomes_true(10s, () => tab.count(css(".verdict")) == 1)
+  expect tab.texts(css(".material-glass .verdict.refused"))[0].starts_with("Refused at ")
+  develop(tab)
+  face = [75.0, 77.0, 78.5]
+    .flat_map(y => colors_along(tab, (90.5, y), (101.5, y), 20))
+    .filter_map(color => material_seen(color))
+  expect face.all(material => material is :steel | :glass)
+  expect face.size / 5 < face.count(material => material == :steel) < face.size * 3 / 5
+  stamp = color_at(tab, 100.8, 79.45)
+  expect stamp.r > 200 and stamp.g < 110
+
+  expect becomes_true(3s, () => tab.count(css(".verdict")) == 0)
+  wait(1s)
+  develop(tab)
+  expect colors_along(tab, (40.0, 86.0), (75.0, 86.0), 36)
+      .count(color => material_seen(color) is not none)
+    >= 9
+}
+
 test "a shift begins bare, is done when each bin has shipped, and stays done after a reload" {
   set_time_limit(120s)
   tab = open_tab("/")

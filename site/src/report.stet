@@ -5,13 +5,18 @@ import ./materials { Material }
 import ./plant { Plant }
 import ./shredder
 
-// `contamination` is in tenths of a percent, or none while the bin is empty.
+// What the scanner made of a bale.
+pub data Verdict { contamination: Int, is_accepted: Bool }
+
+// `verdict` is on a bale that's still in the bin. `contamination` is in tenths of a percent, or
+// none while the bin is empty.
 pub data Gauge {
   bay: Bay,
   key wanted: Material,
   contamination: Int?,
   is_too_dirty: Bool,
   bales_shipped: Int,
+  verdict: Verdict?,
 }
 
 pub data Report { gauges: List<Gauge> = [], is_full: Bool = false }
@@ -36,10 +41,30 @@ fn gauge(plant: Plant, bay: Bay, wanted: Material) -> Gauge {
     contamination: if is_empty { none } else { grading.contamination(mix, wanted) },
     is_too_dirty: not is_empty and not grading.is_acceptable(mix, wanted),
     bales_shipped: plant.bales_shipped[Int(wanted)],
+    verdict: verdict_in(plant, bay),
+  }
+}
+
+fn verdict_in(plant: Plant, bay: Bay) -> Verdict? {
+  bale = try plant.stock.bales.first_where(
+    other => other.trip.bay == bay and other.trip.is_on_show(plant.time)
+  )
+  Verdict {
+    contamination: grading.contamination(bale.mix, bale.wanted),
+    is_accepted: bale.is_accepted(),
   }
 }
 
 pub fn Gauge.reading(self) -> Text {
-  tenths = @contamination else return "empty"
-  "{tenths / 10}.{tenths % 10}% other"
+  @contamination.map(tenths => "{percent(tenths)} other") else "empty"
 }
+
+pub fn Verdict.wording(self) -> Text {
+  if @is_accepted {
+    "Accepted at {percent(@contamination)}"
+  } else {
+    "Refused at {percent(@contamination)}"
+  }
+}
+
+fn percent(tenths: Int) -> Text { "{tenths / 10}.{tenths % 10}%" }

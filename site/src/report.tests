@@ -19,3 +19,19 @@ test "a bin of the wrong material is too dirty" {
   expect gauge.is_too_dirty and gauge.reading() == "100.0% other"
   expect Gauge { ..gauge, contamination: 49 }.reading() == "4.9% other"
 }
+
+test "a verdict is shown from when a bale is graded until it has left" {
+  var (plant, _) = report_after([:tin, :glass_bottle], 1.0)
+  while plant.stock.bales.is_empty() { plant.step() }
+  mix = plant.stock.bales[0].mix
+  plant.run_for(2.0)
+  expect Report.of(plant).gauges[0].verdict is none
+  plant.run_for(0.2)
+  expect Report.of(plant).gauges.map(gauge => gauge.verdict)
+    == [Verdict { contamination: 1000 * mix.glass / mix.total(), is_accepted: false }, none]
+  plant.run_for(2.0)
+  expect Report.of(plant).gauges[0].verdict is none
+}
+
+expect Verdict { contamination: 50, is_accepted: false }.wording() == "Refused at 5.0%"
+expect Verdict { contamination: 7, is_accepted: true }.wording() == "Accepted at 0.7%"

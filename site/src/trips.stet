@@ -90,4 +90,9 @@ pub fn Trip.grading(self, now: F64) -> F32 {
   progress(@pressed_at + press_seconds, @pressed_at + press_seconds + grade_seconds, now)
 }
 
+// Whether the bale has been graded, and hasn't yet left its bay.
+pub fn Trip.is_on_show(self, now: F64) -> Bool {
+  @grading(now) == 1 and now < @dropped_at + drop_seconds
+}
+
 fn progress(from: F64, to: F64, now: F64) -> F32 { saturate(F32((now - from) / (to - from))) }

@@ -20,5 +20,8 @@ pub view BinGauge(gauge: Gauge) {
     <span class="shipped" class.some={gauge.bales_shipped > 0}>
       {gauge.bales_shipped.with_noun("bale", "bales")}
     </span>
+    if gauge.verdict is some(verdict) {
+      <span class="verdict" class.refused={not verdict.is_accepted}>{verdict.wording()}</span>
+    }
   </div>
 }
