@@ -202,6 +202,31 @@ test "each shift keeps its machines, and clearing them can be undone" {
   expect tab.count(css(".handle")) == 2
 }
 
+test "a pause holds the plant still, and fast forward runs it three times as fast" {
+  set_time_limit(120s)
+  tab = open_tab("/")
+  tab.set_frame_rate(10)
+  tab.click("Tins")
+  tab.press("p")
+  wait(20s)
+  expect tab.texts(css(".gauge .reading"))[0] == "empty" and tab.count(css(".verdict")) == 0
+
+  // At the usual pace, the first verdict comes after six seconds or so.
+  tab.click("Fast forward")
+  expect becomes_true(2500ms, () => tab.count(css(".verdict")) == 1)
+}
+
+test "the keys add, turn, strengthen and take down a machine, as the help says" {
+  set_time_limit(120s)
+  tab = open_tab("/")
+  for key in ["3", "d", "d", "a", "w"] { tab.press(key) }
+  expect tab.is_visible("Rotor 6") and tab.value("Aim") == "-17" and tab.value("Power") == "53"
+  tab.press("x")
+  expect tab.count(css(".handle")) == 5
+  tab.click("Help")
+  expect tab.has_text(css("dialog"), "Take it down")
+}
+
 test "a browser with no GPU is told so" {
   tab = open_tab("/")
   wait(100ms)

@@ -11,12 +11,27 @@ import ./workshop
 // Figures that change more often than this are hard to read.
 const report_milliseconds = 250.0
 
+pub table Pace | label: Str     | speed: F64 {
+  paused       | "Pause"        | 0.0
+  slow         | "Slow motion"  | 0.25
+  usual        | "Usual pace"   | 1.0
+  fast         | "Fast forward" | 3.0
+}
+
+pub var pace = Pace.usual
+
 // This is none while the page is still finding out.
 pub var has_gpu: Bool? = none
 pub var report = Report {}
 var screen: HTMLCanvasElement? = none
 
 pub fn draw_on(canvas: HTMLCanvasElement) { @screen = canvas }
+
+pub fn set_pace(chosen: Pace) { @pace = chosen }
+
+pub fn toggle_pace(chosen: Pace) {
+  @pace = if @pace == chosen { :usual } else { chosen }
+}
 
 // A browser may take its GPU away, as after a long sleep. The plant is kept on the CPU, so it loses
 // nothing.
@@ -36,13 +51,13 @@ task run_plant {
   restart on workshop.shift
 
   var line = warmed_up(workshop.shift)
-  @report = Report.of(line)
+  (@report, @pace) = (Report.of(line), :usual)
   var last_frame = await Window.next_frame(), lag = 0.0, next_report = 0.0
   loop {
     now = await Window.next_frame()
 
     // A hidden tab gets no frames, so the gap is limited.
-    elapsed = min((now - last_frame) / 1000.0, 0.1)
+    elapsed = min((now - last_frame) / 1000.0, 0.1) * @pace.speed
     last_frame = now
     line.install(workshop.layout.machines)
     lag -= elapsed

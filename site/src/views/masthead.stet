@@ -1,11 +1,15 @@
-// The bar above the picture, where a visitor picks a shift.
+// The bar above the picture, where a visitor picks a shift and a pace.
 import icons { Icon }
 import widgets/tabs
 import ../grading { limit_percent }
+import ../running { Pace }
 import ../shifts { Shift }
 import ../workshop
+import ./keys { Help }
 
 pub view Masthead() {
+  var shows_help = false
+
   <header class="masthead">
     <h1>"Sorting the Shreds"</h1>
     <tabs.Tabs
@@ -22,7 +26,18 @@ pub view Masthead() {
         }
       }
     </tabs.Tabs>
+    <div class="row">
+      <Paces/>
+      <button class="ghost icon" aria-label="Help" data-tip="Help" on.click={@shows_help = true}>
+        <Icon name={icons.circle_question_mark}/>
+      </button>
+    </div>
   </header>
+  if @shows_help { <Help on.close={@shows_help = false}/> }
+  <Brief/>
+}
+
+view Brief() {
   <p class="brief">
     {workshop.shift.job().brief}
     <span>
@@ -33,4 +48,24 @@ pub view Masthead() {
       }
     </span>
   </p>
+}
+
+view Paces() {
+  <div class="segmented" role="group" aria-label="Pace">
+    for pace in Pace.all {
+      <button
+        aria-label={pace.label}
+        data-tip={pace.label}
+        aria-pressed={running.pace == pace}
+        on.click={running.set_pace(pace)}
+      >
+        match pace {
+          :paused => <Icon name={icons.pause}/>
+          :slow => <Icon name={icons.snail}/>
+          :usual => <Icon name={icons.play}/>
+          :fast => <Icon name={icons.fast_forward}/>
+        }
+      </button>
+    }
+  </div>
 }
