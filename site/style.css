@@ -82,3 +82,7 @@ canvas { display: block; width: 100%; height: 100%; border-radius: 10px; }
 .brief { margin: 0; padding: 0.35rem 1rem 0.5rem; }
 .brief span { color: var(--muted-foreground); }
 .toasts { --toasts-inset: 6rem 1rem auto auto; }
+
+dialog.scales { width: min(58rem, 94vw); max-width: none; }
+dialog.scales::backdrop { backdrop-filter: none; }
+.scales b { color: var(--material); }

@@ -227,6 +227,21 @@ test "the keys add, turn, strengthen and take down a machine, as the help says" 
   expect tab.has_text(css("dialog"), "Take it down")
 }
 
+test "the scales account for every gram" {
+  set_time_limit(120s)
+  tab = open_tab("/")
+  tab.click("Scales")
+  cells = tab.texts(css(".scales td"))
+  expect cells.size == 35
+  (frame, last) = (tab.bounding_box(css("dialog")), tab.bounding_boxes(css(".scales td"))[34])
+  expect last.x + last.width < frame.x + frame.width
+  for index, row in cells.chunks(7) {
+    grams = row[1..].filter_map(cell => cell.replace(",", "").to_int())
+    expect row[0] == Material.all[index].label and grams.size == 6
+    expect grams[0] > 1000 and grams[0] == grams[1..].sum()
+  }
+}
+
 test "a browser with no GPU is told so" {
   tab = open_tab("/")
   wait(100ms)

@@ -1,6 +1,7 @@
 // The figures that the page shows beside the picture.
 import ./grading
 import ./hall { Bay }
+import ./ledger
 import ./materials { Material }
 import ./plant { Plant }
 import ./shredder
@@ -19,11 +20,12 @@ pub data Gauge {
   verdict: Verdict?,
 }
 
-pub data Report { gauges: List<Gauge> = [], is_full: Bool = false }
+pub data Report { gauges: List<Gauge> = [], ledger: List<ledger.Entry> = [], is_full: Bool = false }
 
 pub fn Report.of(plant: Plant) -> Report {
   Report {
     gauges: plant.order.bins().map(((bay, wanted)) => gauge(plant, bay, wanted)),
+    ledger: Material.all.map(material => ledger.entry(plant.stock, material)),
     is_full: plant.stock.scraps.size > shredder.most_scraps * 9 / 10,
   }
 }

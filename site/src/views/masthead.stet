@@ -6,8 +6,10 @@ import ../running { Pace }
 import ../shifts { Shift }
 import ../workshop
 import ./keys { Help }
+import ./scales { Scales }
 
 pub view Masthead() {
+  var shows_scales = false
   var shows_help = false
 
   <header class="masthead">
@@ -28,11 +30,20 @@ pub view Masthead() {
     </tabs.Tabs>
     <div class="row">
       <Paces/>
+      <button
+        class="ghost icon"
+        aria-label="Scales"
+        data-tip="Where every gram is"
+        on.click={@shows_scales = true}
+      >
+        <Icon name={icons.scale}/>
+      </button>
       <button class="ghost icon" aria-label="Help" data-tip="Help" on.click={@shows_help = true}>
         <Icon name={icons.circle_question_mark}/>
       </button>
     </div>
   </header>
+  if @shows_scales { <Scales on.close={@shows_scales = false}/> }
   if @shows_help { <Help on.close={@shows_help = false}/> }
   <Brief/>
 }
