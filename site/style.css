@@ -81,8 +81,17 @@ canvas { display: block; width: 100%; height: 100%; border-radius: 10px; }
 .done { display: inline-flex; color: #8df0b0; }
 .brief { margin: 0; padding: 0.35rem 1rem 0.5rem; }
 .brief span { color: var(--muted-foreground); }
-.toasts { --toasts-inset: 6rem 1rem auto auto; }
+.toasts { --toasts-inset: auto 1rem 4rem auto; }
 
 dialog.scales { width: min(58rem, 94vw); max-width: none; }
 dialog.scales::backdrop { backdrop-filter: none; }
 .scales b { color: var(--material); }
+
+.specimen {
+  position: absolute; top: 3%; right: 10.5%; width: 14em; padding: 0.6em 0.8em; border-radius: 0.6em;
+  background: #05070cc0; font-size: max(11px, 1.8 * var(--unit)); line-height: 1.3; pointer-events: none;
+}
+.specimen p { margin: 0 0 0.3em; }
+.specimen b { color: var(--material); }
+.specimen label { display: flex; justify-content: space-between; align-items: center; font: inherit; color: var(--muted-foreground); }
+.specimen meter { width: 6em; }

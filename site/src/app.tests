@@ -1,8 +1,11 @@
 import test_tabs { BrowserTab, TestColor, becomes_true, css, open_tab, wait }
-import ./looking { color_at, colors_along, develop, drag_to, is_at, material_seen, open_hall }
+import ./looking {
+  click_at, color_at, colors_along, develop, drag_to, is_at, material_seen, open_hall,
+}
 import ./machines { Kind }
 import ./materials { Material }
 import ./plant { Plant }
+import ./running
 import ./shifts { Shift }
 
 with test_tabs
@@ -19,7 +22,7 @@ test "the conveyor carries scraps of every color" {
 test "each material flies to its own bin in an arc of its own color" {
   set_time_limit(120s)
   tab = open_hall()
-  develop(tab, 1s)
+  develop(tab, 2s)
   for bay, material in Material.all {
     left = 20.0 + 31.2 * F64(bay)
     seen = colors_along(tab, (left, 64.0), (left + 27.0, 64.0), 55)
@@ -104,7 +107,7 @@ test "each gauge stands under its own bin" {
 test "the gauges read what's in the bins" {
   set_time_limit(120s)
   job = Shift.open_day.job()
-  var twin = Plant(job.order, 1)
+  var twin = Plant(job.order, running.seed)
   twin.install(job.solution)
   twin.run_for(30.0)
 
@@ -240,6 +243,37 @@ test "the scales account for every gram" {
     expect row[0] == Material.all[index].label and grams.size == 6
     expect grams[0] > 1000 and grams[0] == grams[1..].sum()
   }
+}
+
+test "a scrap that's clicked gets a ring and a card" {
+  set_time_limit(120s)
+  tab = open_hall()
+  tab.click("Letters")
+  tab.click("Show me a way")
+  wait(3s)
+  tab.click("Pause")
+  click_at(tab, 92.0, 60.0)
+  develop(tab)
+  expect tab.texts(css(".specimen b"))[0].ends_with(" g glass shard")
+  ring = [58.0, 60.0, 62.0].flat_map(y => colors_along(tab, (84.0, y), (100.0, y), 60))
+  expect ring.any(color => min(color.r, min(color.g, color.b)) > 220)
+
+  click_at(tab, 160.0, 55.0)
+  wait(200ms)
+  expect tab.count(css(".specimen")) == 0
+}
+
+test "clumps flash where they break" {
+  set_time_limit(120s)
+  tab = open_hall()
+  tab.click("Clumps")
+  tab.click("Show me a way")
+  wait(1s)
+  develop(tab)
+
+  // No scrap is white, but the sparks at the divider's foot are.
+  glow = colors_along(tab, (73.5, 26.0), (72.5, 30.0), 8)
+  expect glow.any(color => color.r > 250 and color.g > 250 and color.b > 230)
 }
 
 test "a browser with no GPU is told so" {

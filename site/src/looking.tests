@@ -40,6 +40,13 @@ pub fn color_at(tab: BrowserTab, x: F64, y: F64) -> TestColor {
   colors_along(tab, (x, y), (x, y), 1)[0]
 }
 
+pub fn click_at(tab: BrowserTab, x: F64, y: F64) {
+  unit = tab.bounding_box(css("canvas")).width / 192.0
+  tab.point_at(css("canvas"), x * unit, y * unit)
+  tab.pointer_down()
+  tab.pointer_up()
+}
+
 // Presses the pointer on a target, and lets go at a place in the hall.
 pub fn drag_to(tab: BrowserTab, target: Str, x: F64, y: F64) {
   unit = tab.bounding_box(css("canvas")).width / 192.0

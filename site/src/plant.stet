@@ -6,6 +6,7 @@ import ./grading
 import ./hall { Bay }
 import ./machines { Machine }
 import ./materials { Material }
+import ./scraps { Scrap }
 import ./shredder { Goods, Shredder }
 import ./stock { Bale, Stock }
 import ./surfaces { Surface }
@@ -15,6 +16,7 @@ pub const step_seconds = 1.0 / 60.0
 
 // A blow on something hard has to be this fast to break a scrap.
 const breaking_speed = 10
+const picking_distance = 8
 const stack_height = 12
 pub const spark_seconds = 0.35
 
@@ -34,7 +36,7 @@ pub data Order { goods: List<Goods>, clumping: F64, bays: [Material?; 5] }
 pub data Spark { at: Vec2, struck_at: F64 }
 
 // `stack` is a record of the last few bales that were shipped, newest first. `bales_shipped` counts
-// them all, for each material.
+// them all, for each material. `followed` is the index of a scrap that the visitor has picked.
 pub type Plant {
   pub readonly order: Order,
   pub readonly stock: Stock,
@@ -44,6 +46,7 @@ pub type Plant {
   pub readonly stack: List<Bale> = [],
   pub readonly bales_shipped: [Int; 5] = [0; 5],
   pub readonly course: Course,
+  followed: Size? = none,
 }
 
 pub fn Plant.new(order: Order, seed: Int) -> Plant {
@@ -91,6 +94,18 @@ pub fn Plant.fullness(self, wanted: Material) -> F32 {
   F32(@stock.bin(wanted).total()) / F32(bale_grams(wanted))
 }
 
+// Follows the scrap that's nearest to a place until it lands in a bin, or none if none is near.
+pub fn Plant.follow(edit self, place: Vec2) {
+  var nearest: F32 = picking_distance
+  @followed = none
+  for index, scrap in @stock.scraps {
+    distance = (scrap.body.at - place).length()
+    if distance < nearest { (@followed, nearest) = (index, distance) }
+  }
+}
+
+pub fn Plant.followed_scrap(self) -> Scrap? { @stock.scraps[try @followed] }
+
 fn Plant.move_scrap(edit self, index: Size) {
   var body = copy @stock.scraps[index].body
   blow = @course.fly(edit body, @stock.scraps[index].properties(), F32(step_seconds))
@@ -99,7 +114,17 @@ fn Plant.move_scrap(edit self, index: Size) {
     @sparks.push(Spark { at: body.at, struck_at: @time })
   }
 
-  if @bin_that_catches(body.at) is some(wanted) { @stock.collect(index, wanted) }
+  if @bin_that_catches(body.at) is some(wanted) { @collect(index, wanted) }
+}
+
+// The last scrap takes this one's place in the list, so `followed` may have to go with it.
+fn Plant.collect(edit self, index: Size, wanted: Material) {
+  @stock.collect(index, wanted)
+  if @followed == index {
+    @followed = none
+  } else if @followed == @stock.scraps.size {
+    @followed = index
+  }
 }
 
 // A fragment leaves a little to one side, and spins the other way.

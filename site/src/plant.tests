@@ -38,3 +38,20 @@ test "clumps come apart on a divider, and not in the open air" {
   expect open.sparks.is_empty() and struck.sparks.size > 5
   expect struck.stock.scraps.size > open.stock.scraps.size + 30
 }
+
+test "a followed scrap stays the same one while others leave, until it lands" {
+  var plant = run([:tin, :glass_bottle], :steel, 6.0)
+  plant.follow(vec2(150, 20))
+  expect plant.followed_scrap() is none
+
+  plant.follow(hall.shredder)
+  picked = plant.followed_scrap() else panic("there are scraps under the shredder")
+  var last = picked
+  while plant.followed_scrap() is some(scrap) {
+    expect scrap.piece == picked.piece and scrap.body.perch == picked.body.perch
+    last = scrap
+    plant.step()
+  }
+
+  expect hall.bay_at(last.body.at) == 2
+}

@@ -2,11 +2,16 @@
 import browser
 import gpu
 import graphics
+import shading { Vec2 }
 import ./picture/scene
 import ./plant { Plant, step_seconds }
 import ./report { Report }
+import ./scraps { Scrap }
 import ./shifts { Shift }
 import ./workshop
+
+// Every visit begins with the same deliveries.
+pub const seed = 5
 
 // Figures that change more often than this are hard to read.
 const report_milliseconds = 250.0
@@ -23,9 +28,13 @@ pub var pace = Pace.usual
 // This is none while the page is still finding out.
 pub var has_gpu: Bool? = none
 pub var report = Report {}
+var picked_at: Vec2? = none
+pub var specimen: Scrap? = none
 var screen: HTMLCanvasElement? = none
 
 pub fn draw_on(canvas: HTMLCanvasElement) { @screen = canvas }
+
+pub fn pick(place: Vec2?) { @picked_at = place }
 
 pub fn set_pace(chosen: Pace) { @pace = chosen }
 
@@ -51,7 +60,7 @@ task run_plant {
   restart on workshop.shift
 
   var line = warmed_up(workshop.shift)
-  (@report, @pace) = (Report.of(line), :usual)
+  (@report, @pace, @specimen) = (Report.of(line), :usual, none)
   var last_frame = await Window.next_frame(), lag = 0.0, next_report = 0.0
   loop {
     now = await Window.next_frame()
@@ -60,6 +69,11 @@ task run_plant {
     elapsed = min((now - last_frame) / 1000.0, 0.1) * @pace.speed
     last_frame = now
     line.install(workshop.layout.machines)
+    if @picked_at.take() is some(place) {
+      line.follow(place)
+      @specimen = line.followed_scrap()
+    }
+
     lag -= elapsed
     while lag < 0.0 {
       line.step()
@@ -68,6 +82,7 @@ task run_plant {
 
     if now >= next_report {
       publish(Report.of(line))
+      if line.followed_scrap() is some(scrap) { @specimen = scrap }
       next_report = now + report_milliseconds
     }
 
@@ -81,7 +96,7 @@ task run_plant {
 // A shift begins with its line already running. When the page opens, it has been running for long
 // enough to have shipped some bales, which takes a moment to work out.
 fn warmed_up(shift: Shift) -> Plant {
-  var line = Plant(shift.job().order, 1)
+  var line = Plant(shift.job().order, seed)
   line.install(workshop.layout.machines)
   line.run_for(if @report.gauges.is_empty() { 30.0 } else { 4.0 })
   line

@@ -3,14 +3,14 @@ import ./body { Body, Properties }
 import ./materials { Material, Mix }
 
 // `thickness` is in millimeters, and counts the layers of a shape that's folded over itself.
-pub table Shape | label: Str | thickness: F32 {
-  foil          | "foil"     | 0.2
-  strip         | "strip"    | 0.3
-  wad           | "wad"      | 0.45
-  curl          | "curl"     | 0.6
-  flake         | "flake"    | 0.8
-  cap           | "cap"      | 1.05
-  shard         | "shard"    | 3.0
+pub table Shape | thickness: F32 {
+  foil          | 0.2
+  strip         | 0.3
+  wad           | 0.45
+  curl          | 0.6
+  flake         | 0.8
+  cap           | 1.05
+  shard         | 3.0
 }
 
 // Brittle pieces that are lighter than this survive a blow.

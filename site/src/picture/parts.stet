@@ -9,6 +9,7 @@ pub type Pattern =
   | flat
   | beveled
   | half    // Only the side toward its aim.
+  | ring    // Only a line round the edge.
   | hazard  // Diagonal stripes of the color and of black.
   | tread   // A belt round the edge, which has moved `phase` units clockwise.
   | spokes  // A wheel that has turned by `phase` radians, as the next two have.
@@ -93,7 +94,7 @@ pub fn Part.color_at(self, point: Vec2, pixel_size: F32) -> Rgba {
   match @pattern {
     :glow => (@color * saturate(-distance / @rounding).powi(3)).with_alpha(0)
     :pane => (@color * (@sheen(at) + exp(distance * 1.5))).with_alpha(0.3) * inside
-    :flat => @color.opaque() * inside
+    :flat | :ring => @color.opaque() * inside
     else => (@color * (@marking(at, distance) * @bevel(at, distance))).opaque() * inside
   }
 }
@@ -101,6 +102,7 @@ pub fn Part.color_at(self, point: Vec2, pixel_size: F32) -> Rgba {
 fn Part.distance_to(self, at: Vec2) -> F32 {
   distance = box_distance(at, @half, @rounding)
   match @pattern {
+    :ring => abs(distance) - 0.2
     :half => max(distance, -at.x)
     :teeth => distance + fract((at.y.atan2(at.x) - @phase) * 9 / tau) * 0.3 * @rounding
     else => distance

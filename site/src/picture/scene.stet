@@ -9,8 +9,10 @@ import ./backdrop
 import ./bales
 import ./fixtures
 import ./forces
+import ./gallery
 import ./goods
 import ./hardware
+import ./marks
 import ./mosaics { Mosaic }
 import ./parts { Part }
 import ./shreds
@@ -32,16 +34,15 @@ pub fn draw(canvas: HTMLCanvasElement, plant: Plant, lag: F32, elapsed: F32) {
   arcs = trails.render(edit frame, camera, plant.stock.scraps, lag, elapsed)
   frame.render_to_screen(black, (edit pass) => {
     pass.camera = camera
-    pass.fill(
-      pixel => backdrop.color_at(pixel.position_2d(), time, shot.pixel_size)
-        + trails.light_at(arcs, pixel.uv)
-    )
+    pass.fill(pixel => backdrop.color_at(pixel.position_2d(), time, shot.pixel_size))
+    shot.draw_parts(edit pass, gallery.parts_at(time))
+    pass.fill_with_alpha(:add, pixel => trails.light_at(arcs, pixel.uv).opaque())
     shot.draw_parts(edit pass, fixtures.behind(plant.order, time))
     shot.draw_parts(edit pass, plant.shredder.arrivals.flat_map(goods.parts_of))
     shot.draw_machines(edit pass, plant)
     shot.draw_scraps(edit pass, plant)
     shot.draw_bales(edit pass, plant)
-    shot.draw_parts(edit pass, fixtures.in_front(plant.order, time))
+    shot.draw_parts(edit pass, fixtures.in_front(plant.order, time) + marks.parts_of(plant, lag))
   })
 }
 

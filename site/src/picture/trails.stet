@@ -6,7 +6,7 @@ import ../hall
 import ../scraps { Scrap }
 import ./paint
 
-const fade_seconds = 0.9
+const fade_seconds = 1.3
 const half_width = 0.28
 
 data Streak { from: Vec2, to: Vec2, color: Rgb }

@@ -27,7 +27,7 @@ pub view Bench() {
         if workshop.layout.machines.is_empty() {
           "Drag a machine from this tray into the hall."
         } else {
-          "Drag a machine to move it, and its knob to aim it."
+          "Drag a machine to move it, and its knob to aim it. Click a scrap to follow it."
         }
       </p>
     }

@@ -3,7 +3,8 @@ import browser
 import ../running
 import ../workshop
 import ./gauges { BinGauge }
-import ./handles { Handles }
+import ./handles { Handles, place_of }
+import ./specimen { Specimen }
 
 pub view Stage() {
   <div class="stage">
@@ -12,8 +13,10 @@ pub view Stage() {
       aria-label="Shredded waste falls from a conveyor, past the machines, toward a row of bins."
       on.mount={running.draw_on(element)}
       on.pointerdown={workshop.choose(none)}
+      on.pointerup={running.pick(place_of(event))}
     ></canvas>
     <Handles/>
+    if running.specimen is some(scrap) { <Specimen scrap={scrap}/> }
     for gauge in running.report.gauges { <BinGauge gauge={gauge}/> }
     if running.has_gpu == false {
       <p class="notice">"This page needs a browser with WebGPU."</p>
