@@ -8,9 +8,17 @@ import ./views/masthead { Masthead }
 import ./views/stage { Stage }
 
 view Page() {
+  // Where the hall has to scroll, it starts at the end of the conveyor.
+  task show_the_stream {
+    await next_draw()
+    Window.scroll("window", 170, 0)
+  }
+
   <main on.keydown={keys.press(event)}>
     <Masthead/>
-    <tabs.Panel id="shifts" class="window"><Stage/></tabs.Panel>
+    <tabs.Panel id="shifts" class="panel">
+      <div id="window" class="window"><Stage/></div>
+    </tabs.Panel>
     <Bench/>
     <tooltips.Tooltips/>
     <toasts.ToastList/>

@@ -276,6 +276,31 @@ test "clumps flash where they break" {
   expect glow.any(color => color.r > 250 and color.g > 250 and color.b > 230)
 }
 
+test "on a phone, the controls fit and the machines are in sight" {
+  set_time_limit(120s)
+  tab = open_hall()
+  (width, height) = each((390, 800), (844, 390))
+  tab.resize(width, height)
+  tab.reload()
+  tab.click("Magnet 2")
+  for target in ["Add divider", "Help", "Power", "Show me a way", "Rotor 1", "Air jet 3"] {
+    box = tab.bounding_box(target)
+    expect box.x >= 0.0 and box.x + box.width <= F64(width) and box.y + box.height <= F64(height)
+  }
+
+  expect tab.bounding_box(css("canvas")).height > 280.0
+}
+
+test "the plant goes on where it was when the GPU comes back" {
+  set_time_limit(120s)
+  tab = open_hall()
+  tab.lose_gpu(missing_for: 1s)
+  wait(3s)
+  develop(tab)
+  expect tab.texts(css(".gauge .shipped")).all(shipped => shipped == "1 bale")
+  expect material_seen(color_at(tab, 96.0, 82.4)) == :glass
+}
+
 test "a browser with no GPU is told so" {
   tab = open_tab("/")
   wait(100ms)

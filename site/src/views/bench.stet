@@ -57,7 +57,10 @@ view Spare(kind: Kind) {
 
   fn carry(event: PointerEvent) {
     place = handles.place_of(event) else return
-    if not @is_carrying and place.y < hall.size.y { @is_carrying = workshop.add(kind) }
+    if not @is_carrying and place.x < hall.size.x and place.y < hall.size.y {
+      @is_carrying = workshop.add(kind)
+    }
+
     if @is_carrying { workshop.move_chosen(place) }
   }
 
