@@ -1,7 +1,8 @@
 // The colored arcs. Each flying scrap draws a thin line of light, which slowly fades.
 import gpu
 import graphics { Frame, Sampler, Texture }
-import shading { Camera2d, Quad, Rgb, Vec2, abs, exp, smoothstep }
+import math { tau }
+import shading { Camera2d, Quad, Rgb, Vec2, abs, direction, exp, smoothstep }
 import ../hall
 import ../scraps { Scrap }
 import ./paint
@@ -61,9 +62,17 @@ fn Streak.quad(self) -> Quad {
 
 // The trails' light, with a haze round it. Where many cross, it levels off and keeps its hue.
 pub fn light_at(trails: Texture, uv: Vec2) -> Rgb {
-  blur = (F32(trails.width) / hall.size.x).log2()
-  haze = trails.sample(uv, max(blur + 1, 0)).rgb() * 0.35
-    + trails.sample(uv, max(blur + 2.5, 0)).rgb() * 0.45
-  light = trails.sample(uv).rgb() + haze
+  light = trails.sample(uv).rgb() + haze_at(trails, uv) * 0.75
   light * (0.75 / (0.75 + max(light.r, max(light.g, light.b))))
+}
+
+// One sample of a coarse mipmap would show its squares, so this averages a ring of finer ones.
+fn haze_at(trails: Texture, uv: Vec2) -> Rgb {
+  level = max((F32(trails.width) / hall.size.x).log2() + 1.2, 0)
+  var sum = trails.sample(uv, level).rgb() * 3
+  for k in 0..7 {
+    sum += trails.sample(uv + direction(F32(k) * tau / 7) * 2.6 / hall.size, level).rgb()
+  }
+
+  sum / 10
 }
