@@ -1,3 +1,5 @@
+import ./machines { Kind }
+
 const heavy = Properties { sail: 0.1 }
 const light = Properties { sail: 4 }
 const belts = Course([hall.conveyor, hall.return_belt], [])
@@ -78,4 +80,28 @@ test "a rotor flings only what conducts, in the direction of its aim" {
 test "more power has more effect" {
   jet = Machine { kind: :jet, at: vec2(90, 35), power: 30 }
   expect shift_by(Machine { ..jet, power: 60 }, light).x > 1.3 * shift_by(jet, light).x > 0
+}
+
+// Any machine that a visitor could put up near the stream.
+data Placing { kind: Kind, x: u8, y: u8, turn: u8, power: u8 }
+type Placings = List<Placing> where it.size <= 16
+
+test "no arrangement of machines throws a scrap out of the hall" (
+  placings: Placings,
+  is_light: Bool,
+) {
+  machines = placings.map(placing => Machine {
+    kind: placing.kind,
+    at: vec2(F32(placing.x % 80) + 22, F32(placing.y % 59) + 5),
+    degrees: Int(placing.turn) * 3 / 2,
+    power: 100 - Int(placing.power % 91),
+  })
+
+  course = Course([hall.conveyor, hall.return_belt], machines)
+  properties = Properties { sail: if is_light { 4.2 } else { 0.1 }, magnetism: 1, conductivity: 1 }
+  var body = Body { at: hall.shredder }
+  for _ in 0..12 * 60 {
+    _ = course.fly(edit body, properties, 1.0 / 60.0)
+    expect 2 < body.at.x <= hall.right_wall and hall.ceiling <= body.at.y < 94
+  }
 }

@@ -107,14 +107,28 @@ pub fn Plant.follow(edit self, place: Vec2) {
 pub fn Plant.followed_scrap(self) -> Scrap? { @stock.scraps[try @followed] }
 
 fn Plant.move_scrap(edit self, index: Size) {
-  var body = copy @stock.scraps[index].body
-  blow = @course.fly(edit body, @stock.scraps[index].properties(), F32(step_seconds))
+  (body, blow) = next_body(@course, @stock.scraps[index])
   @stock.move(index, body)
   if blow > breaking_speed and @stock.break_up(index, flung_from(body)) {
     @sparks.push(Spark { at: body.at, struck_at: @time })
   }
 
   if @bin_that_catches(body.at) is some(wanted) { @collect(index, wanted) }
+}
+
+// Where a scrap is one step from now, and the hardest blow that it takes on the way.
+fn next_body(course: Course, scrap: Scrap) -> (Body, F32) {
+  var body = scrap.body
+  blow = course.fly(edit body, scrap.properties(), F32(step_seconds))
+  (body, blow)
+}
+
+// No arrangement of machines can tell two scraps apart if they move alike and have the same
+// properties, whatever they're made of.
+pub proof fn machines_are_blind(course: Course, one: Scrap, other: Scrap) {
+  claim if identical(one.body, other.body) and identical(one.properties(), other.properties()) {
+    identical(next_body(course, one), next_body(course, other))
+  }
 }
 
 // The last scrap takes this one's place in the list, so `followed` may have to go with it.

@@ -114,7 +114,16 @@ pub fn Stock.press(edit self, wanted: Material, trip: Trip) {
 // Ends a bale's journey. An accepted one goes to its buyer, and any other back into the shredder.
 pub fn Stock.unload(edit self, index: Size) {
   require index < @bales.size
+  spec unloaded = old @bales[index]
   claim @delivered == old @delivered
+  claim every material: Material {
+    if unloaded.is_accepted() {
+      @shipped[Int(unloaded.wanted)].grams(material)
+        == (old @shipped)[Int(unloaded.wanted)].grams(material) + unloaded.mix.grams(material)
+    } else {
+      @hopper.grams(material) == old @hopper.grams(material) + unloaded.mix.grams(material)
+    }
+  }
 
   bale = @bales.swap_remove(index)
   if bale.is_accepted() { @shipped[Int(bale.wanted)].add(bale.mix) } else { @hopper.add(bale.mix) }
