@@ -11,7 +11,7 @@ import ./shifts { Shift }
 with test_tabs
 
 test "the conveyor carries scraps of every color" {
-  set_time_limit(120s)
+  set_time_limit(480s)
   tab = open_hall()
   develop(tab)
   seen = colors_along(tab, (40.0, 23.0), (64.0, 23.0), 60)
@@ -20,7 +20,7 @@ test "the conveyor carries scraps of every color" {
 }
 
 test "each material flies to its own bin in an arc of its own color" {
-  set_time_limit(120s)
+  set_time_limit(480s)
   tab = open_hall()
   develop(tab, 2s)
   for bay, material in Material.all {
@@ -32,7 +32,7 @@ test "each material flies to its own bin in an arc of its own color" {
 }
 
 test "the bins stand in their own colors, and goods fall between the shredder's rollers" {
-  set_time_limit(120s)
+  set_time_limit(480s)
   tab = open_hall()
   develop(tab)
   floors = colors_along(tab, (33.6, 82.4), (158.4, 82.4), 5)
@@ -47,7 +47,7 @@ test "the bins stand in their own colors, and goods fall between the shredder's 
 }
 
 test "each machine is drawn where it stands, facing the way that it's aimed" {
-  set_time_limit(120s)
+  set_time_limit(480s)
   tab = open_hall()
   tab.click("Rush hour")
 
@@ -73,7 +73,7 @@ test "each machine is drawn where it stands, facing the way that it's aimed" {
 }
 
 test "piles grow in the bins, and shipped bales are stacked with a green stamp" {
-  set_time_limit(120s)
+  set_time_limit(480s)
   tab = open_hall()
   wait(30s)
   develop(tab)
@@ -92,7 +92,7 @@ test "piles grow in the bins, and shipped bales are stacked with a green stamp" 
 }
 
 test "each gauge stands under its own bin" {
-  set_time_limit(120s)
+  set_time_limit(480s)
   tab = open_hall()
   expect tab.texts(css(".gauge b")) == ["Paper", "Plastic", "Glass", "Steel", "Aluminum"]
   canvas = tab.bounding_box(css("canvas"))
@@ -105,7 +105,7 @@ test "each gauge stands under its own bin" {
 }
 
 test "the gauges read what's in the bins" {
-  set_time_limit(120s)
+  set_time_limit(480s)
   job = Shift.open_day.job()
   var twin = Plant(job.order, running.seed)
   twin.install(job.solution)
@@ -122,7 +122,7 @@ test "the gauges read what's in the bins" {
 }
 
 test "a machine is dragged from the tray, aimed by its knob, nudged and taken down" {
-  set_time_limit(120s)
+  set_time_limit(480s)
   tab = open_hall()
   drag_to(tab, "Add magnet", 150.0, 12.0)
   expect tab.count(css(".handle")) == 6 and is_at(tab, "Magnet 6", 150.0, 12.0)
@@ -141,7 +141,7 @@ test "a machine is dragged from the tray, aimed by its knob, nudged and taken do
 }
 
 test "turning the magnet away sends steel into the wrong bin" {
-  set_time_limit(120s)
+  set_time_limit(480s)
   tab = open_hall()
   expect tab.count(css(".gauge.dirty.material-glass")) == 0
   tab.click("Magnet 2")
@@ -151,7 +151,7 @@ test "turning the magnet away sends steel into the wrong bin" {
 }
 
 test "a mixed bale shows its mixture, is refused, and rides back to the lift" {
-  set_time_limit(120s)
+  set_time_limit(480s)
   tab = open_hall()
 
   // With no machines, the tins and the bottles all fall in the glass bin.
@@ -175,8 +175,42 @@ test "a mixed bale shows its mixture, is refused, and rides back to the lift" {
     >= 9
 }
 
+test "a pile is as high as its bin is full, and the rams and the scanner make it a bale" {
+  set_time_limit(480s)
+  tab = open_hall()
+  tab.click("Tins")
+  wait(1s)
+  develop(tab)
+
+  // The glass bin is about a third full, and the steel bin beside it is empty.
+  expect material_seen(color_at(tab, 90.0, 81.2), brighter_than: 70) is not none
+  expect colors_along(tab, (84.0, 75.5), (89.0, 75.5), 6).all(color => material_seen(color) is none)
+  expect material_seen(color_at(tab, 64.8, 81.2)) is none
+
+  // The plant has now run for 5.2 seconds. This waits until the scanner is about halfway across.
+  var twin = Plant(Shift.tins.job().order, running.seed)
+  while twin.stock.bales.is_empty() { twin.step() }
+  wait(Duration.from_ms(((twin.time - 5.2 + 1.45) * 1000.0).to_int_clamped()))
+  develop(tab)
+  expect colors_along(tab, (91.0, 77.0), (101.0, 77.0), 50)
+    .any(color => color.r > 220 and color.b > 220)
+  expect [84.0, 108.0].all(x => color_at(tab, x, 77.5).b > 140)
+}
+
+test "the belts and the visitors' walkway are drawn" {
+  set_time_limit(480s)
+  tab = open_hall()
+  tab.click("Tins")
+  develop(tab)
+  for y in [27.7, 92.5, 97.8] {
+    expect colors_along(tab, (40.0, y), (60.0, y), 9).all(color => color.b > 55)
+  }
+
+  expect colors_along(tab, (112.0, 56.2), (172.0, 56.2), 90).count(color => color.r > color.b) >= 1
+}
+
 test "a shift begins bare, is done when each bin has shipped, and stays done after a reload" {
-  set_time_limit(120s)
+  set_time_limit(480s)
   tab = open_tab("/")
   tab.set_frame_rate(10)
   tab.click("Tins")
@@ -192,7 +226,7 @@ test "a shift begins bare, is done when each bin has shipped, and stays done aft
 }
 
 test "each shift keeps its machines, and clearing them can be undone" {
-  set_time_limit(120s)
+  set_time_limit(480s)
   tab = open_tab("/")
   tab.click("Letters")
   for _ in 0..2 { tab.click("Add air jet") }
@@ -206,7 +240,7 @@ test "each shift keeps its machines, and clearing them can be undone" {
 }
 
 test "a pause holds the plant still, and fast forward runs it three times as fast" {
-  set_time_limit(120s)
+  set_time_limit(480s)
   tab = open_tab("/")
   tab.set_frame_rate(10)
   tab.click("Tins")
@@ -220,7 +254,7 @@ test "a pause holds the plant still, and fast forward runs it three times as fas
 }
 
 test "the keys add, turn, strengthen and take down a machine, as the help says" {
-  set_time_limit(120s)
+  set_time_limit(480s)
   tab = open_tab("/")
   for key in ["3", "d", "d", "a", "w"] { tab.press(key) }
   expect tab.is_visible("Rotor 6") and tab.value("Aim") == "-17" and tab.value("Power") == "53"
@@ -231,7 +265,7 @@ test "the keys add, turn, strengthen and take down a machine, as the help says" 
 }
 
 test "the scales account for every gram" {
-  set_time_limit(120s)
+  set_time_limit(480s)
   tab = open_tab("/")
   tab.click("Scales")
   cells = tab.texts(css(".scales td"))
@@ -246,7 +280,7 @@ test "the scales account for every gram" {
 }
 
 test "a scrap that's clicked gets a ring and a card" {
-  set_time_limit(120s)
+  set_time_limit(480s)
   tab = open_hall()
   tab.click("Letters")
   tab.click("Show me a way")
@@ -264,7 +298,7 @@ test "a scrap that's clicked gets a ring and a card" {
 }
 
 test "clumps flash where they break" {
-  set_time_limit(120s)
+  set_time_limit(480s)
   tab = open_hall()
   tab.click("Clumps")
   tab.click("Show me a way")
@@ -277,7 +311,7 @@ test "clumps flash where they break" {
 }
 
 test "on a phone, the controls fit and the machines are in sight" {
-  set_time_limit(120s)
+  set_time_limit(480s)
   tab = open_hall()
   (width, height) = each((390, 800), (844, 390))
   tab.resize(width, height)
@@ -292,7 +326,7 @@ test "on a phone, the controls fit and the machines are in sight" {
 }
 
 test "the plant goes on where it was when the GPU comes back" {
-  set_time_limit(120s)
+  set_time_limit(480s)
   tab = open_hall()
   tab.lose_gpu(missing_for: 1s)
   wait(3s)

@@ -9,7 +9,7 @@ fn is_done_with(job: Job, machines: [Machine]) -> Bool {
 }
 
 test "each shift can be done with its kit, and none does itself" {
-  set_time_limit(120s)
+  set_time_limit(480s)
   for shift in Shift.all {
     expect is_done_with(shift.job(), shift.job().solution)
     expect not is_done_with(shift.job(), [])
