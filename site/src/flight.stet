@@ -21,9 +21,12 @@ pub fn Course.new(fixtures: [Surface], machines: [Machine]) -> Course {
 
 // Moves a body on by one short step, and returns the speed of the hardest blow that it took.
 pub fn Course.fly(self, edit body: Body, properties: Properties, seconds: F32) -> F32 {
+  claim not is_outside(body.at)
+
   body.angle = (body.angle + body.spin * seconds).floor_mod(6.2831855)
   if body.at.x < hall.left_wall {
     ride_lift(edit body, seconds)
+    keep_inside(edit body)
     return 0
   }
 
@@ -37,9 +40,13 @@ pub fn Course.fly(self, edit body: Body, properties: Properties, seconds: F32) -
   }
 
   body.at += body.velocity * seconds
+  keep_out_of_shaft(edit body)
   keep_inside(edit body)
   blow
 }
+
+// Past a wall, over the ceiling, or sunk into the return belt, whose top is at 92.2.
+pub spec fn is_outside(at: Vec2) -> Bool { at.x < 3 or at.x > 174 or at.y < 1 or at.y > 92.2 }
 
 fn Course.acceleration(self, body: Body, properties: Properties) -> Vec2 {
   var force = gravity, wind = Vec2.zero()
@@ -64,14 +71,28 @@ fn keep_inside(edit body: Body) {
     body.velocity *= vec2(-0.3, 1)
   }
 
-  if body.at.x < hall.left_wall and body.at.y < hall.lift_entry {
-    body.at = vec2(hall.left_wall, body.at.y)
+  if body.at.x < hall.lift_wall {
+    body.at = vec2(hall.lift_wall, body.at.y)
     body.velocity *= vec2(-0.3, 1)
   }
 
   if body.at.y < hall.ceiling {
     body.at = vec2(body.at.x, hall.ceiling)
     body.velocity *= vec2(1, -0.3)
+  }
+
+  // The lift pays no heed to surfaces, so this is what stops a scrap that dives into its mouth.
+  if body.at.y > hall.floor {
+    body.at = vec2(body.at.x, hall.floor)
+    body.velocity *= vec2(1, 0)
+  }
+}
+
+// The only way into the lift is by its mouth.
+fn keep_out_of_shaft(edit body: Body) {
+  if body.at.x < hall.left_wall and body.at.y < hall.lift_entry {
+    body.at = vec2(hall.left_wall, body.at.y)
+    body.velocity *= vec2(-0.3, 1)
   }
 }
 

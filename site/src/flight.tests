@@ -1,4 +1,5 @@
-import ./machines { Kind }
+import shading { direction }
+import ./placings { Placings, machines_of }
 
 const heavy = Properties { sail: 0.1 }
 const light = Properties { sail: 4 }
@@ -39,7 +40,7 @@ test "a scrap that misses the bins rides the lift back to the conveyor" {
   properties = each(heavy, light)
   for _ in 0..15 * 60 {
     _ = belts.fly(edit body, properties, 1.0 / 60.0)
-    expect 2 < body.at.x and 2 < body.at.y < 94
+    expect 2 < body.at.x and 2 < body.at.y <= 92.2
     if 40 < body.at.x and body.at.y < 24 { break }
   }
 
@@ -82,26 +83,35 @@ test "more power has more effect" {
   expect shift_by(Machine { ..jet, power: 60 }, light).x > 1.3 * shift_by(jet, light).x > 0
 }
 
-// Any machine that a visitor could put up near the stream.
-data Placing { kind: Kind, x: u8, y: u8, turn: u8, power: u8 }
-type Placings = List<Placing> where it.size <= 16
+// The return belt's top is at 92.2. No comparison holds for a place that isn't a number.
+fn is_in_hall(at: Vec2) -> Bool { 2 < at.x <= 174 and 1 <= at.y <= 92.2 }
 
-test "no arrangement of machines throws a scrap out of the hall" (
+test "no arrangement of machines and bins throws a scrap out of the hall" (
   placings: Placings,
+  has_bin: [Bool; 5],
   is_light: Bool,
 ) {
-  machines = placings.map(placing => Machine {
-    kind: placing.kind,
-    at: vec2(F32(placing.x % 80) + 22, F32(placing.y % 59) + 5),
-    degrees: Int(placing.turn) * 3 / 2,
-    power: 100 - Int(placing.power % 91),
-  })
+  var fixtures: List<Surface> = [hall.conveyor, hall.return_belt]
+  for bay in 0..5 {
+    if has_bin[bay] { fixtures.extend(hall.bin_sides(bay)) }
+  }
 
-  course = Course([hall.conveyor, hall.return_belt], machines)
+  course = Course(fixtures, machines_of(placings))
   properties = Properties { sail: if is_light { 4.2 } else { 0.1 }, magnetism: 1, conductivity: 1 }
   var body = Body { at: hall.shredder }
   for _ in 0..12 * 60 {
     _ = course.fly(edit body, properties, 1.0 / 60.0)
-    expect 2 < body.at.x <= hall.right_wall and hall.ceiling <= body.at.y < 94
+    expect is_in_hall(body.at)
   }
+}
+
+test "a scrap that's shot into the lift's mouth stays above the belt, and is lifted" {
+  velocity = direction(each(1.6, 2.2, 2.7, 3.1)) * each(60, 120)
+  var body = Body { at: vec2(18.01, each(84.5, 90.0)), velocity, perch: each(0.4, 2.2) }
+  for _ in 0..5 * 60 {
+    _ = belts.fly(edit body, heavy, 1.0 / 60.0)
+    expect is_in_hall(body.at)
+  }
+
+  expect body.at.x > hall.left_wall and body.at.y < 24
 }

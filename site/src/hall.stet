@@ -10,6 +10,10 @@ pub const left_wall: F32 = 18
 pub const right_wall: F32 = 174
 pub const ceiling: F32 = 1
 
+// The lift's far side, and the top of the return belt. No scrap gets past either.
+pub const lift_wall: F32 = 3.4
+pub const floor: F32 = return_belt.from.y - return_belt.radius
+
 pub const shredder = vec2(35, 14)
 
 pub const conveyor = Surface {

@@ -1,5 +1,6 @@
 import shading { vec2 }
 import ./materials { Mix }
+import ./shifts { Shift }
 
 // With no machines, heavy scraps fall into the middle bay.
 fn run(goods: List<Goods>, middle_bin: Material?, seconds: F64) -> Plant {
@@ -54,4 +55,21 @@ test "a followed scrap stays the same one while others leave, until it lands" {
   }
 
   expect hall.bay_at(last.body.at) == 2
+}
+
+test "no scrap sinks through the return belt at the mouth of the lift" {
+  var plant = Plant(Shift.clumps.job().order, 5)
+  plant.install([
+    Machine { kind: :divider, at: vec2(104, 42), degrees: 107, power: 16 },
+    Machine { kind: :divider, at: vec2(90, 45), degrees: -137, power: 100 },
+    Machine { kind: :divider, at: vec2(22, 19), degrees: -75, power: 24 },
+    Machine { kind: :magnet, at: vec2(80, 33), degrees: 100, power: 80 },
+    Machine { kind: :magnet, at: vec2(59, 52), degrees: -143, power: 100 },
+    Machine { kind: :jet, at: vec2(69, 40), degrees: 152, power: 86 },
+  ])
+
+  for _ in 0..10 * 60 {
+    plant.step()
+    expect plant.stock.scraps.count(scrap => not (scrap.body.at.y <= 92.2)) == 0
+  }
 }

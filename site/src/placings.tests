@@ -1,0 +1,17 @@
+// Generated arrangements of machines, for tests that have to hold whatever a visitor puts up.
+import shading { vec2 }
+import ./machines { Kind, Machine }
+
+// A machine is put near the stream, or in the right half of the hall if it `is_far`.
+pub data Placing { kind: Kind, x: u8, y: u8, is_far: Bool, turn: u8, power: u8 }
+
+pub type Placings = List<Placing> where it.size <= 16
+
+pub fn machines_of(placings: [Placing]) -> List<Machine> {
+  placings.map(placing => Machine {
+    kind: placing.kind,
+    at: vec2(F32(placing.x % 80) + (if placing.is_far { 91 } else { 22 }), F32(placing.y % 59) + 5),
+    degrees: Int(placing.turn) * 3 / 2,
+    power: 100 - Int(placing.power % 91),
+  })
+}
