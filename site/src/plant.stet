@@ -107,13 +107,16 @@ pub fn Plant.follow(edit self, place: Vec2) {
 pub fn Plant.followed_scrap(self) -> Scrap? { @stock.scraps[try @followed] }
 
 fn Plant.move_scrap(edit self, index: Size) {
+  from = @stock.scraps[index].body.at
   (body, blow) = next_body(@course, @stock.scraps[index])
   @stock.move(index, body)
-  if blow > breaking_speed and @stock.break_up(index, flung_from(body)) {
-    @sparks.push(Spark { at: body.at, struck_at: @time })
-  }
+  has_broken = blow > breaking_speed and @stock.break_up(index, flung_from(body))
+  if has_broken { @sparks.push(Spark { at: body.at, struck_at: @time }) }
 
-  if @bin_that_catches(body.at) is some(wanted) { @collect(index, wanted) }
+  // The fragment is caught now too, since its next step could take it through the floor.
+  wanted = @bin_that_catches(from, body.at) else return
+  if has_broken { @collect(@stock.scraps.size - 1, wanted) }
+  @collect(index, wanted)
 }
 
 // Where a scrap is one step from now, and the hardest blow that it takes on the way.
@@ -146,8 +149,9 @@ fn flung_from(body: Body) -> Body {
   Body { ..body, velocity: body.velocity + direction(body.angle) * 1.5, spin: 6 - body.spin }
 }
 
-// A scrap is caught when it reaches the top of a bin's pile.
-fn Plant.bin_that_catches(self, at: Vec2) -> Material? {
+// A scrap is caught when it reaches the top of a bin's pile, but not as it passes underneath.
+fn Plant.bin_that_catches(self, from: Vec2, at: Vec2) -> Material? {
+  if from.y > hall.bin_floor { return none }
   wanted = try @order.bays[try hall.bay_at(at)]
   if at.y > hall.bin_floor - 0.5 - @fullness(wanted) * hall.bale_size.y { wanted } else { none }
 }

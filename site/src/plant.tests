@@ -1,5 +1,6 @@
 import shading { vec2 }
 import ./materials { Mix }
+import ./scraps { Piece }
 import ./shifts { Shift }
 
 // With no machines, heavy scraps fall into the middle bay.
@@ -71,5 +72,54 @@ test "no scrap sinks through the return belt at the mouth of the lift" {
   for _ in 0..10 * 60 {
     plant.step()
     expect plant.stock.scraps.count(scrap => not (scrap.body.at.y <= 92.2)) == 0
+  }
+}
+
+const steel_curl = Piece { material: :steel, shape: :curl, grams: 9 }
+const label = Piece { material: :paper, shape: :strip, grams: 2 }
+const one_bin: [Material?; 5] = [none, none, :steel, none, none]
+
+// A plant that has one clump in it, and takes no deliveries.
+fn with_clump(bays: [Material?; 5], at: Vec2, velocity: Vec2) -> Plant {
+  var plant = Plant(Order { goods: [], clumping: 0.0, bays }, 1)
+  plant.stock.deliver(Mix { steel: 9, paper: 2 })
+  expect plant.stock.shred(Scrap { piece: steel_curl, stuck: label, body: Body { at, velocity } })
+  plant
+}
+
+test "a scrap that flies underneath a bin isn't put in it" {
+  // The bin's left side is at 81.8, and ends at 82.
+  var plant = with_clump(one_bin, vec2(80, 83), vec2(each(60, 90), 10))
+  plant.run_for(0.5)
+  expect plant.stock.scraps.size == 1 and plant.stock.bin(:steel) == Mix {}
+}
+
+test "both halves of a clump stay in the bin that it breaks in, however near the floor" {
+  for tenths in 0..60 {
+    var plant = with_clump(one_bin, vec2(108.5, 75 + F32(tenths) / 10), vec2(60, 100))
+    plant.run_for(0.5)
+    expect plant.stock.bin(:steel) == Mix { steel: 9, paper: 2 }
+  }
+}
+
+test "a scrap that's dropped over a bin lands in that one, and over a gap in none" {
+  bays: [Material?; 5] = [:glass, :aluminum, none, :paper, :plastic]
+  (x, lands_in) = each(
+    (F32(21), some(Material.glass)),
+    (46, :glass),
+    (49.2, none),
+    (52, :aluminum),
+    (77, :aluminum),
+    (96, none),
+    (115, :paper),
+    (139, :paper),
+    (146, :plastic),
+    (171, :plastic),
+  )
+
+  var plant = with_clump(bays, vec2(x, 60), vec2(0, each(0, 120)))
+  plant.run_for(1.5)
+  for wanted in Material.all {
+    expect plant.stock.bin(wanted).total() == if wanted == lands_in { 11 } else { 0 }
   }
 }
