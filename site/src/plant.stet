@@ -5,7 +5,7 @@ import ./flight { Course }
 import ./grading
 import ./hall { Bay }
 import ./machines { Machine }
-import ./materials { Material }
+import ./materials { Material, Mix }
 import ./scraps { Scrap }
 import ./shredder { Goods, Shredder }
 import ./stock { Bale, Stock }
@@ -48,14 +48,23 @@ pub type Plant {
   pub readonly course: Course,
   followed: Size? = none,
 }
+  // The stock answers for all the goods that have ever fallen in, so it can't be swapped for
+  // another.
+  claim every material: Material {
+    @stock.delivered.grams(material) == @shredder.swallowed(material)
+  }
 
 pub fn Plant.new(order: Order, seed: Int) -> Plant {
+  claim result.stock.delivered == Mix {}
+
   shredder = Shredder(order.goods, order.clumping, seed)
   Plant { order, stock: Stock(), shredder, course: Course(order.fixtures(), []) }
 }
 
 // Replaces all of the machines.
 pub fn Plant.install(edit self, machines: [Machine]) {
+  claim identical(self, Plant { ..old self, course: Course((old @order).fixtures(), machines) })
+
   @course = Course(@order.fixtures(), machines)
 }
 
@@ -75,6 +84,12 @@ pub fn Order.bins(self) -> List<(Bay, Material)> {
 }
 
 pub fn Plant.step(edit self) {
+  // The plant gains the goods that reach the rollers, and otherwise holds just what it did.
+  claim every material: Material {
+    @stock.delivered.grams(material)
+      == old @stock.delivered.grams(material) + old @shredder.landing(material, F32(step_seconds))
+  }
+
   @time += step_seconds
   @sparks.retain(spark => @time - spark.struck_at < spark_seconds)
   @shredder.step(edit @stock, F32(step_seconds))
@@ -86,6 +101,8 @@ pub fn Plant.step(edit self) {
 }
 
 pub fn Plant.run_for(edit self, seconds: F64) {
+  claim @stock.delivered.holds(old @stock.delivered)
+
   for _ in 0..(seconds / step_seconds).round().to_int_clamped() { @step() }
 }
 
@@ -96,6 +113,8 @@ pub fn Plant.fullness(self, wanted: Material) -> F32 {
 
 // Follows the scrap that's nearest to a place until it lands in a bin, or none if none is near.
 pub fn Plant.follow(edit self, place: Vec2) {
+  claim identical(self, Plant { ..old self, followed: @followed })
+
   var nearest: F32 = picking_distance
   @followed = none
   for index, scrap in @stock.scraps {

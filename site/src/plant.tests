@@ -1,5 +1,4 @@
 import shading { vec2 }
-import ./materials { Mix }
 import ./scraps { Piece }
 import ./shifts { Shift }
 

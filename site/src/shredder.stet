@@ -19,6 +19,12 @@ pub table Goods  | material: Material | grams: Size {
 // Goods that are falling toward the rollers. They count as delivered once they get there.
 pub data Arrival { goods: Goods, progress: F32 = 0, tilt: F32 }
 
+fn Arrival.has_landed(self) -> Bool { @progress >= 1 }
+
+pub spec fn Goods.grams_of(self, material: Material) -> Int {
+  if @material == material { @grams } else { 0 }
+}
+
 // The pieces that the rollers make, at their usual weights.
 const cuts = [
   Piece { material: :paper, shape: :strip, grams: 3 },
@@ -36,20 +42,48 @@ pub const most_scraps = 2200
 const enough_grams = 2000
 const fall_seconds = 0.8
 
-// `clumping` is the chance that a scrap comes out stuck to a piece of something else.
+// `clumping` is the chance that a scrap comes out stuck to a piece of something else. `dropped`
+// lists all the goods that have ever been dropped in, for proofs alone.
 pub type Shredder {
   goods: List<Goods>,
   clumping: F64,
   rng: Rng,
   due: List<Goods> = [],
   pub readonly arrivals: List<Arrival> = [],
+  pub readonly dropped: ProofOnly<List<Goods>> = proof_only([]),
+}
+
+// The weight of the goods that have been dropped in, and are no longer falling.
+pub spec fn Shredder.swallowed(self, material: Material) -> Int {
+  @dropped.sum(goods => goods.grams_of(material))
+    - @arrivals.sum(arrival => arrival.goods.grams_of(material))
+}
+
+// The weight of the goods that will reach the rollers in the next `seconds`.
+pub spec fn Shredder.landing(self, material: Material, seconds: F32) -> Int {
+  @arrivals.sum(arrival => arrival.landing(material, seconds))
+}
+
+spec fn Arrival.landing(self, material: Material, seconds: F32) -> Int {
+  if @progress + seconds / fall_seconds >= 1 { @goods.grams_of(material) } else { 0 }
 }
 
 pub fn Shredder.new(take goods: List<Goods>, clumping: F64, seed: Int) -> Shredder {
+  claim result.dropped == [] and result.arrivals.is_empty()
+
   Shredder { goods, clumping, rng: random.new(seed) }
 }
 
 pub fn Shredder.step(edit self, edit stock: Stock, seconds: F32) {
+  claim every material: Material {
+    stock.delivered.grams(material)
+      == old stock.delivered.grams(material) + old @landing(material, seconds)
+  }
+
+  claim every material: Material {
+    @swallowed(material) == old @swallowed(material) + old @landing(material, seconds)
+  }
+
   @receive(edit stock, seconds)
   for _ in 0..2 {
     if stock.scraps.size < most_scraps and @next_scrap(stock.hopper) is some(scrap) {
@@ -59,17 +93,33 @@ pub fn Shredder.step(edit self, edit stock: Stock, seconds: F32) {
 }
 
 fn Shredder.receive(edit self, edit stock: Stock, seconds: F32) {
-  for edit arrival in @arrivals {
+  claim every material: Material {
+    stock.delivered.grams(material)
+      == old stock.delivered.grams(material) + old @landing(material, seconds)
+  }
+
+  claim every material: Material {
+    @swallowed(material) == old @swallowed(material) + old @landing(material, seconds)
+  }
+
+  for index, edit arrival in @arrivals {
+    invariant every material: Material {
+      stock.delivered.grams(material)
+        == old stock.delivered.grams(material)
+          + (old @arrivals)[..index].sum(earlier => earlier.landing(material, seconds))
+    }
+
     arrival.progress += seconds / fall_seconds
-    if arrival.progress >= 1 {
+    if arrival.has_landed() {
       stock.deliver(Mix.only(arrival.goods.material, arrival.goods.grams))
     }
   }
 
-  @arrivals.retain(arrival => arrival.progress < 1)
+  @arrivals.retain(arrival => not arrival.has_landed())
   has_room = @arrivals.all(arrival => arrival.progress > 0.19)
   if has_room and stock.hopper.total() < enough_grams and @next_goods() is some(goods) {
     @arrivals.push(Arrival { goods, tilt: F32(@rng.float() * 2 - 1) })
+    @dropped = proof_only(@dropped + [goods])
   }
 }
 

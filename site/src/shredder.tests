@@ -24,3 +24,19 @@ test "when nothing leaves the line, the shredder and then the deliveries wait" {
   expect full.scraps.size == most_scraps
   expect later.delivered == full.delivered
 }
+
+test "each tin is counted once, at its own weight, as it reaches the rollers" {
+  var shredder = Shredder([:tin], 0.0, 7), stock = Stock(), landed = 0
+  for _ in 0..5 * 60 {
+    lowest = shredder.arrivals.first()?.progress else 0
+    shredder.step(edit stock, 1.0 / 60.0)
+    if (shredder.arrivals.first()?.progress else 0) < lowest {
+      expect lowest > 0.97
+      landed += 1
+    }
+
+    expect stock.delivered == Mix { steel: 190 * landed }
+  }
+
+  expect landed > 20
+}
