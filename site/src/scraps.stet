@@ -45,6 +45,10 @@ pub spec fn Scrap.grams(self, material: Material) -> Int {
 // shard splits in two.
 pub fn Scrap.fragments(self) -> (Piece, Piece)? {
   claim if @stuck is some(other) { result == some((@piece, other)) }
+  claim if @stuck is none {
+    (result is none) == (@piece.shape != :shard or @piece.grams < 12)
+  }
+
   claim if result is some((first, second)) {
     every material: Material {
       first.grams_of(material) + second.grams_of(material) == @grams(material)
@@ -59,6 +63,15 @@ pub fn Scrap.fragments(self) -> (Piece, Piece)? {
 
 // This is the only way in which a scrap's material and shape affect its flight.
 pub fn Scrap.properties(self) -> Properties {
+  claim identical(
+    result,
+    if @stuck is some(other) {
+      blend(@piece.measure(), other.measure())
+    } else {
+      @piece.measure().felt()
+    },
+  )
+
   own = @piece.properties()
   other = @stuck else return own
   (theirs, share) = (other.properties(), F32(other.grams) / F32(@piece.grams + other.grams))
@@ -74,5 +87,43 @@ fn Piece.properties(self) -> Properties {
     sail: 1.0 / (@material.density * @shape.thickness),
     magnetism: @material.magnetism,
     conductivity: @material.conductivity,
+  }
+}
+
+// All that could be measured of a piece. The formulas below get nothing else, so they can't ask
+// what it's made of.
+spec data Measures {
+  density: F32,
+  magnetism: F32,
+  conductivity: F32,
+  thickness: F32,
+  grams: PieceGrams,
+}
+
+spec fn Piece.measure(self) -> Measures {
+  Measures {
+    density: @material.density,
+    magnetism: @material.magnetism,
+    conductivity: @material.conductivity,
+    thickness: @shape.thickness,
+    grams: @grams,
+  }
+}
+
+spec fn Measures.felt(self) -> Properties {
+  Properties {
+    sail: 1.0 / (@density * @thickness),
+    magnetism: @magnetism,
+    conductivity: @conductivity,
+  }
+}
+
+// Each of a clump's properties is its pieces' average, by weight.
+spec fn blend(one: Measures, other: Measures) -> Properties {
+  (from, to, share) = (one.felt(), other.felt(), F32(other.grams) / F32(one.grams + other.grams))
+  Properties {
+    sail: from.sail + (to.sail - from.sail) * share,
+    magnetism: from.magnetism + (to.magnetism - from.magnetism) * share,
+    conductivity: from.conductivity + (to.conductivity - from.conductivity) * share,
   }
 }

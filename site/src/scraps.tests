@@ -25,3 +25,11 @@ test "a blow splits a large shard, and leaves a small one or a curl whole" {
   expect Scrap { piece: Piece { ..shard, grams: 11 } }.fragments() is none
   expect Scrap { piece: Piece { ..steel_curl, grams: 40 } }.fragments() is none
 }
+
+// The claims take the tables of materials and shapes as given.
+test "only steel is magnetic, and only aluminum conducts well" {
+  felt =
+    Material.all.map(material => Scrap { piece: Piece { ..steel_curl, material } }.properties())
+  expect felt.map(properties => properties.magnetism) == [0, 0, 0, 1, 0]
+  expect felt.map(properties => properties.conductivity) == [0, 0, 0, 0.05, 1]
+}
