@@ -45,6 +45,13 @@ pub fn Course.fly(self, edit body: Body, properties: Properties, seconds: F32) -
   blow
 }
 
+// The same step, as a value: where a body is next, and the hardest blow that it takes on the way.
+pub fn Course.flown(self, take start: Body, properties: Properties, seconds: F32) -> (Body, F32) {
+  var body = start
+  blow = @fly(edit body, properties, seconds)
+  (body, blow)
+}
+
 // Past a wall, over the ceiling, or sunk into the return belt, whose top is at 92.2.
 pub spec fn is_outside(at: Vec2) -> Bool { at.x < 3 or at.x > 174 or at.y < 1 or at.y > 92.2 }
 

@@ -1,11 +1,11 @@
 // The whole plant at work: shredding, flight, bins and bales.
-import shading { Vec2, direction }
-import ./body { Body }
+import shading { Vec2 }
 import ./flight { Course }
 import ./grading
 import ./hall { Bay }
 import ./machines { Machine }
 import ./materials { Material, Mix }
+import ./outcomes { copies, copies_after, outcome }
 import ./scraps { Scrap }
 import ./shredder { Goods, Shredder }
 import ./stock { Bale, Stock }
@@ -90,12 +90,18 @@ pub fn Plant.step(edit self) {
       == old @stock.delivered.grams(material) + old @shredder.landing(material, F32(step_seconds))
   }
 
+  // Each loose scrap takes the step that its properties call for, and leaves only inside a bin.
+  spec shredded = after_shredding(old @shredder, old @stock).scraps
+  claim every probe: Scrap {
+    @has_loose(copies_after(old @course, shredded, probe), probe)
+  }
+
+  claim @is_set_up_as(old self)
+
   @time += step_seconds
   @sparks.retain(spark => @time - spark.struck_at < spark_seconds)
   @shredder.step(edit @stock, F32(step_seconds))
-
-  // Going backward, a scrap that's added or moved at the end of the list isn't met twice.
-  for index in reverse 0..@stock.scraps.size { @move_scrap(index) }
+  @move_scraps()
   @press_full_bins()
   @unload_bales()
 }
@@ -125,12 +131,44 @@ pub fn Plant.follow(edit self, place: Vec2) {
 
 pub fn Plant.followed_scrap(self) -> Scrap? { @stock.scraps[try @followed] }
 
+// Going backward, a scrap that's added or moved at the end of the list isn't met twice.
+fn Plant.move_scraps(edit self) {
+  spec before = old @stock.scraps
+  claim every probe: Scrap { @has_loose(copies_after(@course, before, probe), probe) }
+  claim @is_set_up_as(old self)
+
+  for index in reverse 0..@stock.scraps.size {
+    invariant @is_set_up_as(old self) and @stock.starts_with(before[..index])
+    invariant every probe: Scrap {
+      @has_loose(
+        copies(before[..index], probe) + copies_after(@course, before[index..], probe),
+        probe,
+      )
+    }
+
+    @move_scrap(index)
+  }
+}
+
 fn Plant.move_scrap(edit self, index: Size) {
-  from = @stock.scraps[index].body.at
-  (body, blow) = next_body(@course, @stock.scraps[index])
+  require index < @stock.scraps.size
+  spec before = old @stock.scraps
+  claim @is_set_up_as(old self) and @stock.starts_with(before[..index])
+  claim every probe: Scrap {
+    others = copies(before, probe) - copies([before[index]], probe)
+    @has_loose(others + copies(outcome(@course, before[index]), probe), probe)
+  }
+
+  scrap = @stock.scraps[index]
+  from = scrap.body.at
+  (body, blow) = @course.flown(scrap.body, scrap.properties(), F32(step_seconds))
   @stock.move(index, body)
-  has_broken = blow > breaking_speed and @stock.break_up(index, flung_from(body))
+  has_broken = blow > breaking_speed and @stock.break_up(index, body.flung())
   if has_broken { @sparks.push(Spark { at: body.at, struck_at: @time }) }
+  prove every probe: Scrap {
+    others = copies(before, probe) - copies([before[index]], probe)
+    copies(@stock.scraps, probe) == others + copies(outcome(@course, before[index]), probe)
+  }
 
   // The fragment is caught now too, since its next step could take it through the floor.
   wanted = @bin_that_catches(from, body.at) else return
@@ -138,23 +176,18 @@ fn Plant.move_scrap(edit self, index: Size) {
   @collect(index, wanted)
 }
 
-// Where a scrap is one step from now, and the hardest blow that it takes on the way.
-fn next_body(course: Course, scrap: Scrap) -> (Body, F32) {
-  var body = scrap.body
-  blow = course.fly(edit body, scrap.properties(), F32(step_seconds))
-  (body, blow)
-}
-
-// No arrangement of machines can tell two scraps apart if they move alike and have the same
-// properties, whatever they're made of.
-pub proof fn machines_are_blind(course: Course, one: Scrap, other: Scrap) {
-  claim if identical(one.body, other.body) and identical(one.properties(), other.properties()) {
-    identical(next_body(course, one), next_body(course, other))
-  }
-}
-
 // The last scrap takes this one's place in the list, so `followed` may have to go with it.
 fn Plant.collect(edit self, index: Size, wanted: Material) {
+  require index < @stock.scraps.size
+
+  // A scrap only ever goes into the bin that it's in.
+  proved require @order.bin_at(@stock.scraps[index].body.at) == wanted
+  spec before = old @stock.scraps
+  claim @is_set_up_as(old self) and @stock.starts_with(before[..index])
+  claim every probe: Scrap {
+    copies(@stock.scraps, probe) == copies(before, probe) - copies([before[index]], probe)
+  }
+
   @stock.collect(index, wanted)
   if @followed == index {
     @followed = none
@@ -163,13 +196,10 @@ fn Plant.collect(edit self, index: Size, wanted: Material) {
   }
 }
 
-// A fragment leaves a little to one side, and spins the other way.
-fn flung_from(body: Body) -> Body {
-  Body { ..body, velocity: body.velocity + direction(body.angle) * 1.5, spin: 6 - body.spin }
-}
-
 // A scrap is caught when it reaches the top of a bin's pile, but not as it passes underneath.
 fn Plant.bin_that_catches(self, from: Vec2, at: Vec2) -> Material? {
+  claim result is none or result == @order.bin_at(at)
+
   if from.y > hall.bin_floor { return none }
   wanted = try @order.bays[try hall.bay_at(at)]
   if at.y > hall.bin_floor - 0.5 - @fullness(wanted) * hall.bale_size.y { wanted } else { none }
@@ -195,4 +225,25 @@ fn Plant.unload_bales(edit self) {
   }
 
   @stock.unload(index)
+}
+
+// Whose bin a place is in.
+spec fn Order.bin_at(self, at: Vec2) -> Material? { @bays[try hall.bay_at(at)] }
+
+// Whether just `expected` loose scraps are exactly like `probe`. There may be fewer if it's inside
+// a bin, which may have caught them.
+spec fn Plant.has_loose(self, expected: Int, probe: Scrap) -> Bool {
+  found = copies(@stock.scraps, probe)
+  found == expected or (found < expected and @order.bin_at(probe.body.at) is not none)
+}
+
+spec fn Plant.is_set_up_as(self, other: Plant) -> Bool {
+  identical(@course, other.course) and identical(@order, other.order)
+}
+
+// A claim can't make a call that edits, so this makes it on copies.
+fn after_shredding(take shredder: Shredder, take stock: Stock) -> Stock {
+  var (cutter, waste) = (shredder, stock)
+  cutter.step(edit waste, F32(step_seconds))
+  waste
 }

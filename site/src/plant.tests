@@ -1,4 +1,5 @@
 import shading { vec2 }
+import ./body { Body }
 import ./scraps { Piece }
 import ./shifts { Shift }
 

@@ -84,6 +84,9 @@ pub fn Shredder.step(edit self, edit stock: Stock, seconds: F32) {
     @swallowed(material) == old @swallowed(material) + old @landing(material, seconds)
   }
 
+  // It adds scraps, and leaves alone those that are already loose.
+  claim stock.starts_with(old stock.scraps)
+
   @receive(edit stock, seconds)
   for _ in 0..2 {
     if stock.scraps.size < most_scraps and @next_scrap(stock.hopper) is some(scrap) {

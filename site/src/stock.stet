@@ -44,6 +44,10 @@ pub fn Stock.new() -> Stock {
 
 pub fn Stock.bin(self, wanted: Material) -> Mix { @bins[Int(wanted)] }
 
+pub spec fn Stock.starts_with(self, scraps: [Scrap]) -> Bool {
+  scraps.size <= @scraps.size and identical(@scraps[..scraps.size], scraps)
+}
+
 // This is the only method that changes how much waste there is.
 pub fn Stock.deliver(edit self, load: Mix) {
   claim every material: Material {
@@ -58,6 +62,7 @@ pub fn Stock.deliver(edit self, load: Mix) {
 pub fn Stock.shred(edit self, take scrap: Scrap) -> Bool {
   claim @delivered == old @delivered
   claim result == old @hopper.holds(scrap.mix())
+  claim identical(@scraps, if result { old @scraps + [scrap] } else { old @scraps })
 
   mix = scrap.mix()
   if not @hopper.holds(mix) { return false }

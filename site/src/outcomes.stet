@@ -1,0 +1,32 @@
+// What a step has to make of the loose scraps. None of this runs: it's for the plant's claims.
+import ./flight { Course }
+import ./scraps { Scrap }
+
+// What a scrap becomes, if no bin catches it. The course is given its body and its properties, and
+// nothing else. It comes apart at a blow that's faster than 10, if it can, and at no other time.
+pub spec fn outcome(course: Course, scrap: Scrap) -> [Scrap] {
+  (body, blow) = course.flown(scrap.body, scrap.properties(), F32(1.0 / 60.0))
+  if blow > 10 and scrap.fragments() is some((first, second)) {
+    [Scrap { piece: first, body }, Scrap { piece: second, body: body.flung() }]
+  } else {
+    [Scrap { ..scrap, body }]
+  }
+}
+
+// No arrangement of machines can tell two scraps apart if they move alike and have the same
+// properties, whatever they're made of.
+pub proof fn machines_are_blind(course: Course, one: Scrap, other: Scrap) {
+  claim if identical(one.body, other.body) and identical(one.properties(), other.properties()) {
+    identical(outcome(course, one)[0].body, outcome(course, other)[0].body)
+  }
+}
+
+// A step reorders the scraps, so claims compare two lists by counting the copies of every possible
+// scrap in each.
+pub spec fn copies(scraps: [Scrap], probe: Scrap) -> Int {
+  scraps.count(scrap => identical(scrap, probe))
+}
+
+pub spec fn copies_after(course: Course, scraps: [Scrap], probe: Scrap) -> Int {
+  scraps.sum(scrap => copies(outcome(course, scrap), probe))
+}
