@@ -23,6 +23,9 @@ pub fn Course.new(fixtures: [Surface], machines: [Machine]) -> Course {
 pub fn Course.fly(self, edit body: Body, properties: Properties, seconds: F32) -> F32 {
   claim not is_outside(body.at)
 
+  // Every blow comes from a surface, and none from the air, a field, a wall or the lift.
+  claim not (result > 0) or any Surface.deflect(_, _, _) returned struck { struck == result }
+
   body.angle = (body.angle + body.spin * seconds).floor_mod(6.2831855)
   if body.at.x < hall.left_wall {
     ride_lift(edit body, seconds)

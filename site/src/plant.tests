@@ -123,3 +123,43 @@ test "a scrap that's dropped over a bin lands in that one, and over a gap in non
     expect plant.stock.bin(wanted).total() == if wanted == lands_in { 11 } else { 0 }
   }
 }
+
+// Whether a clump that's thrown from a place is in two pieces a fifth of a second later.
+fn is_broken_by(machines: [Machine], at: Vec2, velocity: Vec2) -> Bool {
+  var plant = with_clump(one_bin, at, velocity)
+  plant.install(machines)
+  plant.run_for(0.2)
+  expect plant.stock.bin(:steel) == Mix {} and plant.sparks.size == plant.stock.scraps.size - 1
+  plant.stock.scraps.size == 2
+}
+
+test "a clump breaks when it hits a divider, a rotor or a bin's side, but not at a light touch" {
+  speed = F32(each(2, 9, 11, 120))
+  breaks = speed > 10
+  divider = Machine { kind: :divider, at: vec2(120, 40), degrees: 90 }
+  rotor = Machine { kind: :rotor, at: vec2(122.6, 40), degrees: 90, power: 10 }
+
+  // Each starts a twentieth of a unit away.
+  expect is_broken_by([divider], vec2(118.95, 38), vec2(speed, 0)) == breaks
+  expect is_broken_by([], vec2(80.95, 70), vec2(speed, 0)) == breaks
+  expect is_broken_by([rotor], vec2(118.95, 40), vec2(speed, 0)) == breaks
+}
+
+test "a clump that only grazes a divider stays whole, however fast it's going" {
+  divider = Machine { kind: :divider, at: vec2(120, 40), degrees: 90, power: 100 }
+  expect not is_broken_by([divider], vec2(118.9, 30), vec2(5, 100))
+}
+
+test "the belts, a magnet's drum, the walls and the ceiling are too soft to break a clump" {
+  magnet = Machine { kind: :magnet, at: vec2(140, 40), power: 100 }
+  (at, velocity) = each(
+    (vec2(40, 18), vec2(0, 120)),
+    (vec2(60, 85), vec2(0, 120)),
+    (vec2(130, 40), vec2(120, 0)),
+    (vec2(170, 20), vec2(120, 0)),
+    (vec2(22, 50), vec2(-120, 0)),
+    (vec2(100, 5), vec2(0, -120)),
+  )
+
+  expect not is_broken_by([magnet], at, velocity)
+}

@@ -32,6 +32,13 @@ pub fn Surface.is_near(self, at: Vec2) -> Bool {
 // even a fast one can't pass through. Returns the speed of the blow, or zero if it wasn't a hard
 // one.
 pub fn Surface.deflect(self, edit body: Body, seconds: F32) -> F32 {
+  // A blow takes metal that's within this step's reach, and only the speed toward it counts.
+  spec away = old body.at - @nearest_point(old body.at)
+  spec closing = -(old body.velocity).dot(away.normalize() else vec2(0, -1))
+  claim if result > 0 {
+    @finish == :metal and result == closing and not (closing * seconds <= max(away.length() - @radius - 0.4, 0))
+  }
+
   offset = body.at - @nearest_point(body.at)
   outward = offset.normalize() else vec2(0, -1)
   gap = offset.length() - @radius - (if @finish.is_hard { 0.4 } else { body.perch })
