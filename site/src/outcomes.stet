@@ -1,5 +1,6 @@
 // What a step has to make of the loose scraps. None of this runs: it's for the plant's claims.
 import ./flight { Course }
+import ./plant { Order }
 import ./scraps { Scrap }
 
 // What a scrap becomes, if no bin catches it. The course is given its body and its properties, and
@@ -10,6 +11,16 @@ pub spec fn outcome(course: Course, scrap: Scrap) -> [Scrap] {
     [Scrap { piece: first, body }, Scrap { piece: second, body: body.flung() }]
   } else {
     [Scrap { ..scrap, body }]
+  }
+}
+
+// The most that can be left of it, since one that comes down to a bin's floor has to be caught.
+pub spec fn left_loose(order: Order, course: Course, scrap: Scrap) -> [Scrap] {
+  at = outcome(course, scrap)[0].body.at
+  if scrap.body.at.y <= 82 and at.y > 81.5 and order.bin_at(at) is not none {
+    []
+  } else {
+    outcome(course, scrap)
   }
 }
 
@@ -27,6 +38,6 @@ pub spec fn copies(scraps: [Scrap], probe: Scrap) -> Int {
   scraps.count(scrap => identical(scrap, probe))
 }
 
-pub spec fn copies_after(course: Course, scraps: [Scrap], probe: Scrap) -> Int {
-  scraps.sum(scrap => copies(outcome(course, scrap), probe))
+pub spec fn copies_after(order: Order, course: Course, scraps: [Scrap], probe: Scrap) -> Int {
+  scraps.sum(scrap => copies(left_loose(order, course, scrap), probe))
 }

@@ -5,7 +5,7 @@ import ./grading
 import ./hall { Bay }
 import ./machines { Machine }
 import ./materials { Material, Mix }
-import ./outcomes { copies, copies_after, outcome }
+import ./outcomes { copies, copies_after, left_loose, outcome }
 import ./scraps { Scrap }
 import ./shredder { Goods, Shredder }
 import ./stock { Bale, Stock }
@@ -93,10 +93,11 @@ pub fn Plant.step(edit self) {
   // Each loose scrap takes the step that its properties call for, and leaves only inside a bin.
   spec shredded = after_shredding(old @shredder, old @stock).scraps
   claim every probe: Scrap {
-    @has_loose(copies_after(old @course, shredded, probe), probe)
+    @has_loose(copies_after(old @order, old @course, shredded, probe), probe)
   }
 
   claim @is_set_up_as(old self)
+  claim never uses Stock.collect except [Plant.collect]
 
   @time += step_seconds
   @sparks.retain(spark => @time - spark.struck_at < spark_seconds)
@@ -134,14 +135,17 @@ pub fn Plant.followed_scrap(self) -> Scrap? { @stock.scraps[try @followed] }
 // Going backward, a scrap that's added or moved at the end of the list isn't met twice.
 fn Plant.move_scraps(edit self) {
   spec before = old @stock.scraps
-  claim every probe: Scrap { @has_loose(copies_after(@course, before, probe), probe) }
+  claim every probe: Scrap {
+    @has_loose(copies_after(@order, @course, before, probe), probe)
+  }
+
   claim @is_set_up_as(old self)
 
   for index in reverse 0..@stock.scraps.size {
     invariant @is_set_up_as(old self) and @stock.starts_with(before[..index])
     invariant every probe: Scrap {
       @has_loose(
-        copies(before[..index], probe) + copies_after(@course, before[index..], probe),
+        copies(before[..index], probe) + copies_after(@order, @course, before[index..], probe),
         probe,
       )
     }
@@ -156,7 +160,7 @@ fn Plant.move_scrap(edit self, index: Size) {
   claim @is_set_up_as(old self) and @stock.starts_with(before[..index])
   claim every probe: Scrap {
     others = copies(before, probe) - copies([before[index]], probe)
-    @has_loose(others + copies(outcome(@course, before[index]), probe), probe)
+    @has_loose(others + copies(left_loose(@order, @course, before[index]), probe), probe)
   }
 
   scrap = @stock.scraps[index]
@@ -199,6 +203,7 @@ fn Plant.collect(edit self, index: Size, wanted: Material) {
 // A scrap is caught when it reaches the top of a bin's pile, but not as it passes underneath.
 fn Plant.bin_that_catches(self, from: Vec2, at: Vec2) -> Material? {
   claim result is none or result == @order.bin_at(at)
+  claim if from.y <= 82 and at.y > 81.5 { result == @order.bin_at(at) }
 
   if from.y > hall.bin_floor { return none }
   wanted = try @order.bays[try hall.bay_at(at)]
@@ -228,7 +233,7 @@ fn Plant.unload_bales(edit self) {
 }
 
 // Whose bin a place is in.
-spec fn Order.bin_at(self, at: Vec2) -> Material? { @bays[try hall.bay_at(at)] }
+pub spec fn Order.bin_at(self, at: Vec2) -> Material? { @bays[try hall.bay_at(at)] }
 
 // Whether just `expected` loose scraps are exactly like `probe`. There may be fewer if it's inside
 // a bin, which may have caught them.

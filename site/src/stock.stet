@@ -100,6 +100,8 @@ pub fn Stock.collect(edit self, index: Size, wanted: Material) {
       == old @bin(wanted).grams(material) + old @scraps[index].grams(material)
   }
 
+  claim every other: Material { other == wanted or @bin(other) == old @bin(other) }
+
   scrap = @scraps.swap_remove(index)
   @bins[Int(wanted)].add(scrap.mix())
 }

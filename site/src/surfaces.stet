@@ -36,7 +36,9 @@ pub fn Surface.deflect(self, edit body: Body, seconds: F32) -> F32 {
   spec away = old body.at - @nearest_point(old body.at)
   spec closing = -(old body.velocity).dot(away.normalize() else vec2(0, -1))
   claim if result > 0 {
-    @finish == :metal and result == closing and not (closing * seconds <= max(away.length() - @radius - 0.4, 0))
+    @finish == :metal
+      and result == closing
+      and not (closing * seconds <= max(away.length() - @radius - 0.4, 0))
   }
 
   offset = body.at - @nearest_point(body.at)
