@@ -53,6 +53,20 @@ pub type Plant {
   claim every material: Material {
     @stock.delivered.grams(material) == @shredder.swallowed(material)
   }
+  // No bale is short of weight, and each was pressed in the bay that holds its material's bin.
+  claim every bale in @stock.bales {
+    bale.mix.total() >= bale_grams(bale.wanted) and @order.bays[bale.trip.bay] == bale.wanted
+  }
+  // Only clean bales are stacked.
+  claim every bale in @stack {
+    bale.is_accepted() and grading.is_pure_enough(bale.mix, bale.wanted)
+  }
+  // A buyer who's said to have had some bales has had their weight, and one who isn't has had
+  // nothing.
+  claim every wanted: Material {
+    (count, sold) = (@bales_shipped[Int(wanted)], @stock.shipped[Int(wanted)].total())
+    0 <= count and count * bale_grams(wanted) <= sold and (count > 0 or sold == 0)
+  }
 
 pub fn Plant.new(order: Order, seed: Int) -> Plant {
   claim result.stock.delivered == Mix {}
@@ -75,6 +89,11 @@ fn Order.fixtures(self) -> List<Surface> {
 }
 
 pub fn Order.bins(self) -> List<(Bay, Material)> {
+  claim every bin in result { @bays[bin.0] == bin.1 }
+  claim every bay: Bay {
+    if @bays[bay] is some(wanted) { result.has((bay, wanted)) }
+  }
+
   var bins = List<(Bay, Material)>()
   for bay, wanted in @bays {
     if wanted is some(material) { bins.push((bay, material)) }
@@ -98,6 +117,9 @@ pub fn Plant.step(edit self) {
 
   claim @is_set_up_as(old self)
   claim never uses Stock.collect except [Plant.collect]
+
+  // No bin is left full, unless its last bale is still in the way.
+  claim every bay: Bay { @is_pressed_unless_busy(bay, old @stock.bales) }
 
   @time += step_seconds
   @sparks.retain(spark => @time - spark.struck_at < spark_seconds)
@@ -212,8 +234,19 @@ fn Plant.bin_that_catches(self, from: Vec2, at: Vec2) -> Material? {
 
 // A press has to be clear of its last bale before it can make another.
 fn Plant.press_full_bins(edit self) {
-  for (bay, wanted) in @order.bins() {
-    if @fullness(wanted) < 1 { continue }
+  claim every bay: Bay { @is_pressed_unless_busy(bay, old @stock.bales) }
+  claim identical(self, Plant { ..old self, stock: @stock })
+  claim identical(@stock.scraps, old @stock.scraps) and @stock.delivered == old @stock.delivered
+
+  bins = @order.bins()
+  for index, (bay, wanted) in bins {
+    invariant every bin in bins[..index] { @is_pressed_unless_busy(bin.0, old @stock.bales) }
+    invariant every bale in @stock.bales {
+      @stock.bin(bale.wanted) == Mix {}
+        or any earlier in old @stock.bales { identical(earlier, bale) }
+    }
+
+    if @stock.bin(wanted).total() < bale_grams(wanted) { continue }
     under_way = @stock.bales.map(bale => bale.trip)
     if under_way.any(trip => trip.bay == bay and @time < trip.dropped_at) { continue }
     way: trips.Way = if grading.is_acceptable(@stock.bin(wanted), wanted) { :out } else { :back }
@@ -222,6 +255,22 @@ fn Plant.press_full_bins(edit self) {
 }
 
 fn Plant.unload_bales(edit self) {
+  // The bale that's counted and stacked is the very one that its buyer gets.
+  claim every wanted: Material {
+    (had, count) = ((old @stock.shipped)[Int(wanted)], (old @bales_shipped)[Int(wanted)])
+    if @bales_shipped[Int(wanted)] == count {
+      @stock.shipped[Int(wanted)] == had
+    } else {
+      @bales_shipped[Int(wanted)] == count + 1
+        and @stack.size > 0
+        and @stack[0].wanted == wanted
+        and every material: Material {
+          @stock.shipped[Int(wanted)].grams(material)
+            == had.grams(material) + @stack[0].mix.grams(material)
+        }
+    }
+  }
+
   index = @stock.bales.find_where(bale => bale.trip.ends_at() <= @time) else return
   if @stock.bales[index].is_accepted() {
     @bales_shipped[Int(@stock.bales[index].wanted)] += 1
@@ -240,6 +289,12 @@ pub spec fn Order.bin_at(self, at: Vec2) -> Material? { @bays[try hall.bay_at(at
 spec fn Plant.has_loose(self, expected: Int, probe: Scrap) -> Bool {
   found = copies(@stock.scraps, probe)
   found == expected or (found < expected and @order.bin_at(probe.body.at) is not none)
+}
+
+spec fn Plant.is_pressed_unless_busy(self, bay: Bay, bales: [Bale]) -> Bool {
+  wanted = @order.bays[bay] else return true
+  @stock.bin(wanted).total() < bale_grams(wanted)
+    or any bale in bales { bale.trip.bay == bay and @time < bale.trip.dropped_at }
 }
 
 spec fn Plant.is_set_up_as(self, other: Plant) -> Bool {

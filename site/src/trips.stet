@@ -21,6 +21,8 @@ pub data Trip { bay: Bay, way: Way, pressed_at: F64, dropped_at: F64 }
 
 // Plans a trip that waits in the bin until there's a gap on its belt.
 pub fn plan(bay: Bay, way: Way, now: F64, others: [Trip]) -> Trip {
+  claim result.bay == bay and result.way == way
+
   var trip = Trip {
     bay,
     way,
