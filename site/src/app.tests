@@ -279,6 +279,44 @@ test "the scales account for every gram" {
   }
 }
 
+test "each figure on the scales is under its own heading" {
+  set_time_limit(480s)
+  job = Shift.open_day.job()
+  var twin = Plant(job.order, running.seed)
+  twin.install(job.solution)
+  twin.run_for(30.0)
+  stock = twin.stock
+
+  tab = open_tab("/")
+  tab.click("Scales")
+  expect tab.texts(css(".scales th"))
+    == ["Material", "Delivered", "In the shredder", "Loose", "In bins", "In bales", "Shipped"]
+  rows = tab.texts(css(".scales td"))
+  for index, material in Material.all {
+    expect rows[index * 7 + 1..index * 7 + 7].filter_map(cell => cell.replace(",", "").to_int())
+      == [
+        stock.delivered.grams(material),
+        stock.hopper.grams(material),
+        stock.scraps.sum(scrap => scrap.mix().grams(material)),
+        stock.bins.sum(bin => bin.grams(material)),
+        stock.bales.sum(bale => bale.mix.grams(material)),
+        stock.shipped.sum(sold => sold.grams(material)),
+      ]
+  }
+}
+
+test "neither the keys nor an undo put up more than a shift's kit holds" {
+  set_time_limit(480s)
+  tab = open_tab("/")
+  tab.click("Letters")
+  for key in ["1", "2", "3", "4", "4", "1", "1"] { tab.press(key) }
+  expect tab.count(css(".handle")) == 3 and tab.texts(css(".spare small")) == ["0", "0"]
+  tab.click("Clear")
+  tab.click("Add divider")
+  tab.click("Undo")
+  expect tab.count(css(".handle")) == 3 and tab.texts(css(".spare small")) == ["0", "0"]
+}
+
 test "a scrap that's clicked gets a ring and a card" {
   set_time_limit(480s)
   tab = open_hall()

@@ -27,6 +27,8 @@ pub type Layout { kit: List<Kind>, pub readonly machines: List<Machine> = [] }
   }
 
 pub fn Layout.new(take kit: List<Kind>, machines: [Machine] = []) -> Layout {
+  claim result.kit == old kit
+
   var layout = Layout { kit }
   for machine in machines { _ = layout.put_up(machine) }
   layout
@@ -38,6 +40,9 @@ pub fn Layout.spare(self, kind: Kind) -> Int {
 
 // Adds a machine at the end of the list. Returns false if the kit has no more of its kind.
 pub fn Layout.add(edit self, kind: Kind) -> Bool {
+  claim result == (old @spare(kind) > 0) and @kit == old @kit
+  claim @spare(kind) == old @spare(kind) - (if result { 1 } else { 0 })
+
   free = hooks.first_where(hook => @machines.all(machine => (machine.at - hook).length() > 9))
   @put_up(Machine {
     kind,

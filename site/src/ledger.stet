@@ -15,8 +15,18 @@ pub data Entry {
 
 pub Entry is fields.Fields
 
+// Whether each figure is in its own column.
+pub spec fn Entry.is_true_of(self, stock: Stock) -> Bool {
+  @delivered == stock.delivered.grams(@material)
+    and @in_shredder == stock.hopper.grams(@material)
+    and @loose == stock.scraps.sum(scrap => scrap.grams(@material))
+    and @in_bins == stock.bins.sum(bin => bin.grams(@material))
+    and @in_bales == stock.bales.sum(bale => bale.mix.grams(@material))
+    and @shipped == stock.shipped.sum(sold => sold.grams(@material))
+}
+
 pub fn entry(stock: Stock, material: Material) -> Entry {
-  claim result.delivered == stock.delivered.grams(material)
+  claim result.material == material and result.is_true_of(stock)
   claim result.delivered
     == result.in_shredder + result.loose + result.in_bins + result.in_bales + result.shipped
 

@@ -23,6 +23,18 @@ pub data Gauge {
 pub data Report { gauges: List<Gauge> = [], ledger: List<ledger.Entry> = [], is_full: Bool = false }
 
 pub fn Report.of(plant: Plant) -> Report {
+  claim result.ledger.map(entry => entry.material) == Material.all
+  claim every entry in result.ledger { entry.is_true_of(plant.stock) }
+
+  // Every bin has a gauge, and every gauge is true of its own bin.
+  claim result.gauges.map(bin => (bin.bay, bin.wanted)) == plant.order.bins()
+  claim every bin in result.gauges { bin.is_true_of(plant) }
+
+  // A shift is done just when it has bins, and each one's buyer has had something.
+  claim result.is_done()
+    == (not plant.order.bins().is_empty()
+      and every bin in plant.order.bins() { plant.stock.shipped[Int(bin.1)].total() > 0 })
+
   Report {
     gauges: plant.order.bins().map(((bay, wanted)) => gauge(plant, bay, wanted)),
     ledger: Material.all.map(material => ledger.entry(plant.stock, material)),
@@ -34,7 +46,20 @@ pub fn Report.is_done(self) -> Bool {
   not @gauges.is_empty() and @gauges.all(bin => bin.bales_shipped > 0)
 }
 
+// A gauge warns just when its bin would make a bale that's refused. A verdict never says "accepted"
+// beside a figure that's at the limit, or "refused" beside one that's under it.
+pub spec fn Gauge.is_true_of(self, plant: Plant) -> Bool {
+  mix = plant.stock.bin(@wanted)
+  @contamination
+      == (if mix.total() == 0 { none } else { some(grading.contamination(mix, @wanted)) })
+    and @is_too_dirty == (mix.total() > 0 and not grading.is_pure_enough(mix, @wanted))
+    and @bales_shipped == plant.bales_shipped[Int(@wanted)]
+    and if @verdict is some(verdict) { verdict.is_accepted == (verdict.contamination < 50) }
+}
+
 fn gauge(plant: Plant, bay: Bay, wanted: Material) -> Gauge {
+  claim result.bay == bay and result.wanted == wanted and result.is_true_of(plant)
+
   mix = plant.stock.bin(wanted)
   is_empty = mix.total() == 0
   Gauge {
@@ -48,6 +73,14 @@ fn gauge(plant: Plant, bay: Bay, wanted: Material) -> Gauge {
 }
 
 fn verdict_in(plant: Plant, bay: Bay) -> Verdict? {
+  claim if result is some(verdict) {
+    any bale in plant.stock.bales {
+      bale.trip.bay == bay
+        and verdict.is_accepted == bale.is_accepted()
+        and verdict.contamination == grading.contamination(bale.mix, bale.wanted)
+    }
+  }
+
   bale = try plant.stock.bales.first_where(
     other => other.trip.bay == bay and other.trip.is_on_show(plant.time)
   )
