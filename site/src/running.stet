@@ -61,6 +61,13 @@ task run_plant {
 
   var line = warmed_up(workshop.shift)
   (@report, @pace, @specimen) = (Report.of(line), :usual, none)
+  await keep_running(edit line)
+}
+
+fn keep_running(edit line: Plant) {
+  // Until the visitor leaves the shift, the page never starts the plant over.
+  claim never uses Plant.new
+
   var last_frame = await Window.next_frame(), lag = 0.0, next_report = 0.0
   loop {
     now = await Window.next_frame()
