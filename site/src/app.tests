@@ -1,4 +1,5 @@
 import test_tabs { BrowserTab, TestColor, becomes_true, css, open_tab, wait }
+import ./faces { Face }
 import ./looking {
   click_at, color_at, colors_along, develop, drag_to, is_at, material_seen, open_hall,
 }
@@ -9,6 +10,15 @@ import ./running
 import ./shifts { Shift }
 
 with test_tabs
+
+// The plant as the page should have it. The page opens at 30 seconds.
+fn open_day_after(seconds: F64) -> Plant {
+  job = Shift.open_day.job()
+  var twin = Plant(job.order, running.seed)
+  twin.install(job.solution)
+  twin.run_for(seconds)
+  twin
+}
 
 test "the conveyor carries scraps of every color" {
   set_time_limit(480s)
@@ -91,6 +101,32 @@ test "piles grow in the bins, and shipped bales are stacked with a green stamp" 
   expect stamps.count(color => color.r < 45 and color.g is 185..=191 and color.b is 94..=100) >= 4
 }
 
+test "each shipped bale in the stack shows its own mixture, tile by tile" {
+  set_time_limit(480s)
+  tab = open_hall()
+  wait(3s)
+  tab.click("Pause")
+  tab.resize(1600, 1000)
+  develop(tab)
+
+  var foreign = 0
+  for level, bale in open_day_after(33.3).stack {
+    (face, bottom) = (Face(bale.mix), 97.5 - 9.1 * F64(level))
+    for row in 0..14 {
+      y = bottom - (F64(row) + 0.5) * 9.0 / 14.0
+      for column, color in colors_along(tab, (177.125, y), (189.475, y), 20) {
+        // The straps and the stamp hide these.
+        if column is 5 | 14 or (column > 14 and row < 5) { continue }
+        expected = face.material_of(faces.tile_at(u32(column), u32(row), u32(bale.trip.bay * 53)))
+        expect material_seen(color, brighter_than: 40) == expected
+        if expected != bale.wanted { foreign += 1 }
+      }
+    }
+  }
+
+  expect foreign >= 8
+}
+
 test "each gauge stands under its own bin" {
   set_time_limit(480s)
   tab = open_hall()
@@ -106,10 +142,7 @@ test "each gauge stands under its own bin" {
 
 test "the gauges read what's in the bins" {
   set_time_limit(480s)
-  job = Shift.open_day.job()
-  var twin = Plant(job.order, running.seed)
-  twin.install(job.solution)
-  twin.run_for(30.0)
+  twin = open_day_after(30.0)
 
   tab = open_tab("/")
   for bay, wanted in Material.all {
@@ -281,11 +314,7 @@ test "the scales account for every gram" {
 
 test "each figure on the scales is under its own heading" {
   set_time_limit(480s)
-  job = Shift.open_day.job()
-  var twin = Plant(job.order, running.seed)
-  twin.install(job.solution)
-  twin.run_for(30.0)
-  stock = twin.stock
+  stock = open_day_after(30.0).stock
 
   tab = open_tab("/")
   tab.click("Scales")

@@ -15,12 +15,7 @@ pub type Face { paper: u32, plastic: u32, glass: u32, steel: u32 }
 
 pub fn Face.new(mix: Mix) -> Face {
   require mix.total() > 0
-
-  // Each material is shown to within one tile of its share of the weight. So one that's absent has
-  // no tiles, and one that's over the limit can't be hidden.
-  claim every material: Material {
-    (result.tiles_of(material) * mix.total() - tile_count * mix.grams(material)).abs() < mix.total()
-  }
+  claim result.is_true_of(mix)
 
   total = mix.total()
   paper: Int = mix.paper
@@ -32,6 +27,14 @@ pub fn Face.new(mix: Mix) -> Face {
     plastic: tiles_for(plastic, total),
     glass: tiles_for(glass, total),
     steel: tiles_for(steel, total),
+  }
+}
+
+// Each material is shown to within one tile of its share of the weight. So one that's absent has
+// no tiles, and one that's over the limit can't be hidden.
+pub spec fn Face.is_true_of(self, mix: Mix) -> Bool {
+  every material: Material {
+    (@tiles_of(material) * mix.total() - tile_count * mix.grams(material)).abs() < mix.total()
   }
 }
 
@@ -78,6 +81,33 @@ fn shuffled_tiles() -> [Tile; tile_count] {
 }
 
 // The tile that's laid in a column and a row. Each `seed` scatters them differently.
-pub fn tile_at(column: u32, row: u32, seed: u32) -> Tile {
-  shuffled[(row *% columns +% column +% seed % tile_count) % tile_count]
+pub fn tile_at(column: u32, row: u32, seed: u32) -> Tile { shuffled[turn_of(column, row, seed)] }
+
+fn turn_of(column: u32, row: u32, seed: u32) -> Tile {
+  claim if column < columns and row < rows {
+    result == (row * columns + column + seed % tile_count) % tile_count
+  }
+
+  (row *% columns +% column +% seed % tile_count) % tile_count
+}
+
+// No tile is laid twice. A face has as many places as tiles, so none is left out either.
+pub proof fn tiles_are_laid_once(seed: u32, one: (u32, u32), other: (u32, u32)) {
+  require one.0 < columns and one.1 < rows and other.0 < columns and other.1 < rows
+
+  claim (tile_at(one.0, one.1, seed) == tile_at(other.0, other.1, seed)) == (one == other)
+
+  (first, second) = (turn_of(one.0, one.1, seed), turn_of(other.0, other.1, seed))
+  prove (first == second) == (one == other)
+  prove turns[shuffled[first]] == first
+  prove turns[shuffled[second]] == second
+}
+
+// Where each tile is in `shuffled`.
+const turns = turns_of(shuffled)
+
+fn turns_of(tiles: [Tile; tile_count]) -> [Int; tile_count] {
+  var found: [Int; tile_count] = [0; tile_count]
+  for turn, tile in tiles { found[tile] = turn }
+  found
 }

@@ -13,6 +13,14 @@ const passed = rgb(0.02, 0.5, 0.12)
 const failed = rgb(0.8, 0.015, 0.02)
 
 pub fn piles(plant: Plant) -> List<Mosaic> {
+  // Each pile shows what's in the bin that it stands in.
+  claim every pile in result {
+    any bin in plant.order.bins() {
+      identical(pile.center.x, hall.bay_center(bin.0))
+        and pile.face.is_true_of(plant.stock.bin(bin.1))
+    }
+  }
+
   var all = List<Mosaic>()
   for (bay, wanted) in plant.order.bins() {
     if plant.stock.bin(wanted).total() == 0 { continue }
@@ -31,10 +39,17 @@ pub fn piles(plant: Plant) -> List<Mosaic> {
 
 // The bales that are on their way, each with its center.
 pub fn traveling(plant: Plant, way: Way, now: F64) -> List<(Bale, Vec2)> {
+  claim identical(
+    result.map(placed => placed.0),
+    plant.stock.bales.filter(bale => bale.trip.way == way),
+  )
+
   plant.stock.bales.filter(bale => bale.trip.way == way).map(bale => (bale, bale.trip.place(now)))
 }
 
 pub fn stacked(plant: Plant, now: F64) -> List<(Bale, Vec2)> {
+  claim identical(result.map(placed => placed.0), plant.stack)
+
   // The stack is jacked up to let the next bale slide in underneath.
   var raised: F32 = 0
   for bale in plant.stock.bales {
@@ -59,6 +74,8 @@ fn half_size(bale: Bale, now: F64) -> Vec2 {
 }
 
 pub fn mosaic(bale: Bale, center: Vec2, now: F64) -> Mosaic {
+  claim result.face.is_true_of(bale.mix)
+
   (face, seed) = (Face(bale.mix), u32(bale.trip.bay * 53))
   Mosaic { center, half: half_size(bale, now), face, seed, pressed: bale.trip.pressing(now) }
 }
