@@ -1,5 +1,5 @@
 import shading { direction }
-import ./placings { Placings, machines_of }
+import ./placings { Placings, is_in_hall, machines_of }
 
 const heavy = Properties { sail: 0.1 }
 const light = Properties { sail: 4 }
@@ -82,9 +82,6 @@ test "more power has more effect" {
   jet = Machine { kind: :jet, at: vec2(90, 35), power: 30 }
   expect shift_by(Machine { ..jet, power: 60 }, light).x > 1.3 * shift_by(jet, light).x > 0
 }
-
-// The return belt's top is at 92.2. No comparison holds for a place that isn't a number.
-fn is_in_hall(at: Vec2) -> Bool { 2 < at.x <= 174 and 1 <= at.y <= 92.2 }
 
 test "no arrangement of machines and bins throws a scrap out of the hall" (
   placings: Placings,

@@ -1,5 +1,5 @@
 // Generated arrangements of machines, for tests that have to hold whatever a visitor puts up.
-import shading { vec2 }
+import shading { Vec2, vec2 }
 import ./machines { Kind, Machine }
 
 // A machine is put near the stream, or in the right half of the hall if it `is_far`.
@@ -15,3 +15,6 @@ pub fn machines_of(placings: [Placing]) -> List<Machine> {
     power: 100 - Int(placing.power % 91),
   })
 }
+
+// The return belt's top is at 92.2. No comparison holds for a place that isn't a number.
+pub fn is_in_hall(at: Vec2) -> Bool { 2 < at.x <= 174 and 1 <= at.y <= 92.2 }

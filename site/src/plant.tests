@@ -1,5 +1,6 @@
 import shading { vec2 }
 import ./body { Body }
+import ./placings { Placings, is_in_hall, machines_of }
 import ./scraps { Piece }
 import ./shifts { Shift }
 
@@ -162,4 +163,28 @@ test "the belts, a magnet's drum, the walls and the ceiling are too soft to brea
   )
 
   expect not is_broken_by([magnet], at, velocity)
+}
+
+// The proof that no scrap passes a wall says nothing of a place that isn't a number.
+test "every scrap keeps a real place in the hall while machines are moved into the stream" (
+  shift: Shift,
+  first: Placings,
+  second: Placings,
+) {
+  set_time_limit(480s)
+  var plant = Plant(shift.job().order, 5)
+  for placings in [first, second] {
+    plant.install(machines_of(placings))
+    for _ in 0..4 * 60 {
+      plant.step()
+      expect plant.stock.scraps.all(scrap => is_in_hall(scrap.body.at))
+    }
+  }
+}
+
+test "a machine that's put down exactly on a scrap doesn't lose it" (kind: machines.Kind) {
+  var plant = with_clump([none; 5], vec2(100, 40), Vec2.zero())
+  plant.install([Machine { kind, at: vec2(100, 40), power: 100 }])
+  plant.run_for(2.0)
+  expect plant.stock.scraps.all(scrap => is_in_hall(scrap.body.at))
 }
