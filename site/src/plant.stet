@@ -185,21 +185,29 @@ fn Plant.move_scrap(edit self, index: Size) {
     @has_loose(others + copies(left_loose(@order, @course, before[index]), probe), probe)
   }
 
+  from = @stock.scraps[index].body.at
+  has_broken = @fly_scrap(index)
+
+  // The fragment is caught now too, since its next step could take it through the floor.
+  wanted = @bin_that_catches(from, @stock.scraps[index].body.at) else return
+  if has_broken { @collect(@stock.scraps.size - 1, wanted) }
+  @collect(index, wanted)
+}
+
+// Returns true if the scrap broke, which leaves its second fragment at the end of the list.
+fn Plant.fly_scrap(edit self, index: Size) -> Bool {
+  require index < @stock.scraps.size
+  spec before = old @stock.scraps
+  spec made = outcome(old @course, before[index])
+  claim @is_set_up_as(old self) and result == (made.size == 2)
+  claim identical(@stock.scraps, before[..index] + [made[0]] + before[index + 1..] + made[1..])
+
   scrap = @stock.scraps[index]
-  from = scrap.body.at
   (body, blow) = @course.flown(scrap.body, scrap.properties(), F32(step_seconds))
   @stock.move(index, body)
   has_broken = blow > breaking_speed and @stock.break_up(index, body.flung())
   if has_broken { @sparks.push(Spark { at: body.at, struck_at: @time }) }
-  prove every probe: Scrap {
-    others = copies(before, probe) - copies([before[index]], probe)
-    copies(@stock.scraps, probe) == others + copies(outcome(@course, before[index]), probe)
-  }
-
-  // The fragment is caught now too, since its next step could take it through the floor.
-  wanted = @bin_that_catches(from, body.at) else return
-  if has_broken { @collect(@stock.scraps.size - 1, wanted) }
-  @collect(index, wanted)
+  has_broken
 }
 
 // The last scrap takes this one's place in the list, so `followed` may have to go with it.
