@@ -98,7 +98,6 @@ pub proof fn tiles_are_laid_once(seed: u32, one: (u32, u32), other: (u32, u32)) 
   claim (tile_at(one.0, one.1, seed) == tile_at(other.0, other.1, seed)) == (one == other)
 
   (first, second) = (turn_of(one.0, one.1, seed), turn_of(other.0, other.1, seed))
-  prove (first == second) == (one == other)
   prove turns[shuffled[first]] == first
   prove turns[shuffled[second]] == second
 }

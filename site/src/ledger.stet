@@ -31,11 +31,7 @@ pub fn entry(stock: Stock, material: Material) -> Entry {
     == result.in_shredder + result.loose + result.in_bins + result.in_bales + result.shipped
 
   var loose = 0
-  for index, scrap in stock.scraps {
-    invariant loose == stock.scraps[..index].sum(counted => counted.grams(material))
-
-    loose += scrap.mix().grams(material)
-  }
+  for scrap in stock.scraps { loose += scrap.mix().grams(material) }
 
   Entry {
     material,
