@@ -279,6 +279,14 @@ fn Plant.unload_bales(edit self) {
     }
   }
 
+  // The rest of the stack stays as it was.
+  claim if @bales_shipped == old @bales_shipped {
+    identical(@stack, old @stack)
+  } else {
+    1 <= @stack.size <= old @stack.size + 1
+      and identical(@stack[1..], (old @stack)[..@stack.size - 1])
+  }
+
   index = @stock.bales.find_where(bale => bale.trip.ends_at() <= @time) else return
   if @stock.bales[index].is_accepted() {
     @bales_shipped[Int(@stock.bales[index].wanted)] += 1

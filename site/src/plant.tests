@@ -188,3 +188,19 @@ test "a machine that's put down exactly on a scrap doesn't lose it" (kind: machi
   plant.run_for(2.0)
   expect plant.stock.scraps.all(scrap => is_in_hall(scrap.body.at))
 }
+
+test "every bale is unloaded at the end of its trip, and not before" {
+  goods: List<Goods> = if each(true, false) { [:tin] } else { [:tin, :glass_bottle] }
+  var plant = run(goods, :steel, 0.0), unloaded = 0
+  for _ in 0..30 * 60 {
+    under_way = copy plant.stock.bales
+    plant.step()
+    for bale in under_way {
+      has_arrived = bale.trip.ends_at() <= plant.time
+      expect plant.stock.bales.has(bale) == not has_arrived
+      if has_arrived { unloaded += 1 }
+    }
+  }
+
+  expect unloaded >= 3
+}
