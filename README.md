@@ -17,20 +17,25 @@ To run it and check it:
 
 ## The rules
 
-These are proved, for any arrangement of machines and any length of play:
+These are proved, for any arrangement of machines and any length of play. Each says where its proof stops.
 
-- **Every gram of every material is kept.** What has been delivered equals what's in the shredder, loose, in the bins, in bales and shipped. Shredding, flight, breaking, baling and sending a bale back leave that total as it was. The figures that are worked out for the scales add up in the same way.
-- **Machines act on physical properties alone.** Two scraps that are moving alike, and have the same sail, magnetism and conductivity, take the same next step, whatever they're made of.
-- **A bale is accepted if under 5% of its weight is other material, and not otherwise.** A bale holds just what was in its bin. At the end of its trip, an accepted one goes to its buyer and a refused one to the shredder. So no buyer's total is ever at or over the limit.
-- **A bale's face is true.** Of its 280 tiles, each material is allotted its share of the weight, to within one tile.
-- **No more machines are put up than the kit holds.**
+- **Every gram of every material is kept.** The weight of all the goods that have fallen into the shredder equals what's in the shredder, loose, in the bins, in bales and shipped. Each item counts once, at its own weight, as it reaches the rollers, and nothing else in a step changes the total. The page never makes a new plant during a shift.
+- **Machines act on physical properties alone.** In each step of the plant, every loose scrap moves once, by a function that's given only the hall with its machines, the scrap's motion, and its sail, magnetism and conductivity. Those three come from its pieces' density, thickness, weight, magnetism and conductivity. The proof begins once the shredder has let a scrap go, and doesn't say that the forces are sensible.
+- **Scraps stay stuck until they hit something hard.** A clump or a large shard breaks at a blow that's faster than 10 units a second, and at no other time. A blow takes a metal surface, and only the speed toward it counts. Which things are metal is only tested.
+- **A scrap goes only into the bin that it's in,** and is always caught if it comes down to that bin's floor. A full bin is pressed as soon as its last bale is out of the way, and no bale is short of weight. Working out which bin a place is in is only tested, and so is that a bin's sides hold.
+- **No scrap ends a step past a wall, over the ceiling or sunk in the return belt.** That holds because each flight ends by putting such a scrap back. That a scrap's place is always a number, and never a NaN, is only tested.
+- **A bale is accepted if under 5% of its weight is other material, and not otherwise.** A bale holds just what was in its bin. When it's unloaded, an accepted one goes to its buyer and a refused one to the shredder. So no buyer's total is ever at or over the limit. That every bale gets to the end of its trip is only tested.
+- **A bale's face is true.** Of its 280 tiles, each material is allotted its share of the weight, to within one tile, and each tile is laid once. The mosaic that's made for a bale or a pile has the face of its own mixture. Passing those mosaics to the GPU, and painting them, are only tested. Straps and a stamp cover some tiles.
+- **The figures are true.** Each figure that's worked out for the scales is the weight in that place. Each gauge has its own bin's contamination, and warns just when a bale of it would be refused. A shift counts as done just when each of its bins has shipped something. Printing the figures is only tested.
+- **No more machines are put up than the kit holds,** and a spare one can always be added. That the page gives each shift its own kit, and runs just those machines, is only tested.
 
-These are only tested:
+A proof says nothing about a step that panics or never ends. Indexes, sums, and that a face has some weight to show, are checked at run time wherever the compiler can't prove them.
 
-- The motion: that each kind of machine moves the right scraps, that shape changes a flight, that clumps break on a divider, that a missed scrap comes round again, and that none is thrown out of the hall.
-- That a scrap is put in the bin that it fell into, and that a full bin gets pressed.
-- That each shift can be done with its kit, and none is done with no machines.
-- That every tile is laid once on a face, and all that the page draws or prints. Page tests look in the picture for scraps, arcs, goods, machines, piles, bales, stamps and sparks, and read back the gauges and the scales.
+These are only tested too:
+
+- The motion: that each kind of machine moves the right scraps, that shape changes a flight, and that a missed scrap comes round again. The table of materials' properties is taken as given by the proofs.
+- That each shift can be done with its kit, even after a dirty start, and that none is done in 70 seconds with no machines. These use the page's own seed.
+- All that the page draws or prints. Page tests look in the picture for scraps, arcs, goods, machines, piles, stamps and sparks, read the stacked bales tile by tile, and read back the gauges and the scales.
 
 It has been run only on Chromium's software GPU, so its frame rate on a real one is unknown.
 
@@ -44,7 +49,7 @@ It has been run only on Chromium's software GPU, so its frame rate on a real one
 
 It's all in site/src. Start with plant.stet, which takes one step of the whole line.
 
-- stock.stet owns all the waste, and has most of the claims. grading.stet judges a bale, and faces.stet shares out its tiles.
+- stock.stet owns all the waste. It and plant.stet have most of the claims, and outcomes.stet says what a step has to make of a scrap. grading.stet judges a bale, and faces.stet shares out its tiles.
 - flight.stet, machines.stet and surfaces.stet move a scrap. They're given its properties, and never its material.
 - picture/ draws it, starting from scene.stet. There are no images, since shaders cut each shape out of a quad.
 - running.stet and workshop.stet hold the page's state, and views/ has its controls.
