@@ -76,6 +76,14 @@ test "no scrap sinks through the return belt at the mouth of the lift" {
   }
 }
 
+test "the conveyor doesn't drag scraps through a divider that slopes down into it" {
+  var plant = Plant(Shift.tins.job().order, 5)
+  plant.install([Machine { kind: :divider, at: vec2(52, 23), degrees: each(20, 30), power: 100 }])
+  plant.run_for(6.0)
+  expect plant.stock.scraps.count(scrap => scrap.body.at.x > 45) > 100
+  expect plant.stock.scraps.count(scrap => scrap.body.at.x > 62) == 0
+}
+
 const steel_curl = Piece { material: :steel, shape: :curl, grams: 9 }
 const label = Piece { material: :paper, shape: :strip, grams: 2 }
 const one_bin: [Material?; 5] = [none, none, :steel, none, none]
