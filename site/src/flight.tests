@@ -1,5 +1,5 @@
 import shading { direction }
-import ./placings { Placings, is_in_hall, machines_of }
+import ./placings { Placing, Placings, is_in_hall, machines_of }
 
 const heavy = Properties { sail: 0.1 }
 const light = Properties { sail: 4 }
@@ -83,22 +83,55 @@ test "more power has more effect" {
   expect shift_by(Machine { ..jet, power: 60 }, light).x > 1.3 * shift_by(jet, light).x > 0
 }
 
-test "no arrangement of machines and bins throws a scrap out of the hall" (
-  placings: Placings,
-  has_bin: [Bool; 5],
-  is_light: Bool,
-) {
+fn course_of(placings: [Placing], has_bin: [Bool; 5]) -> Course {
   var fixtures: List<Surface> = [hall.conveyor, hall.return_belt]
   for bay in 0..5 {
     if has_bin[bay] { fixtures.extend(hall.bin_sides(bay)) }
   }
 
-  course = Course(fixtures, machines_of(placings))
+  Course(fixtures, machines_of(placings))
+}
+
+test "no arrangement of machines and bins throws a scrap out of the hall" (
+  placings: Placings,
+  has_bin: [Bool; 5],
+  is_light: Bool,
+) {
+  course = course_of(placings, has_bin)
   properties = Properties { sail: if is_light { 4.2 } else { 0.1 }, magnetism: 1, conductivity: 1 }
   var body = Body { at: hall.shredder }
   for _ in 0..12 * 60 {
     _ = course.fly(edit body, properties, 1.0 / 60.0)
     expect is_in_hall(body.at)
+  }
+}
+
+// How far a place is inside a surface. It's negative outside.
+fn depth_in(surface: Surface, at: Vec2) -> F32 {
+  surface.radius - (at - surface.nearest_point(at)).length()
+}
+
+test "no scrap is carried, blown or squeezed into anything solid, or through it" (
+  placings: Placings,
+  has_bin: [Bool; 5],
+) {
+  set_time_limit(480s)
+  course = course_of(placings, has_bin)
+  for k, properties in [heavy, light, magnetic, conductive] {
+    var body = Body { at: hall.shredder, perch: 2.2 - 0.6 * F32(k) }
+    for _ in 0..6 * 60 {
+      from = body.at
+      _ = course.fly(edit body, properties, 1.0 / 60.0)
+
+      // The lift is behind everything, and a machine may be hung right where a scrap begins.
+      if from.x < hall.left_wall { break }
+      for surface in course.surfaces {
+        if not -6 < depth_in(surface, from) < 0 { continue }
+        for eighth in 1..=8 {
+          expect depth_in(surface, from.mix(body.at, F32(eighth) / 8)) < 0.01
+        }
+      }
+    }
   }
 }
 
