@@ -37,6 +37,7 @@ pub fn Course.fly(self, edit body: Body, properties: Properties, seconds: F32) -
   speed = body.velocity.length()
   if speed > top_speed { body.velocity *= top_speed / speed }
 
+  start = body.at
   var blow: F32 = 0
   for surface in @surfaces {
     if surface.is_near(body.at) { blow = max(blow, surface.deflect(edit body, seconds)) }
@@ -45,6 +46,13 @@ pub fn Course.fly(self, edit body: Body, properties: Properties, seconds: F32) -
   body.at += body.velocity * seconds
   keep_out_of_shaft(edit body)
   keep_inside(edit body)
+
+  // In a wedge, one surface or wall can push a scrap into another, so it jams where it was.
+  if @surfaces.any(surface => surface.bars(start, body.at)) {
+    (body.at, body.velocity) = (start, Vec2.zero())
+    keep_inside(edit body)
+  }
+
   blow
 }
 

@@ -78,7 +78,7 @@ test "no scrap sinks through the return belt at the mouth of the lift" {
 
 test "the conveyor doesn't drag scraps through a divider that slopes down into it" {
   var plant = Plant(Shift.tins.job().order, 5)
-  plant.install([Machine { kind: :divider, at: vec2(52, 23), degrees: each(20, 30), power: 100 }])
+  plant.install([Machine { kind: :divider, at: vec2(56, 23), degrees: each(20, 30), power: 70 }])
   plant.run_for(6.0)
   expect plant.stock.scraps.count(scrap => scrap.body.at.x > 45) > 100
   expect plant.stock.scraps.count(scrap => scrap.body.at.x > 62) == 0

@@ -28,8 +28,27 @@ pub fn Surface.is_near(self, at: Vec2) -> Bool {
     and min(@from.x, @to.x) - margin < at.x < max(@from.x, @to.x) + margin
 }
 
+// Whether a short, straight move that begins outside this surface would run into it.
+pub fn Surface.bars(self, start: Vec2, end: Vec2) -> Bool {
+  if not @is_near(end) or @contains(start) { return false }
+  path = Surface { from: start, to: end, radius: @radius }
+  @contains(end)
+    or path.contains(@from)
+    or path.contains(@to)
+    or (@lies_between(start, end) and path.lies_between(@from, @to))
+}
+
+fn Surface.contains(self, at: Vec2) -> Bool {
+  (at - @nearest_point(at)).length_squared() < @radius * @radius
+}
+
+// Whether two places are on opposite sides of this surface's line.
+fn Surface.lies_between(self, one: Vec2, other: Vec2) -> Bool {
+  (@to - @from).cross(one - @from) * (@to - @from).cross(other - @from) < 0
+}
+
 // Turns a body aside if it would hit this surface in the next `seconds`. Looking ahead means that
-// even a fast one can't pass through. Returns the speed of the blow, or zero if it wasn't a hard
+// even a fast one bounces. Returns the speed of the blow, or zero if it wasn't a hard
 // one.
 pub fn Surface.deflect(self, edit body: Body, seconds: F32) -> F32 {
   // A blow takes metal that's within this step's reach, and only the speed toward it counts.
