@@ -272,6 +272,17 @@ test "each shift keeps its machines, and clearing them can be undone" {
   expect tab.count(css(".handle")) == 2
 }
 
+test "a visitor's machines come back after a second press of Show me a way" {
+  set_time_limit(480s)
+  tab = open_tab("/")
+  tab.click("Letters")
+  for key in ["1", "1", "4"] { tab.press(key) }
+  tab.click(each("Show me a way", "Clear"))
+  tab.click("Show me a way")
+  tab.click("Undo")
+  expect tab.count(css(".handle")) == 3
+}
+
 test "a pause holds the plant still, and fast forward runs it three times as fast" {
   set_time_limit(480s)
   tab = open_tab("/")
