@@ -283,6 +283,59 @@ test "a visitor's machines come back after a second press of Show me a way" {
   expect tab.count(css(".handle")) == 3
 }
 
+// Each machine's name and place.
+fn machines_shown(tab: BrowserTab) -> List<Text> {
+  List.filled_by(tab.count(css(".handle")), k => {
+    handle = css(".handle:nth-of-type({k + 1})")
+    "{tab.name_of(handle)} {tab.attribute(handle, "style") else ""}"
+  })
+}
+
+// Something that takes machines away, or might take away the offer to bring them back.
+type Upset = clear | show | take_down | undo | linger | clear_elsewhere
+
+fn upset(tab: BrowserTab, how: Upset) {
+  match how {
+    :clear => if tab.is_enabled("Clear") { tab.click("Clear") }
+    :show => tab.click("Show me a way")
+    :take_down => tab.press("x")
+    :undo => _ = undo(tab)
+    :linger => wait(15s)
+    :clear_elsewhere => {
+      for label in ["Tins", "Show me a way", "Clear", "Rush hour"] { tab.click(label) }
+    }
+  }
+}
+
+fn undo(tab: BrowserTab) -> Bool {
+  can_undo = tab.is_visible("Undo") and tab.is_enabled("Undo")
+  if can_undo { tab.click("Undo") }
+  can_undo
+}
+
+test "whatever two upsets follow each other, Undo brings back all that was built before either" {
+  set_time_limit(480s)
+  (first, second) = (Upset.all[each(0..3)], Upset.all[each(0..6)])
+  tab = open_tab("/")
+  tab.set_frame_rate(1)
+  tab.click("Rush hour")
+
+  var lost = List<List<Text>>()
+  for (key, how) in [("2", first), ("3", second)] {
+    tab.press(key)
+    lost.push(machines_shown(tab))
+    upset(tab, how)
+  }
+
+  for _ in 0..6 {
+    shown = machines_shown(tab)
+    lost.retain(machines => machines != shown)
+    if not undo(tab) { break }
+  }
+
+  expect lost == []
+}
+
 test "a pause holds the plant still, and fast forward runs it three times as fast" {
   set_time_limit(480s)
   tab = open_tab("/")
