@@ -308,7 +308,7 @@ fn upset(tab: BrowserTab, how: Upset) {
 }
 
 fn undo(tab: BrowserTab) -> Bool {
-  can_undo = tab.is_visible("Undo") and tab.is_enabled("Undo")
+  can_undo = tab.is_enabled("Undo")
   if can_undo { tab.click("Undo") }
   can_undo
 }
@@ -448,7 +448,7 @@ test "on a phone, the controls fit and the machines are in sight" {
   tab.resize(width, height)
   tab.reload()
   tab.click("Magnet 2")
-  for target in ["Add divider", "Help", "Power", "Show me a way", "Rotor 1", "Air jet 3"] {
+  for target in ["Add divider", "Help", "Power", "Undo", "Show me a way", "Rotor 1", "Air jet 3"] {
     box = tab.bounding_box(target)
     expect box.x >= 0.0 and box.x + box.width <= F64(width) and box.y + box.height <= F64(height)
   }

@@ -20,11 +20,36 @@ pub const least_power = 10
 const knob_base: F32 = 5
 const knob_travel: F32 = 0.14
 
-// `kit` has an entry for each machine that may be used.
-pub type Layout { kit: List<Kind>, pub readonly machines: List<Machine> = [] }
-  claim every kind: Kind {
-    @machines.count(machine => machine.kind == kind) <= @kit.count(other => other == kind)
+// `kit` has an entry for each machine that may be used. `set_aside` has the arrangements that Undo
+// can bring back, in the order that it does.
+pub type Layout {
+  kit: List<Kind>,
+  pub readonly machines: List<Machine> = [],
+  pub readonly set_aside: List<List<Machine>> = [],
+}
+  claim fits(@machines, @kit)
+  claim every earlier in @set_aside { fits(earlier, @kit) }
+
+spec fn fits(machines: [Machine], kit: [Kind]) -> Bool {
+  every kind: Kind {
+    machines.count(machine => machine.kind == kind) <= kit.count(other => other == kind)
   }
+}
+
+// Whether each arrangement that `other` has, up or set aside, is still to be had here.
+spec fn Layout.keeps_all_of(self, other: Layout) -> Bool {
+  @kit == other.kit
+    and @keeps(other.machines)
+    and every earlier in other.set_aside { @keeps(earlier) }
+}
+
+// Neither kind of equality covers the other, since places are floats.
+spec fn Layout.keeps(self, machines: [Machine]) -> Bool {
+  machines.is_empty()
+    or @machines == machines
+    or identical(@machines, machines)
+    or any earlier in @set_aside { identical(earlier, machines) }
+}
 
 pub fn Layout.new(take kit: List<Kind>, machines: [Machine] = []) -> Layout {
   claim result.kit == old kit
@@ -57,7 +82,33 @@ fn Layout.put_up(edit self, machine: Machine) -> Bool {
   true
 }
 
-pub fn Layout.remove(edit self, index: Size) { _ = @machines.remove(index) }
+pub fn Layout.remove(edit self, index: Size) {
+  claim @keeps_all_of(old self)
+
+  @set_aside.insert(0, @machines)
+  _ = @machines.remove(index)
+}
+
+// Replaces all of the machines.
+pub fn Layout.rearrange(edit self, machines: [Machine]) {
+  claim @keeps_all_of(old self)
+
+  next = Layout(@kit, machines).machines
+  if next == @machines { return }
+  if not @machines.is_empty() { @set_aside.insert(0, @machines) }
+  @machines = next
+}
+
+// Brings back the last arrangement. The one that it replaces goes to the end of the queue, so going
+// on comes round to that again.
+pub fn Layout.undo(edit self) {
+  claim @keeps_all_of(old self)
+  claim if old @set_aside.size > 0 { identical(@machines, (old @set_aside)[0]) }
+
+  if @set_aside.is_empty() { return }
+  if not @machines.is_empty() { @set_aside.push(@machines) }
+  @machines = @set_aside.remove(0)
+}
 
 pub fn Layout.move(edit self, index: Size, to: Vec2) {
   @machines[index].at = to.max(top_left).min(bottom_right)

@@ -3,7 +3,6 @@ import json { Json }
 import shading { Vec2 }
 import storage
 import widgets/toasts
-import ./layout { Layout }
 import ./machines { Kind, Machine }
 import ./shifts { Shift }
 
@@ -36,15 +35,14 @@ pub action finish() {
   if await toasts.show_with_button(notice, "Next shift", kind: :success) { begin(next) }
 }
 
-// Replaces all of the machines, and offers to put them back.
-pub action rearrange(machines: List<Machine>, notice: Text) {
-  restart if running
+pub fn rearrange(machines: [Machine]) {
+  @chosen = none
+  @layouts[Int(@shift)].rearrange(machines)
+}
 
-  (changed, before) = (@shift, @layout)
-  (@layouts[Int(changed)], @chosen) = (Layout(changed.job().kit, machines), none)
-  if await toasts.show_with_button(notice, "Undo") {
-    (@layouts[Int(changed)], @chosen) = (before, none)
-  }
+pub fn undo() {
+  @chosen = none
+  @layouts[Int(@shift)].undo()
 }
 
 pub fn choose(index: Size?) { @chosen = index }

@@ -33,15 +33,25 @@ pub view Bench() {
     }
     <div class="row">
       <button
+        class="ghost icon"
+        aria-label="Undo"
+        data-tip="Bring back an earlier arrangement"
+        data-tip-side="top"
+        disabled={workshop.layout.set_aside.is_empty()}
+        on.click={workshop.undo()}
+      >
+        <Icon name={icons.undo_2}/>
+      </button>
+      <button
         class="ghost"
         disabled={workshop.layout.machines.is_empty()}
-        on.click={workshop.rearrange([], "The machines were taken down.")}
+        on.click={workshop.rearrange([])}
       >
         "Clear"
       </button>
       <button
         class="ghost"
-        on.click={workshop.rearrange(workshop.shift.job().solution, "Here's one way to do it.")}
+        on.click={workshop.rearrange(workshop.shift.job().solution)}
       >
         "Show me a way"
       </button>
