@@ -336,6 +336,16 @@ test "whatever two upsets follow each other, Undo brings back all that was built
   expect lost == []
 }
 
+test "a visitor's machines are still there after a reload" {
+  set_time_limit(480s)
+  tab = open_tab("/")
+  tab.click("Letters")
+  for key in ["1", "4"] { tab.press(key) }
+  tab.reload()
+  tab.click("Letters")
+  expect tab.is_visible("Air jet 1") and tab.is_visible("Divider 2")
+}
+
 test "a pause holds the plant still, and fast forward runs it three times as fast" {
   set_time_limit(480s)
   tab = open_tab("/")
