@@ -346,6 +346,66 @@ test "a visitor's machines are still there after a reload" {
   expect tab.is_visible("Air jet 1") and tab.is_visible("Divider 2")
 }
 
+// Each machine's name, place, aim and power.
+fn settings_shown(tab: BrowserTab) -> List<Text> {
+  var all = machines_shown(tab)
+  for k in 0..all.size {
+    tab.press_in(css(".handle:nth-of-type({k + 1})"), "enter")
+    for slider in 1..=2 {
+      all[k].add(" {tab.value(css(".settings label:nth-of-type({slider}) input"))}")
+    }
+  }
+
+  all
+}
+
+test "every way of changing the machines is saved at once" {
+  set_time_limit(480s)
+  tab = open_tab("/")
+  tab.set_frame_rate(1)
+  tab.click("Divider 5")
+  match each(0..9) {
+    0 => tab.click("Add rotor")
+    1 => drag_to(tab, "Add air jet", 150.3, 12.7)
+    2 => drag_to(tab, "Magnet 2", 60.3, 10.7)
+    3 => drag_to(tab, css(".knob"), 80.0, 44.0)
+    4 => tab.press_in("Magnet 2", "down")
+    5 => tab.type("Length", "77")
+    6 => tab.click("Take down")
+    7 => tab.click("Clear")
+    else => {
+      for key in ["d", "x"] { tab.press(key) }
+      tab.click("Undo")
+    }
+  }
+
+  built = settings_shown(tab)
+  tab.reload()
+  expect settings_shown(tab) == built
+}
+
+test "two tabs build on each other's machines, and don't overwrite them" {
+  set_time_limit(480s)
+  (one, other) = (open_tab("/"), open_tab("/"))
+  one.click("Tins")
+  one.click("Add magnet")
+  other.click("Letters")
+  other.click("Add air jet")
+  other.click("Tins")
+  other.click("Add divider")
+  expect one.is_visible("Magnet 1") and one.is_visible("Divider 2")
+
+  // The first tab has chosen a machine that the second takes away.
+  one.click("Divider 2")
+  other.click("Take down")
+  one.press("d")
+  one.reload()
+  for (shift, machine) in [("Tins", "Magnet 1"), ("Letters", "Air jet 1")] {
+    one.click(shift)
+    expect one.count(css(".handle")) == 1 and one.is_visible(machine)
+  }
+}
+
 test "a pause holds the plant still, and fast forward runs it three times as fast" {
   set_time_limit(480s)
   tab = open_tab("/")
