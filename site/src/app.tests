@@ -1,4 +1,4 @@
-import test_tabs { BrowserTab, TestColor, becomes_true, css, open_tab, wait }
+import test_tabs { BrowserTab, TestColor, becomes_true, css, open_blank_tab, open_tab, wait }
 import ./faces { Face }
 import ./looking {
   click_at, color_at, colors_along, develop, drag_to, is_at, material_seen, open_hall,
@@ -404,6 +404,16 @@ test "two tabs build on each other's machines, and don't overwrite them" {
     one.click(shift)
     expect one.count(css(".handle")) == 1 and one.is_visible(machine)
   }
+}
+
+test "machines can still be put up when what's saved is unreadable, or there's no room to save" {
+  set_time_limit(480s)
+  tab = open_blank_tab()
+  tab.store(:local, "shreds.plans", `{"by_shift": {"open_day": [{"kind": "crane"}]}}`)
+  tab.set_storage_full(each(false, true))
+  tab.visit("/")
+  for key in ["3", "d"] { tab.press(key) }
+  expect tab.is_visible("Rotor 6") and tab.value("Aim") == "-17"
 }
 
 test "a pause holds the plant still, and fast forward runs it three times as fast" {

@@ -3,14 +3,18 @@ import json { Json }
 import shading { Vec2 }
 import storage
 import widgets/toasts
+import ./layout { Layout }
 import ./machines { Kind, Machine }
+import ./plans { Plans }
 import ./shifts { Shift }
 
 pub var shift = Shift.open_day
 pub var chosen: Size? = none
 
+live saved = storage.slot("shreds.plans", Plans(), on.outside_change: catch_up())
+
 // Each shift keeps its own machines while the visitor looks at another.
-var layouts = Shift.all.map(each_shift => each_shift.first_layout())
+var layouts = Shift.all.map(each_shift => @saved.value.layout(each_shift))
 pub live layout = @layouts[Int(@shift)]
 pub live chosen_machine = machine_at(@chosen)
 
@@ -37,34 +41,53 @@ pub action finish() {
 
 pub fn rearrange(machines: [Machine]) {
   @chosen = none
-  @layouts[Int(@shift)].rearrange(machines)
+  change((edit it) => it.rearrange(machines))
 }
 
 pub fn undo() {
   @chosen = none
-  @layouts[Int(@shift)].undo()
+  change((edit it) => it.undo())
 }
 
 pub fn choose(index: Size?) { @chosen = index }
 
 pub fn add(kind: Kind) -> Bool {
-  if not @layouts[Int(@shift)].add(kind) { return false }
+  if @layout.spare(kind) == 0 { return false }
+  change((edit it) => _ = it.add(kind))
   @chosen = @layout.machines.size - 1
   true
 }
 
 pub fn remove_chosen() {
-  if @chosen.take() is some(index) { @layouts[Int(@shift)].remove(index) }
+  if @chosen.take() is some(index) { change((edit it) => it.remove(index)) }
 }
 
 pub fn move_chosen(to: Vec2) {
-  if @chosen is some(index) { @layouts[Int(@shift)].move(index, to) }
+  if @chosen is some(index) { change((edit it) => it.move(index, to)) }
 }
 
 pub fn pull_knob(to: Vec2) {
-  if @chosen is some(index) { @layouts[Int(@shift)].pull_knob(index, to) }
+  if @chosen is some(index) { change((edit it) => it.pull_knob(index, to)) }
 }
 
 pub fn tune_chosen(degrees: Int, power: Int) {
-  if @chosen is some(index) { @layouts[Int(@shift)].tune(index, degrees, power) }
+  if @chosen is some(index) { change((edit it) => it.tune(index, degrees, power)) }
+}
+
+// Each of the visitor's changes goes through here, so that it's saved.
+fn change(make_change: fn(edit Layout)) {
+  var (changed, edited) = (@shift, @layout)
+  make_change(edit edited)
+  @saved.change(it => it.record(changed, edited.machines))
+  @layouts[Int(changed)] = edited
+}
+
+// Takes up what another tab has built. Undo starts over, since it was for the machines before.
+fn catch_up() {
+  for each_shift in Shift.all {
+    theirs = @saved.value.layout(each_shift)
+    if theirs.machines == @layouts[Int(each_shift)].machines { continue }
+    if each_shift == @shift { @chosen = none }
+    @layouts[Int(each_shift)] = theirs
+  }
 }

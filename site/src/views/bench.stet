@@ -49,10 +49,7 @@ pub view Bench() {
       >
         "Clear"
       </button>
-      <button
-        class="ghost"
-        on.click={workshop.rearrange(workshop.shift.job().solution)}
-      >
+      <button class="ghost" on.click={workshop.rearrange(workshop.shift.job().solution)}>
         "Show me a way"
       </button>
     </div>
