@@ -173,6 +173,15 @@ test "a machine is dragged from the tray, aimed by its knob, nudged and taken do
   expect tab.count(css(".handle")) == 5 and tab.texts(css(".spare small")) == ["2", "3", "3", "3"]
 }
 
+test "a finger on one machine doesn't drag another that a second finger has touched" {
+  set_time_limit(480s)
+  tab = open_tab("/")
+  tab.finger_down("Rotor 1", 20.0, 20.0)
+  tab.finger_down("Magnet 2", 20.0, 20.0, finger: 2)
+  tab.finger_move(css("canvas"), 200.0, 300.0)
+  expect is_at(tab, "Magnet 2", 100.0, 36.0)
+}
+
 test "turning the magnet away sends steel into the wrong bin" {
   set_time_limit(480s)
   tab = open_hall()
