@@ -9,7 +9,16 @@ import ./plans { Plans }
 import ./shifts { Shift }
 
 pub var shift = Shift.open_day
-pub var chosen: Size? = none
+
+// What a pointer has hold of: a machine whose center is this far from it, or the machine's knob.
+pub type Grip = machine(Vec2) | knob
+
+// A drag is part of the choice, so it ends when another machine is chosen.
+data Choice { index: Size, drag: Drag? = none }
+data Drag { pointer: Int, grip: Grip }
+
+var choice: Choice? = none
+pub live chosen = @choice?.index
 
 live saved = storage.slot("shreds.plans", Plans(), on.outside_change: catch_up())
 
@@ -26,7 +35,7 @@ live progress = storage.slot("shreds.progress", Progress {})
 
 fn machine_at(index: Size?) -> Machine? { @layout.machines.get(try index) }
 
-pub fn begin(next: Shift) { (@shift, @chosen) = (next, none) }
+pub fn begin(next: Shift) { (@shift, @choice) = (next, none) }
 
 pub fn is_finished(asked: Shift) -> Bool { @progress.value.finished.has(asked.name) }
 
@@ -40,34 +49,53 @@ pub action finish() {
 }
 
 pub fn rearrange(machines: [Machine]) {
-  @chosen = none
+  @choice = none
   change((edit it) => it.rearrange(machines))
 }
 
 pub fn undo() {
-  @chosen = none
+  @choice = none
   change((edit it) => it.undo())
 }
 
-pub fn choose(index: Size?) { @chosen = index }
+pub fn choose(index: Size?) { @choice = index.map(picked => Choice { index: picked }) }
 
 pub fn add(kind: Kind) -> Bool {
   if @layout.spare(kind) == 0 { return false }
   change((edit it) => _ = it.add(kind))
-  @chosen = @layout.machines.size - 1
+  choose(@layout.machines.size - 1)
   true
 }
 
 pub fn remove_chosen() {
-  if @chosen.take() is some(index) { change((edit it) => it.remove(index)) }
+  if @choice.take() is some(taken) { change((edit it) => it.remove(taken.index)) }
 }
 
 pub fn move_chosen(to: Vec2) {
   if @chosen is some(index) { change((edit it) => it.move(index, to)) }
 }
 
-pub fn pull_knob(to: Vec2) {
-  if @chosen is some(index) { change((edit it) => it.pull_knob(index, to)) }
+// Begins a drag of the chosen machine, in place of any other.
+pub fn grab(pointer: Int, grip: Grip) {
+  if @chosen is some(index) { @choice = Choice { index, drag: Drag { pointer, grip } } }
+}
+
+pub fn drag(pointer: Int, to: Vec2) {
+  index = @chosen else return
+  grip = grip_of(pointer) else return
+  match grip {
+    :machine(offset) => move_chosen(to + offset)
+    :knob => change((edit it) => it.pull_knob(index, to))
+  }
+}
+
+pub fn let_go(pointer: Int) {
+  if grip_of(pointer) is not none { choose(@chosen) }
+}
+
+fn grip_of(pointer: Int) -> Grip? {
+  held = try @choice?.drag
+  if held.pointer == pointer { held.grip } else { none }
 }
 
 pub fn tune_chosen(degrees: Int, power: Int) {
@@ -87,7 +115,7 @@ fn catch_up() {
   for each_shift in Shift.all {
     theirs = @saved.value.layout(each_shift)
     if theirs.machines == @layouts[Int(each_shift)].machines { continue }
-    if each_shift == @shift { @chosen = none }
+    if each_shift == @shift { @choice = none }
     @layouts[Int(each_shift)] = theirs
   }
 }

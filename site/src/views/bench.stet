@@ -1,5 +1,6 @@
 // The bar below the picture: a tray of spare machines, and the chosen machine's settings.
 import icons { Icon }
+import shading { Vec2 }
 import ../hall
 import ../layout { least_power }
 import ../machines { Kind, Machine }
@@ -58,17 +59,24 @@ pub view Bench() {
 
 // A click hangs a machine on a free hook, and a drag carries it to the pointer.
 view Spare(kind: Kind) {
-  var is_held = false
+  var pressed_by: Int? = none
   var is_carrying = false
   live left = workshop.layout.spare(kind)
 
   fn carry(event: PointerEvent) {
     place = handles.place_of(event) else return
-    if not @is_carrying and place.x < hall.size.x and place.y < hall.size.y {
+    is_in_hall = place.x < hall.size.x and place.y < hall.size.y
+    if @pressed_by == event.id and is_in_hall and not @is_carrying {
       @is_carrying = workshop.add(kind)
+      if @is_carrying { workshop.grab(event.id, :machine(Vec2.zero())) }
     }
 
-    if @is_carrying { workshop.move_chosen(place) }
+    workshop.drag(event.id, place)
+  }
+
+  fn let_go(event: PointerEvent) {
+    @pressed_by = none
+    workshop.let_go(event.id)
   }
 
   // It's never really disabled, since that would end a drag of the last one.
@@ -78,10 +86,13 @@ view Spare(kind: Kind) {
     aria-disabled={@left == 0}
     data-tip={purpose(kind)}
     data-tip-side="top"
-    on.pointerdown={(@is_held, @is_carrying) = (true, false)}
-    on.pointermove={if @is_held { carry(event) }}
-    on.pointerup={@is_held = false}
-    on.pointercancel={(@is_held, @is_carrying) = (false, false)}
+    on.pointerdown={(@pressed_by, @is_carrying) = (event.id, false)}
+    on.pointermove={carry(event)}
+    on.pointerup={let_go(event)}
+    on.pointercancel={
+      let_go(event)
+      @is_carrying = false
+    }
     on.click={if not replace(edit @is_carrying, false) { _ = workshop.add(kind) }}
   >
     match kind {

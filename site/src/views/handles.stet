@@ -15,6 +15,10 @@ pub fn place_of(event: PointerEvent) -> Vec2? {
   ) * hall.size
 }
 
+pub fn drag(event: PointerEvent) {
+  if place_of(event) is some(place) { workshop.drag(event.id, place) }
+}
+
 pub view Handles() {
   for index, machine in workshop.layout.machines key index {
     <Handle index={index} machine={machine}/>
@@ -23,9 +27,6 @@ pub view Handles() {
 }
 
 view Handle(index: Size, machine: Machine) {
-  // While it's held, this is how far the machine's center is from the pointer.
-  var grip: Vec2? = none
-
   fn nudge(event: KeyEvent) {
     step = arrow_step(event.key) else return
     event.prevent_default()
@@ -43,15 +44,11 @@ view Handle(index: Size, machine: Machine) {
     on.keydown={nudge(event)}
     on.pointerdown={
       workshop.choose(index)
-      @grip = place_of(event).map(place => machine.at - place)
+      if place_of(event) is some(place) { workshop.grab(event.id, :machine(machine.at - place)) }
     }
-    on.pointermove={
-      if @grip is some(grip) and place_of(event) is some(place) {
-        workshop.move_chosen(place + grip)
-      }
-    }
-    on.pointerup={@grip = none}
-    on.pointercancel={@grip = none}
+    on.pointermove={drag(event)}
+    on.pointerup={workshop.let_go(event.id)}
+    on.pointercancel={workshop.let_go(event.id)}
   ></button>
 }
 
@@ -65,7 +62,6 @@ table arrow_step(key: Str) -> Vec2? {
 
 // The sliders below the picture do the same job for a keyboard, so this takes no focus.
 view Knob(machine: Machine) {
-  var is_held = false
   live at = layout.knob_of(machine)
 
   <svg class="tether" viewBox="0 0 {hall.size.x} {hall.size.y}" aria-hidden="true">
@@ -75,9 +71,9 @@ view Knob(machine: Machine) {
     class="knob"
     style.left="{@at.x * 100 / hall.size.x}%"
     style.top="{@at.y * 100 / hall.size.y}%"
-    on.pointerdown={@is_held = true}
-    on.pointermove={if @is_held and place_of(event) is some(place) { workshop.pull_knob(place) }}
-    on.pointerup={@is_held = false}
-    on.pointercancel={@is_held = false}
+    on.pointerdown={workshop.grab(event.id, :knob)}
+    on.pointermove={drag(event)}
+    on.pointerup={workshop.let_go(event.id)}
+    on.pointercancel={workshop.let_go(event.id)}
   ></div>
 }
