@@ -201,6 +201,16 @@ test "whatever a finger is dragging, it leaves alone a machine that's chosen mea
   expect (tab.bounding_box(chosen), tab.value("Aim"), tab.value("Power")) == before
 }
 
+test "Enter adds a machine after a finger has dragged one from the tray" {
+  set_time_limit(480s)
+  tab = open_tab("/")
+  tab.finger_down("Add rotor", 16.0, 16.0)
+  tab.finger_move(css("canvas"), 600.0, 100.0)
+  tab.finger_up()
+  tab.press_in("Add rotor", "enter")
+  expect tab.count(css(".handle")) == 7
+}
+
 test "turning the magnet away sends steel into the wrong bin" {
   set_time_limit(480s)
   tab = open_hall()
