@@ -201,13 +201,20 @@ test "whatever a finger is dragging, it leaves alone a machine that's chosen mea
   expect (tab.bounding_box(chosen), tab.value("Aim"), tab.value("Power")) == before
 }
 
-test "Enter adds a machine after a finger has dragged one from the tray" {
+test "however a drag from the tray ends, it adds one machine and so does the next press" {
   set_time_limit(480s)
   tab = open_tab("/")
-  tab.finger_down("Add rotor", 16.0, 16.0)
-  tab.finger_move(css("canvas"), 600.0, 100.0)
-  tab.finger_up()
-  tab.press_in("Add rotor", "enter")
+  tab.set_frame_rate(1)
+  if each(true, false) {
+    tab.finger_down("Add rotor", 16.0, 16.0)
+    tab.finger_move(css("canvas"), 600.0, 100.0)
+    if each(true, false) { tab.finger_up() } else { tab.cancel_touch() }
+  } else {
+    drag_to(tab, "Add rotor", 150.0, 12.0)
+  }
+
+  expect tab.count(css(".handle")) == 6
+  if each(true, false) { tab.press_in("Add rotor", "enter") } else { tab.tap("Add rotor") }
   expect tab.count(css(".handle")) == 7
 }
 
