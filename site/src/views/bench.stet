@@ -79,6 +79,11 @@ view Spare(kind: Kind) {
     workshop.let_go(event.id)
   }
 
+  // A mouse's drag ends with a click, which mustn't add a second machine. A key's click has no count.
+  fn press(event: PointerEvent) {
+    if event.click_count == 0 or not @is_carrying { _ = workshop.add(kind) }
+  }
+
   // It's never really disabled, since that would end a drag of the last one.
   <button
     class="spare kind-{kind.name}"
@@ -89,11 +94,8 @@ view Spare(kind: Kind) {
     on.pointerdown={(@pressed_by, @is_carrying) = (event.id, false)}
     on.pointermove={carry(event)}
     on.pointerup={let_go(event)}
-    on.pointercancel={
-      let_go(event)
-      @is_carrying = false
-    }
-    on.click={if not replace(edit @is_carrying, false) { _ = workshop.add(kind) }}
+    on.pointercancel={let_go(event)}
+    on.click={press(event)}
   >
     match kind {
       :jet => <Icon name={icons.fan}/>
