@@ -553,6 +553,32 @@ test "a scrap that's clicked gets a ring and a card" {
   expect tab.count(css(".specimen")) == 0
 }
 
+test "a scrap can be followed, and let go, without a pointer" {
+  set_time_limit(480s)
+  tab = open_tab("/")
+  tab.press("n")
+  wait(100ms)
+  expect tab.count(css(".specimen")) == 1
+  tab.press("escape")
+  wait(500ms)
+  expect tab.count(css(".specimen")) == 0
+}
+
+test "where the hall has to scroll, the keyboard can bring either end into view" {
+  set_time_limit(480s)
+  tab = open_blank_tab()
+  tab.resize(390, 800)
+  tab.visit("/")
+  tab.focus("Help")
+  for _ in 0..2 { tab.press("tab") }
+  for (key, gauge) in [("right", ".gauge.material-aluminum"), ("left", ".gauge.material-paper")] {
+    for _ in 0..12 { tab.press(key) }
+    wait(500ms)
+    box = tab.bounding_box(css(gauge))
+    expect box.x >= 0.0 and box.x + box.width <= 390.0
+  }
+}
+
 test "clumps flash where they break" {
   set_time_limit(480s)
   tab = open_hall()
