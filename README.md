@@ -7,7 +7,7 @@ Shape matters: foil blows about like paper, and a wad falls faster than a strip.
 - Drag a machine from the tray into the hall. Drag its knob to set its aim and its power. Help lists the keys.
 - Undo brings back what Clear, Take down or Show me a way replaced. Press it again for earlier arrangements, and it comes round to the latest.
 - Play on the open day, where the line is already working, or take on five shifts. Each has its own waste, bins and kit, and is done when every bin has shipped a bale. The browser remembers which you've done, and the machines that are up in each.
-- Click a scrap to follow it, and to see what the machines can feel of it.
+- Click a scrap, or press N, to follow it and to see what the machines can feel of it.
 - Pause, slow the line down or hurry it, and open the scales to see where every gram is.
 
 To run it and check it:

@@ -17,7 +17,8 @@ view Page() {
   <main on.keydown={keys.press(event)}>
     <Masthead/>
     <tabs.Panel id="shifts" class="panel">
-      <div id="window" class="window"><Stage/></div>
+      // It takes the focus so that the arrow keys can scroll it.
+      <div id="window" class="window" tabindex="0" role="group" aria-label="The hall"><Stage/></div>
     </tabs.Panel>
     <Bench/>
     <tooltips.Tooltips/>

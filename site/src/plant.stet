@@ -152,6 +152,20 @@ pub fn Plant.follow(edit self, place: Vec2) {
   }
 }
 
+// Follows each loose scrap in turn, beginning with the newest.
+pub fn Plant.follow_next(edit self) {
+  claim identical(self, Plant { ..old self, followed: @followed })
+
+  index = @followed else 0
+  @followed = Size.of((if index > 0 { index } else { @stock.scraps.size }) - 1)
+}
+
+pub fn Plant.stop_following(edit self) {
+  claim identical(self, Plant { ..old self, followed: none })
+
+  @followed = none
+}
+
 pub fn Plant.followed_scrap(self) -> Scrap? { @stock.scraps[try @followed] }
 
 // Going backward, a scrap that's added or moved at the end of the list isn't met twice.

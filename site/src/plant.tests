@@ -59,6 +59,19 @@ test "a followed scrap stays the same one while others leave, until it lands" {
   expect hall.bay_at(last.body.at) == 2
 }
 
+test "following the next scrap comes to each loose one, and round again" {
+  var plant = run([:tin], none, 0.0)
+  plant.follow_next()
+  expect plant.followed_scrap() is none
+
+  plant.run_for(2.0)
+  newest_first = plant.stock.scraps.reversed()
+  for scrap in newest_first + newest_first {
+    plant.follow_next()
+    expect plant.followed_scrap() == scrap
+  }
+}
+
 test "no scrap sinks through the return belt at the mouth of the lift" {
   var plant = Plant(Shift.clumps.job().order, 5)
   plant.install([

@@ -23,18 +23,21 @@ pub table Pace | label: Str     | speed: F64 {
   fast         | "Fast forward" | 3.0
 }
 
+// Which scrap the visitor has asked to follow.
+pub type Pick = nearest(Vec2) | next | nothing
+
 pub var pace = Pace.usual
 
 // This is none while the page is still finding out.
 pub var has_gpu: Bool? = none
 pub var report = Report {}
-var picked_at: Vec2? = none
+var picked: Pick? = none
 pub var specimen: Scrap? = none
 var screen: HTMLCanvasElement? = none
 
 pub fn draw_on(canvas: HTMLCanvasElement) { @screen = canvas }
 
-pub fn pick(place: Vec2?) { @picked_at = place }
+pub fn pick(asked: Pick) { @picked = asked }
 
 pub fn set_pace(chosen: Pace) { @pace = chosen }
 
@@ -76,8 +79,13 @@ fn keep_running(edit line: Plant) {
     elapsed = min((now - last_frame) / 1000.0, 0.1) * @pace.speed
     last_frame = now
     line.install(workshop.layout.machines)
-    if @picked_at.take() is some(place) {
-      line.follow(place)
+    if @picked.take() is some(asked) {
+      match asked {
+        :nearest(place) => line.follow(place)
+        :next => line.follow_next()
+        :nothing => line.stop_following()
+      }
+
       @specimen = line.followed_scrap()
     }
 

@@ -6,7 +6,7 @@ import ../machines { Kind }
 import ../running
 import ../workshop
 
-type Deed = add(Kind) | turn(Int) | strengthen(Int) | take_down | pause | hurry
+type Deed = add(Kind) | turn(Int) | strengthen(Int) | take_down | follow | let_go | pause | hurry
 
 const commands: List<Command<Deed>> = [
   Command { id: :add(:jet), label: "Add an air jet", keys: "1" },
@@ -18,6 +18,8 @@ const commands: List<Command<Deed>> = [
   Command { id: :strengthen(3), label: "More power", keys: "w" },
   Command { id: :strengthen(-3), label: "Less power", keys: "s" },
   Command { id: :take_down, label: "Take it down", keys: "x" },
+  Command { id: :follow, label: "Follow the next scrap", keys: "n" },
+  Command { id: :let_go, label: "Let go of the scrap and the machine", keys: "escape" },
   Command { id: :pause, label: "Pause, or go on", keys: "p" },
   Command { id: :hurry, label: "Run fast, or at the usual pace", keys: "f" },
 ]
@@ -31,6 +33,11 @@ pub fn press(event: KeyEvent) {
     :turn(degrees) => adjust(degrees, 0)
     :strengthen(power) => adjust(0, power)
     :take_down => workshop.remove_chosen()
+    :follow => running.pick(:next)
+    :let_go => {
+      running.pick(:nothing)
+      workshop.choose(none)
+    }
     :pause => running.toggle_pace(:paused)
     :hurry => running.toggle_pace(:fast)
   }

@@ -13,7 +13,7 @@ pub view Stage() {
       aria-label="Shredded waste falls from a conveyor, past the machines, toward a row of bins."
       on.mount={running.draw_on(element)}
       on.pointerdown={workshop.choose(none)}
-      on.pointerup={running.pick(place_of(event))}
+      on.pointerup={if place_of(event) is some(place) { running.pick(:nearest(place)) }}
     ></canvas>
     <Handles/>
     if running.specimen is some(scrap) { <Specimen scrap={scrap}/> }
