@@ -486,6 +486,14 @@ test "the keys add, turn, strengthen and take down a machine, as the help says" 
   expect tab.has_text(css("dialog"), "Take it down")
 }
 
+test "on a small screen, each dialog opens at its top" {
+  set_time_limit(480s)
+  tab = open_tab("/")
+  tab.resize(844, 390)
+  tab.click(each("Help", "Scales"))
+  expect tab.bounding_box(css("dialog h2")).y >= tab.bounding_box(css("dialog")).y
+}
+
 test "the scales account for every gram" {
   set_time_limit(480s)
   tab = open_tab("/")
