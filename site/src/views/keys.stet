@@ -50,7 +50,7 @@ fn adjust(degrees: Int, power: Int) {
 
 pub view Help(on.close) {
   <dialog.Dialog aria-label="How it works" on.close={on.close()}>
-    <h2>"How it works"</h2>
+    <h2 tabindex="-1" autofocus>"How it works"</h2>
     <p>
       "Send each material to the bin of its own color. No machine knows what a scrap is made of. They feel only how much air it catches, how magnetic it is and how well it conducts."
     </p>
