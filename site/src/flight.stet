@@ -26,6 +26,12 @@ pub fn Course.fly(self, edit body: Body, properties: Properties, seconds: F32) -
   // Every blow comes from a surface, and none from the air, a field, a wall or the lift.
   claim not (result > 0) or any Surface.deflect(_, _, _) returned struck { struck == result }
 
+  // No blow is forgotten because a softer one came after it.
+  claim every Surface.deflect(_, _, _) returned struck { not (struck > result) }
+
+  // The left wall holds too, above the lift's mouth.
+  claim not (old body.at.x >= 18 and body.at.x < 18 and body.at.y < 84)
+
   body.angle = (body.angle + body.spin * seconds).floor_mod(6.2831855)
   if body.at.x < hall.left_wall {
     ride_lift(edit body, seconds)

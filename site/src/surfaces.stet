@@ -51,14 +51,12 @@ fn Surface.lies_between(self, one: Vec2, other: Vec2) -> Bool {
 // even a fast one bounces. Returns the speed of the blow, or zero if it wasn't a hard
 // one.
 pub fn Surface.deflect(self, edit body: Body, seconds: F32) -> F32 {
-  // A blow takes metal that's within this step's reach, and only the speed toward it counts.
+  // There's a blow just when metal is within this step's reach, and only the speed toward it
+  // counts.
   spec away = old body.at - @nearest_point(old body.at)
   spec closing = -(old body.velocity).dot(away.normalize() else vec2(0, -1))
-  claim if result > 0 {
-    @finish == :metal
-      and result == closing
-      and not (closing * seconds <= max(away.length() - @radius - 0.4, 0))
-  }
+  spec is_hit = not (closing * seconds <= max(away.length() - @radius - 0.4, 0))
+  claim identical(result, if @finish == :metal and is_hit { closing } else { 0 })
 
   offset = body.at - @nearest_point(body.at)
   outward = offset.normalize() else vec2(0, -1)

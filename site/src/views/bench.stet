@@ -79,7 +79,8 @@ view Spare(kind: Kind) {
     workshop.let_go(event.id)
   }
 
-  // A mouse's drag ends with a click, which mustn't add a second machine. A key's click has no count.
+  // A mouse's drag ends with a click, which mustn't add a second machine. A key's click has no
+  // count.
   fn press(event: PointerEvent) {
     if event.click_count == 0 or not @is_carrying { _ = workshop.add(kind) }
   }
