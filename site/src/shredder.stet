@@ -137,6 +137,11 @@ fn Shredder.next_goods(edit self) -> Goods? {
 }
 
 fn Shredder.next_scrap(edit self, hopper: Mix) -> Scrap? {
+  // How a scrap sets off is chosen without a look at it, so the shredder sorts nothing itself.
+  claim if result is some(scrap) {
+    any Shredder.next_body(_) returned body { identical(body, scrap.body) }
+  }
+
   piece = try @next_piece(hopper)
   other = if @rng.chance(@clumping) { @next_piece(hopper) } else { none }
   stuck = if other?.material == piece.material { none } else { other }
