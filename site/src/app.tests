@@ -461,6 +461,23 @@ test "machines can still be put up when what's saved is unreadable, or there's n
   expect tab.is_visible("Rotor 6") and tab.value("Aim") == "-17"
 }
 
+test "nothing but going to another shift starts the plant over" {
+  set_time_limit(480s)
+  tab = open_tab("/")
+  tab.set_frame_rate(10)
+  tab.click("Pause")
+  wait(500ms)
+  gauges = tab.texts(css(".gauge"))
+  expect tab.count(css(".shipped.some")) > 0
+
+  for key in ["1", "d", "w", "x", "n", "escape"] { tab.press(key) }
+  tab.press_in("Magnet 2", "down")
+  for label in ["Clear", "Undo", "Show me a way", "Open day", "Help", "Close"] { tab.click(label) }
+  open_tab("/").click("Add rotor")
+  wait(500ms)
+  expect tab.is_visible("Rotor 6") and tab.texts(css(".gauge")) == gauges
+}
+
 test "a pause holds the plant still, and fast forward runs it three times as fast" {
   set_time_limit(480s)
   tab = open_tab("/")
