@@ -20,21 +20,24 @@ To run it and check it:
 
 These are proved, for any arrangement of machines and any length of play. Each says where its proof stops.
 
-- **Every gram of every material is kept.** The weight of all the goods that have fallen into the shredder equals what's in the shredder, loose, in the bins, in bales and shipped. Each item counts once, at its own weight, as it reaches the rollers, and nothing else in a step changes the total. The page never makes a new plant during a shift.
-- **Machines act on physical properties alone.** In each step of the plant, every loose scrap moves once, by a function that's given only the hall with its machines, the scrap's motion, and its sail, magnetism and conductivity. Those three come from its pieces' density, thickness, weight, magnetism and conductivity. The proof begins once the shredder has let a scrap go, and doesn't say that the forces are sensible.
-- **Scraps stay stuck until they hit something hard.** A clump or a large shard breaks at a blow that's faster than 10 units a second, and at no other time. A blow takes a metal surface, and only the speed toward it counts. Which things are metal is only tested.
+- **Every gram of every material is kept.** The weight of all the goods that have fallen into the shredder equals what's in the shredder, loose, in the bins, in bales and shipped. Each item counts once, at its own weight, as it reaches the rollers, and nothing else in a step changes the total. That the page keeps one plant until you go to another shift is only tested.
+- **Machines act on physical properties alone.** In each step of the plant, every loose scrap moves once, by a function that's given only the hall with its machines, the scrap's motion, and its sail, magnetism and conductivity. Those three come from its pieces' density, thickness, weight, magnetism and conductivity. The shredder picks each scrap's first motion without a look at the scrap. Nothing is proved of the few lines that then hand it to the stock, or that the forces are sensible.
+- **Scraps stay stuck until they hit something hard.** A clump or a large shard breaks at a blow that's faster than 10 units a second, and at no other time. A blow is a hit on a metal surface, only the speed toward it counts, and the hardest in a step decides. Which things are metal, and which are near enough to try, are only tested.
 - **A scrap goes only into the bin that it's in,** and is always caught if it comes down to that bin's floor. A full bin is pressed as soon as its last bale is out of the way, and no bale is short of weight. Working out which bin a place is in is only tested, and so is that a bin's sides hold.
-- **No scrap ends a step past a wall, over the ceiling or sunk in the return belt.** That holds because each flight ends by putting such a scrap back. That a scrap's place is always a number, and never a NaN, is only tested.
+- **No scrap ends a step past a wall, over the ceiling or sunk in the return belt.** That holds because each flight ends by putting such a scrap back. The only way through the left wall into the lift is by its mouth. That a scrap's place is always a number, and never a NaN, is only tested.
 - **A bale is accepted if under 5% of its weight is other material, and not otherwise.** A bale holds just what was in its bin. When it's unloaded, an accepted one goes to its buyer and a refused one to the shredder. So no buyer's total is ever at or over the limit. That every bale gets to the end of its trip is only tested.
 - **A bale's face is true.** Of its 280 tiles, each material is allotted its share of the weight, to within one tile, and each tile is laid once. The mosaic that's made for a bale or a pile has the face of its own mixture. Passing those mosaics to the GPU, and painting them, are only tested. Straps and a stamp cover some tiles.
 - **The figures are true.** Each figure that's worked out for the scales is the weight in that place. Each gauge has its own bin's contamination, and warns just when a bale of it would be refused. A shift counts as done just when each of its bins has shipped something. Printing the figures is only tested.
 - **No more machines are put up than the kit holds,** and a spare one can always be added. That the page gives each shift its own kit, and runs just those machines, is only tested.
+- **Clear, Take down, Show me a way and Undo lose no arrangement.** What each replaces is set aside, and Undo brings back the first in that queue. That pressing on comes round to them all is only tested. A reload, or another tab's change to that shift, empties the queue.
 
 A proof says nothing about a step that panics or never ends. Indexes, sums, and that a face has some weight to show, are checked at run time wherever the compiler can't prove them.
 
 These are only tested too:
 
 - The motion: that each kind of machine moves the right scraps, that shape changes a flight, and that a missed scrap comes round again. The table of materials' properties is taken as given by the proofs.
+- That no scrap gets into or through a divider, a drum, a belt or a bin's side. Each flight checks its own move, and generated layouts test that check. A machine that's put down on a scrap may let it out on either side.
+- That the machines are saved after each change, and shared between tabs.
 - That each shift can be done with its kit, even after a dirty start, and that none is done in 70 seconds with no machines. These use the page's own seed.
 - All that the page draws or prints. Page tests look in the picture for scraps, arcs, goods, machines, piles, stamps and sparks, read the stacked bales tile by tile, and read back the gauges and the scales.
 
@@ -43,8 +46,9 @@ It has been run only on Chromium's software GPU, so its frame rate on a real one
 ## Choices that the brief left open
 
 - Bottles are plastic or glass, and cans are steel or aluminum, which makes five materials with paper.
-- The physics is a toy's. Scraps don't collide with each other, they pass in front of a jet, and a rotor throws wherever it's aimed. Large shards of glass break too.
+- The physics is a toy's. Scraps don't collide with each other, they pass in front of a jet, and a rotor throws wherever it's aimed. A scrap that's wedged between two things jams until one is moved. Large shards of glass break too.
 - A shift can't be lost. While refused bales fill the shredder, deliveries wait, and while 2,200 scraps are loose, the shredder does.
+- Going to another shift, or reloading, starts the line over with no bales shipped. The machines stay.
 
 ## The code
 
@@ -53,6 +57,6 @@ It's all in site/src. Start with plant.stet, which takes one step of the whole l
 - stock.stet owns all the waste. It and plant.stet have most of the claims, and outcomes.stet says what a step has to make of a scrap. grading.stet judges a bale, and faces.stet shares out its tiles.
 - flight.stet, machines.stet and surfaces.stet move a scrap. They're given its properties, and never its material.
 - picture/ draws it, starting from scene.stet. There are no images, since shaders cut each shape out of a quad.
-- running.stet and workshop.stet hold the page's state, and views/ has its controls.
+- running.stet and workshop.stet hold the page's state, plans.stet is how machines are saved, and views/ has the controls.
 
-The page uses Stet's look, tabs, dialog, toasts, tooltips, shortcuts, icons and data_table. It leaves out extra/zoomable, whose drag to pan would compete with dragging a machine. On a phone the hall scrolls sideways instead.
+The page uses Stet's look, tabs, dialog, toasts, tooltips, shortcuts, icons and data_table. It leaves out extra/zoomable, whose drag to pan would compete with dragging a machine. On a phone the hall scrolls sideways instead. Undo is a button and not a toast, which would be gone before a visitor had watched a solution work.
