@@ -30,17 +30,16 @@ pub fn Surface.is_near(self, at: Vec2) -> Bool {
 
 // Whether a short, straight move that begins outside this surface would run into it.
 pub fn Surface.bars(self, start: Vec2, end: Vec2) -> Bool {
-  if not @is_near(end) or @contains(start) { return false }
+  if not @is_near(end) or not 0 <= @gap_to(start) <= (end - start).length() { return false }
   path = Surface { from: start, to: end, radius: @radius }
-  @contains(end)
-    or path.contains(@from)
-    or path.contains(@to)
+  @gap_to(end) < 0
+    or path.gap_to(@from) < 0
+    or path.gap_to(@to) < 0
     or (@lies_between(start, end) and path.lies_between(@from, @to))
 }
 
-fn Surface.contains(self, at: Vec2) -> Bool {
-  (at - @nearest_point(at)).length_squared() < @radius * @radius
-}
+// It's negative inside.
+fn Surface.gap_to(self, at: Vec2) -> F32 { (at - @nearest_point(at)).length() - @radius }
 
 // Whether two places are on opposite sides of this surface's line.
 fn Surface.lies_between(self, one: Vec2, other: Vec2) -> Bool {
