@@ -173,6 +173,40 @@ test "a machine is dragged from the tray, aimed by its knob, nudged and taken do
   expect tab.count(css(".handle")) == 5 and tab.texts(css(".spare small")) == ["2", "3", "3", "3"]
 }
 
+// Whether every two machines are shown more than 9 units apart.
+fn are_all_apart(tab: BrowserTab) -> Bool {
+  unit = tab.bounding_box(css("canvas")).width / 192.0
+  boxes = tab.bounding_boxes(css(".handle"))
+  boxes.all(
+    one => boxes.count(other => (one.x - other.x).hypot(one.y - other.y) <= 9.0 * unit) == 1
+  )
+}
+
+test "the keys hang all twelve of Rush hour's machines apart, and the first seven on the hooks" {
+  set_time_limit(480s)
+  tab = open_tab("/")
+  tab.click("Rush hour")
+  for key in ["1", "2", "3", "4"] {
+    for _ in 0..3 { tab.press(key) }
+  }
+
+  expect is_at(tab, "Air jet 1", 88.0, 36.0) and is_at(tab, "Air jet 2", 104.0, 26.0)
+  expect is_at(tab, "Air jet 3", 120.0, 16.0) and is_at(tab, "Magnet 4", 136.0, 26.0)
+  expect is_at(tab, "Magnet 5", 120.0, 38.0) and is_at(tab, "Magnet 6", 152.0, 16.0)
+  expect is_at(tab, "Rotor 7", 152.0, 38.0)
+  expect tab.count(css(".handle")) == 12 and are_all_apart(tab)
+}
+
+test "clicks hang all of the open day's spares apart" {
+  set_time_limit(480s)
+  tab = open_tab("/")
+  for (kind, spares) in [("air jet", 2), ("magnet", 3), ("rotor", 3), ("divider", 3)] {
+    for _ in 0..spares { tab.click("Add {kind}") }
+  }
+
+  expect tab.count(css(".handle")) == 16 and are_all_apart(tab)
+}
+
 test "a finger on one machine doesn't drag another that a second finger has touched" {
   set_time_limit(480s)
   tab = open_tab("/")
