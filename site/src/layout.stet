@@ -51,6 +51,13 @@ spec fn Layout.keeps(self, machines: [Machine]) -> Bool {
     or any earlier in @set_aside { identical(earlier, machines) }
 }
 
+// Where machines can be dragged, and so far right of the shredder and the conveyor that even the
+// longest divider can't reach them.
+spec fn is_in_the_clear(at: Vec2) -> Bool {
+  hall.conveyor.to.x + hall.conveyor.radius + 17 < at.x <= bottom_right.x
+    and top_left.y <= at.y <= bottom_right.y
+}
+
 pub fn Layout.new(take kit: List<Kind>, machines: [Machine] = []) -> Layout {
   claim result.kit == old kit
 
@@ -67,6 +74,14 @@ pub fn Layout.spare(self, kind: Kind) -> Int {
 pub fn Layout.add(edit self, kind: Kind) -> Bool {
   claim result == (old @spare(kind) > 0) and @kit == old @kit
   claim @spare(kind) == old @spare(kind) - (if result { 1 } else { 0 })
+
+  // It hides none of the others, and they stay as they were.
+  claim if result {
+    (before, added) = (old @machines, @machines[@machines.size - 1])
+    identical(@machines, before + [added])
+      and is_in_the_clear(added.at)
+      and every other in before { not ((other.at - added.at).length() <= 9) }
+  }
 
   free = hooks.first_where(hook => @machines.all(machine => (machine.at - hook).length() > 9))
   @put_up(Machine {

@@ -1,3 +1,5 @@
+import ./placings { Placings, machines_of }
+
 test "a kit runs out, and a machine that's taken down goes back in it" {
   var layout = Layout([:jet, :jet, :magnet])
   expect layout.add(:jet) and layout.add(:jet)
@@ -5,6 +7,23 @@ test "a kit runs out, and a machine that's taken down goes back in it" {
   expect layout.machines[0].at != layout.machines[1].at
   layout.remove(0)
   expect layout.spare(:jet) == 1 and layout.spare(:magnet) == 1
+}
+
+test "whatever is up, the rest of the largest kit can be added without hiding anything" (
+  placings: Placings,
+) {
+  var layout = Layout(Kind.all.flat_map(kind => [kind; 4]), machines_of(placings))
+  for kind in Kind.all {
+    while layout.add(kind) {
+      last = layout.machines.size - 1
+      at = layout.machines[last].at
+      expect layout.machines[..last].all(other => (other.at - at).length() > 9)
+      layout.move(last, at)
+      expect layout.machines[last].at == at
+    }
+  }
+
+  expect layout.machines.size == 16
 }
 
 test "a machine can't be dragged out of the open air" {
