@@ -29,6 +29,7 @@ These are proved, for any arrangement of machines and any length of play. Each s
 - **A bale's face is true.** Of its 280 tiles, each material is allotted its share of the weight, to within one tile, and each tile is laid once. The mosaic that's made for a bale or a pile has the face of its own mixture. Passing those mosaics to the GPU, and painting them, are only tested. Straps and a stamp cover some tiles.
 - **The figures are true.** Each figure that's worked out for the scales is the weight in that place. Each gauge has its own bin's contamination, and warns just when a bale of it would be refused. A shift counts as done just when each of its bins has shipped something. Printing the figures is only tested.
 - **No more machines are put up than the kit holds,** and a spare one can always be added. That the page gives each shift its own kit, and runs just those machines, is only tested.
+- **A machine that's added never hides another.** It hangs more than 9 units from every machine that's up, where machines can be dragged, and clear of the shredder and the conveyor. There's always such a place. That a click or a key adds it this way, and that the seven usual hooks are used first, are only tested.
 - **Clear, Take down, Show me a way and Undo lose no arrangement.** What each replaces is set aside, and Undo brings back the first in that queue. That pressing on comes round to them all is only tested. A reload, or another tab's change to that shift, empties the queue.
 
 A proof says nothing about a step that panics or never ends. Indexes, sums, and that a face has some weight to show, are checked at run time wherever the compiler can't prove them.

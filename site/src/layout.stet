@@ -1,17 +1,15 @@
 // The machines that a visitor has put up, out of a limited kit.
 import shading { Vec2, direction, vec2 }
 import ./hall
+import ./hooks
 import ./machines { Kind, Machine }
 
 // Machines hang in the open air above the bins.
 const top_left = vec2(hall.left_wall + 4, 5)
 const bottom_right = vec2(hall.right_wall - 4, hall.bin_rim - 4)
 
-// A new machine is hung at the first of these that's free.
-const hooks = [
-  vec2(88, 36), vec2(104, 26), vec2(120, 16), vec2(136, 26), vec2(120, 38), vec2(152, 16),
-  vec2(152, 38),
-]
+// There's a hook to be had for each machine in a kit.
+pub type Kit = List<Kind> where it.size <= hooks.most_machines
 
 pub const least_power = 10
 
@@ -23,7 +21,7 @@ const knob_travel: F32 = 0.14
 // `kit` has an entry for each machine that may be used. `set_aside` has the arrangements that Undo
 // can bring back, in the order that it does.
 pub type Layout {
-  kit: List<Kind>,
+  kit: Kit,
   pub readonly machines: List<Machine> = [],
   pub readonly set_aside: List<List<Machine>> = [],
 }
@@ -58,7 +56,7 @@ spec fn is_in_the_clear(at: Vec2) -> Bool {
     and top_left.y <= at.y <= bottom_right.y
 }
 
-pub fn Layout.new(take kit: List<Kind>, machines: [Machine] = []) -> Layout {
+pub fn Layout.new(take kit: Kit, machines: [Machine] = []) -> Layout {
   claim result.kit == old kit
 
   var layout = Layout { kit }
@@ -83,12 +81,15 @@ pub fn Layout.add(edit self, kind: Kind) -> Bool {
       and every other in before { not ((other.at - added.at).length() <= 9) }
   }
 
-  free = hooks.first_where(hook => @machines.all(machine => (machine.at - hook).length() > 9))
-  @put_up(Machine {
-    kind,
-    at: free else hooks[0],
-    degrees: if kind == :magnet { 180 } else { -20 },
-  })
+  if @spare(kind) == 0 { return false }
+  proof counts_by_kind(@machines, @kit)
+  at = hooks.first_free(@machines)
+  @put_up(Machine { kind, at, degrees: if kind == :magnet { 180 } else { -20 } })
+}
+
+proof fn counts_by_kind(machines: [Machine], kit: [Kind]) {
+  claim machines.size == Kind.all.sum(kind => machines.count(machine => machine.kind == kind))
+  claim kit.size == Kind.all.sum(kind => kit.count(other => other == kind))
 }
 
 fn Layout.put_up(edit self, machine: Machine) -> Bool {

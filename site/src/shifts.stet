@@ -1,6 +1,6 @@
 // The jobs that a visitor can take on. A shift is done once each of its bins has shipped a bale.
 import shading { vec2 }
-import ./layout { Layout }
+import ./layout { Kit, Layout }
 import ./machines { Kind, Machine }
 import ./plant { Order }
 import ./shredder { Goods }
@@ -15,7 +15,7 @@ pub table Shift | title: Str {
 }
 
 // `solution` is one arrangement of the kit that does the job.
-pub data Job { brief: Text, order: Order, kit: List<Kind>, solution: List<Machine> }
+pub data Job { brief: Text, order: Order, kit: Kit, solution: List<Machine> }
 
 pub fn Shift.job(self) -> Job {
   match self {
