@@ -545,6 +545,29 @@ test "on a small screen, each dialog opens at its top" {
   expect tab.bounding_box(css("dialog h2")).y >= tab.bounding_box(css("dialog")).y
 }
 
+test "the line is said to be full only while that holds the shredder up" {
+  set_time_limit(480s)
+  notice = "The line is full, so the shredder is waiting. Get some scraps into the bins."
+  tab = open_hall()
+
+  // A shift opens at 4 seconds. At 45 there are 2,047 loose scraps, and at 48 there are 2,118.
+  tab.click("Letters")
+  for seconds in [41s, 3s] {
+    wait(seconds)
+    expect not tab.is_visible(notice)
+  }
+
+  wait(12s)
+  for _ in 0..150 {
+    expect tab.is_visible(notice)
+    wait(200ms)
+  }
+
+  tab.click("Show me a way")
+  wait(10s)
+  expect not tab.is_visible(notice)
+}
+
 test "the scales account for every gram" {
   set_time_limit(480s)
   tab = open_tab("/")
