@@ -1,4 +1,5 @@
 import ./plant { Order }
+import ./shifts { Shift }
 
 fn report_after(goods: List<shredder.Goods>, seconds: F64) -> (Plant, Report) {
   var plant = Plant(Order { goods, clumping: 0.0, bays: [none, none, :steel, none, :paper] }, 1)
@@ -31,6 +32,35 @@ test "a verdict is shown from when a bale is graded until it has left" {
     == [Verdict { contamination: 1000 * mix.glass / mix.total(), is_accepted: false }, none]
   plant.run_for(2.0)
   expect Report.of(plant).gauges[0].verdict is none
+}
+
+// A shredder that's free to work cuts two scraps in a step, unless it runs out.
+fn is_about_to_wait(plant: Plant) -> Bool {
+  var (cutter, stock) = (plant.shredder, plant.stock)
+  _ = cutter.step(edit stock, 1.0 / 60.0)
+  stock.scraps.size < plant.stock.scraps.size + 2 and stock.hopper.total() > 0
+}
+
+test "a line is full just when its shredder has had to wait in the last two seconds" {
+  set_time_limit(480s)
+  (shift, bare_seconds) = each((Shift.letters, 90), (:foil, 240))
+  job = shift.job()
+  var plant = Plant(job.order, 5), last_wait: Int? = none, was_full = false
+  for step in 0..(bare_seconds + 20) * 60 {
+    // The line fills while it has no machines, and then they clear it.
+    if step == bare_seconds * 60 { plant.install(job.solution) }
+    if is_about_to_wait(plant) { last_wait = step }
+    plant.step()
+
+    // Rounding decides the step that's at two seconds exactly.
+    since = last_wait.map(waited => step - waited) else 1000
+    if since != 120 and (step % 10 == 0 or since is 119 | 121) {
+      expect Report.of(plant).is_full == (since < 120)
+      was_full = was_full or since < 120
+    }
+  }
+
+  expect was_full and not Report.of(plant).is_full
 }
 
 expect Verdict { contamination: 50, is_accepted: false }.wording() == "Refused at 5.0%"
