@@ -36,12 +36,14 @@ pub data Order { goods: List<Goods>, clumping: F64, bays: [Material?; 5] }
 pub data Spark { at: Vec2, struck_at: F64 }
 
 // `stack` is a record of the last few bales that were shipped, newest first. `bales_shipped` counts
-// them all, for each material. `followed` is the index of a scrap that the visitor has picked.
+// them all, for each material. `held_up_at` is when the limit on loose scraps last held the shredder
+// up. `followed` is the index of a scrap that the visitor has picked.
 pub type Plant {
   pub readonly order: Order,
   pub readonly stock: Stock,
   pub readonly shredder: Shredder,
   pub readonly time: F64 = 0.0,
+  pub readonly held_up_at: F64? = none,
   pub readonly sparks: List<Spark> = [],
   pub readonly stack: List<Bale> = [],
   pub readonly bales_shipped: [Int; 5] = [0; 5],
@@ -123,7 +125,7 @@ pub fn Plant.step(edit self) {
 
   @time += step_seconds
   @sparks.retain(spark => @time - spark.struck_at < spark_seconds)
-  @shredder.step(edit @stock, F32(step_seconds))
+  if @shredder.step(edit @stock, F32(step_seconds)) { @held_up_at = @time }
   @move_scraps()
   @press_full_bins()
   @unload_bales()

@@ -4,7 +4,9 @@ import ./hall { Bay }
 import ./ledger
 import ./materials { Material }
 import ./plant { Plant }
-import ./shredder
+
+// A full line lets the shredder cut in fits and starts, so it counts as full for this long after.
+const full_seconds = 2.0
 
 // What the scanner made of a bale.
 pub data Verdict { contamination: Int, is_accepted: Bool }
@@ -38,7 +40,7 @@ pub fn Report.of(plant: Plant) -> Report {
   Report {
     gauges: plant.order.bins().map(((bay, wanted)) => gauge(plant, bay, wanted)),
     ledger: Material.all.map(material => ledger.entry(plant.stock, material)),
-    is_full: plant.stock.scraps.size > shredder.most_scraps * 9 / 10,
+    is_full: plant.held_up_at is some(moment) and plant.time - moment < full_seconds,
   }
 }
 

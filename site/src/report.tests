@@ -1,5 +1,6 @@
 import ./plant { Order }
 import ./shifts { Shift }
+import ./shredder
 
 fn report_after(goods: List<shredder.Goods>, seconds: F64) -> (Plant, Report) {
   var plant = Plant(Order { goods, clumping: 0.0, bays: [none, none, :steel, none, :paper] }, 1)
@@ -37,7 +38,7 @@ test "a verdict is shown from when a bale is graded until it has left" {
 // A shredder that's free to work cuts two scraps in a step, unless it runs out.
 fn is_about_to_wait(plant: Plant) -> Bool {
   var (cutter, stock) = (plant.shredder, plant.stock)
-  _ = cutter.step(edit stock, 1.0 / 60.0)
+  cutter.step(edit stock, 1.0 / 60.0)
   stock.scraps.size < plant.stock.scraps.size + 2 and stock.hopper.total() > 0
 }
 

@@ -38,7 +38,7 @@ const cuts = [
 ]
 
 // The shredder waits while this many scraps are loose, and deliveries wait while it has enough.
-pub const most_scraps = 2200
+const most_scraps = 2200
 const enough_grams = 2000
 const fall_seconds = 0.8
 
@@ -74,7 +74,8 @@ pub fn Shredder.new(take goods: List<Goods>, clumping: F64, seed: Int) -> Shredd
   Shredder { goods, clumping, rng: random.new(seed) }
 }
 
-pub fn Shredder.step(edit self, edit stock: Stock, seconds: F32) {
+// Returns true if the limit on loose scraps held it up.
+pub fn Shredder.step(edit self, edit stock: Stock, seconds: F32) -> ignorable Bool {
   claim every material: Material {
     stock.delivered.grams(material)
       == old stock.delivered.grams(material) + old @landing(material, seconds)
@@ -87,12 +88,21 @@ pub fn Shredder.step(edit self, edit stock: Stock, seconds: F32) {
   // It adds scraps, and leaves alone those that are already loose.
   claim stock.starts_with(old stock.scraps)
 
+  // It's held up only if it stops short at the limit with something to cut, and always if it can't
+  // begin.
+  claim if result {
+    stock.hopper.total() > 0 and 2200 <= stock.scraps.size < old stock.scraps.size + 2
+  }
+
+  claim if stock.hopper.total() > 0 and old stock.scraps.size >= 2200 { result }
+
   @receive(edit stock, seconds)
   for _ in 0..2 {
-    if stock.scraps.size < most_scraps and @next_scrap(stock.hopper) is some(scrap) {
-      _ = stock.shred(scrap)
-    }
+    if stock.scraps.size >= most_scraps { return stock.hopper.total() > 0 }
+    if @next_scrap(stock.hopper) is some(scrap) { _ = stock.shred(scrap) }
   }
+
+  false
 }
 
 fn Shredder.receive(edit self, edit stock: Stock, seconds: F32) {

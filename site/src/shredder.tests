@@ -25,6 +25,17 @@ test "when nothing leaves the line, the shredder and then the deliveries wait" {
   expect later.delivered == full.delivered
 }
 
+test "a shredder at the limit is held up only if it has something to cut" {
+  spare_grams = each(0, 1)
+  var shredder = Shredder([], 0.0, 7), stock = Stock()
+  stock.deliver(Mix { paper: most_scraps + spare_grams })
+  for _ in 0..most_scraps {
+    expect stock.shred(Scrap { piece: Piece { material: :paper, shape: :strip, grams: 1 } })
+  }
+
+  expect shredder.step(edit stock, 1.0 / 60.0) == (spare_grams > 0)
+}
+
 test "each tin is counted once, at its own weight, as it reaches the rollers" {
   var shredder = Shredder([:tin], 0.0, 7), stock = Stock(), landed = 0
   for _ in 0..5 * 60 {
