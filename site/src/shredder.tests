@@ -51,3 +51,13 @@ test "each tin is counted once, at its own weight, as it reaches the rollers" {
 
   expect landed > 20
 }
+
+test "steel leaves the shredder at every height in the heap, as glass does" {
+  scraps = stock_after([:tin, :glass_bottle], 0.0, 5).scraps
+  material = each(Material.steel, :glass)
+  perches = scraps.filter(scrap => scrap.piece.material == material).map(scrap => scrap.body.perch)
+  expect perches.all(perch => 0.4 <= perch <= 2.2)
+  for low in [F32(0.4), 0.7, 1.0, 1.3, 1.6, 1.9] {
+    expect perches.any(perch => low < perch < low + 0.3)
+  }
+}
