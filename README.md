@@ -21,7 +21,8 @@ To run it and check it:
 These are proved, for any arrangement of machines and any length of play. Each says where its proof stops.
 
 - **Every gram of every material is kept.** The weight of all the goods that have fallen into the shredder equals what's in the shredder, loose, in the bins, in bales and shipped. Each item counts once, at its own weight, as it reaches the rollers, and nothing else in a step changes the total. That the page keeps one plant until you go to another shift is only tested.
-- **Machines act on physical properties alone.** In each step of the plant, every loose scrap moves once, by a function that's given only the hall with its machines, the scrap's motion, and its sail, magnetism and conductivity. Those three come from its pieces' density, thickness, weight, magnetism and conductivity. The shredder picks each scrap's first motion without a look at the scrap. Nothing is proved of the few lines that then hand it to the stock, or that the forces are sensible.
+- **Machines act on physical properties alone.** In each step of the plant, every loose scrap moves once, by a function that's given only the hall with its machines, the scrap's motion, and its sail, magnetism and conductivity. Those three come from its pieces' density, thickness, weight, magnetism and conductivity. Nothing is proved of whether the forces are sensible.
+- **A scrap leaves the shredder with a motion that owes nothing to its material.** Each motion is drawn by a function that's given only the random numbers, and goes untouched to the next scrap that comes loose. None is passed over. That no material gets luckier numbers than another is only tested.
 - **Scraps stay stuck until they hit something hard.** A clump or a large shard breaks at a blow that's faster than 10 units a second, and at no other time. A blow is a hit on a metal surface, only the speed toward it counts, and the hardest in a step decides. Which things are metal, and which are near enough to try, are only tested.
 - **A scrap goes only into the bin that it's in,** and is always caught if it comes down to that bin's floor. A full bin is pressed as soon as its last bale is out of the way, and no bale is short of weight. Working out which bin a place is in is only tested, and so is that a bin's sides hold.
 - **No scrap ends a step past a wall, over the ceiling or sunk in the return belt.** That holds because each flight ends by putting such a scrap back. The only way through the left wall into the lift is by its mouth. That a scrap's place is always a number, and never a NaN, is only tested.

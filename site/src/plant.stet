@@ -36,8 +36,8 @@ pub data Order { goods: List<Goods>, clumping: F64, bays: [Material?; 5] }
 pub data Spark { at: Vec2, struck_at: F64 }
 
 // `stack` is a record of the last few bales that were shipped, newest first. `bales_shipped` counts
-// them all, for each material. `held_up_at` is when the limit on loose scraps last held the shredder
-// up. `followed` is the index of a scrap that the visitor has picked.
+// them all, for each material. `held_up_at` is when the limit on loose scraps last held the
+// shredder up. `followed` is the index of a scrap that the visitor has picked.
 pub type Plant {
   pub readonly order: Order,
   pub readonly stock: Stock,

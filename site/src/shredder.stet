@@ -88,6 +88,10 @@ pub fn Shredder.step(edit self, edit stock: Stock, seconds: F32) -> ignorable Bo
   // It adds scraps, and leaves alone those that are already loose.
   claim stock.starts_with(old stock.scraps)
 
+  // Each new scrap has the next motion that's drawn, untouched. None is passed over, so the
+  // shredder can't sort by trying again either.
+  claim has_the_drawn_bodies(stock.scraps[old stock.scraps.size..])
+
   // It's held up only if it stops short at the limit with something to cut, and always if it can't
   // begin.
   claim if result {
@@ -98,11 +102,20 @@ pub fn Shredder.step(edit self, edit stock: Stock, seconds: F32) -> ignorable Bo
 
   @receive(edit stock, seconds)
   for _ in 0..2 {
+    invariant stock.starts_with(old stock.scraps)
+    invariant has_the_drawn_bodies(stock.scraps[old stock.scraps.size..])
+
     if stock.scraps.size >= most_scraps { return stock.hopper.total() > 0 }
     if @next_scrap(stock.hopper) is some(scrap) { _ = stock.shred(scrap) }
   }
 
   false
+}
+
+spec fn has_the_drawn_bodies(scraps: [Scrap]) -> Bool {
+  drawn = random_body.calls
+  scraps.size == drawn.size
+    and every index, scrap in scraps { identical(drawn[index].result, some(scrap.body)) }
 }
 
 fn Shredder.receive(edit self, edit stock: Stock, seconds: F32) {
@@ -149,13 +162,18 @@ fn Shredder.next_goods(edit self) -> Goods? {
 fn Shredder.next_scrap(edit self, hopper: Mix) -> Scrap? {
   // How a scrap sets off is chosen without a look at it, so the shredder sorts nothing itself.
   claim if result is some(scrap) {
-    any Shredder.next_body(_) returned body { identical(body, scrap.body) }
+    any random_body(_) returned body { identical(body, scrap.body) }
   }
+
+  claim random_body.calls.size == (if result is none { 0 } else { 1 })
+
+  // The hopper has all of it, so the stock never turns it away.
+  claim if result is some(scrap) { hopper.holds(scrap.mix()) }
 
   piece = try @next_piece(hopper)
   other = if @rng.chance(@clumping) { @next_piece(hopper) } else { none }
   stuck = if other?.material == piece.material { none } else { other }
-  Scrap { piece, stuck, body: @next_body() }
+  Scrap { piece, stuck, body: random_body(edit @rng) }
 }
 
 // The more there is of a material in the hopper, the likelier it is to be cut next.
@@ -171,9 +189,10 @@ fn pieces_left(hopper: Mix, material: Material) -> F64 {
     / F64(cuts.sum(cut => if cut.material == material { cut.grams } else { 0 }))
 }
 
-fn Shredder.next_body(edit self) -> Body {
-  (across, heap) = @rng.float32_pair()
-  (turn, tumble) = @rng.float32_pair()
+// It's given nothing but chance, so it can't tell what's being cut.
+fn random_body(edit rng: Rng) -> Body {
+  (across, heap) = rng.float32_pair()
+  (turn, tumble) = rng.float32_pair()
   Body {
     at: hall.shredder + vec2(across * 3 - 1.5, 1),
     velocity: vec2(across * 14 - 3, 6 + heap * 8),

@@ -61,3 +61,42 @@ test "steel leaves the shredder at every height in the heap, as glass does" {
     expect perches.any(perch => low < perch < low + 0.3)
   }
 }
+
+// How the first scraps set off from a hopper that has plenty of each of these.
+fn bodies_from(materials: [Material], clumping: F64, seed: Int) -> List<Body> {
+  var shredder = Shredder([], clumping, seed), stock = Stock()
+  for material in materials { stock.deliver(Mix.only(material, 10_000)) }
+  for _ in 0..100 { shredder.step(edit stock, 1.0 / 60.0) }
+  stock.scraps.map(scrap => scrap.body)
+}
+
+// The claims can't see an edit that loads the dice for one material.
+test "whatever is in the hopper, the same seed gives exactly the same motions" (seed: Int) {
+  clumping = each(0.0, 0.6)
+  mixed = bodies_from(Material.all, clumping, seed)
+  expect mixed.size == 200
+  for material in Material.all { expect bodies_from([material], clumping, seed) == mixed }
+}
+
+// Nor can they see one that picks the material to suit the motion.
+test "each material has its fair share of the high values of each part of the motion" {
+  scraps = stock_after(Goods.all, each(0.0, 0.6), 30).scraps
+  parts = scraps.map(scrap => {
+    Body { at, velocity, angle, spin, perch } = scrap.body
+    [at.x, velocity.x, velocity.y, angle, spin, perch]
+  })
+
+  for part in 0..6 {
+    median = parts.map(values => values[part]).sorted()[scraps.size / 2]
+    for material in Material.all {
+      var (all, high) = (0, 0)
+      for index, scrap in scraps {
+        if scrap.piece.material != material { continue }
+        all += 1
+        if parts[index][part] > median { high += 1 }
+      }
+
+      expect all > 100 and all * 4 / 10 < high < all * 6 / 10
+    }
+  }
+}
