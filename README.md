@@ -5,7 +5,8 @@ A recycling line in the browser, written in Stet and drawn by WebGPU. Letters, c
 Shape matters: foil blows about like paper, and a wad falls faster than a strip. Some scraps are stuck together until they hit something hard. A full bin is pressed into a bale whose face shows its mixture. A clean bale is shipped, a dirty one goes back to the shredder, and whatever misses the bins rides round again.
 
 - Drag a machine from the tray into the hall. Drag its knob to set its aim and its power. Help lists the keys.
-- Undo brings back what Clear, Take down or Show me a way replaced. Press it again for earlier arrangements, and it comes round to the latest.
+- Undo brings back what Clear, Take down or Show me a way replaced. Press it again for earlier arrangements, and it comes round to the latest. It outlasts a reload, and tabs share it.
+- Start over clears the screen for the next visitor. It asks first, and then takes away every shift's machines, Undo and ticks, and leaves the page as on a first visit. Other open tabs lose those too, and their lines run on. Nothing starts over by itself.
 - Play on the open day, where the line is already working, or take on five shifts. Each has its own waste, bins and kit, and is done when every bin has shipped a bale. The browser remembers which you've done, and the machines that are up in each.
 - Click a scrap, or press N, to follow it and to see what the machines can feel of it.
 - Pause, slow the line down or hurry it, and open the scales to see where every gram is.
@@ -31,7 +32,7 @@ These are proved, for any arrangement of machines and any length of play. Each s
 - **The figures are true.** Each figure that's worked out for the scales is the weight in that place. Each gauge has its own bin's contamination, and warns just when a bale of it would be refused. A shift counts as done just when each of its bins has shipped something. Printing the figures is only tested.
 - **No more machines are put up than the kit holds,** and a spare one can always be added. That the page gives each shift its own kit, and runs just those machines, is only tested.
 - **A machine that's added never hides another.** It hangs more than 9 units from every machine that's up, where machines can be dragged, and clear of the shredder and the conveyor. There's always such a place. That a click or a key adds it this way, and that the seven usual hooks are used first, are only tested.
-- **Clear, Take down, Show me a way and Undo lose no arrangement.** What each replaces is set aside, and Undo brings back the first in that queue. That pressing on comes round to them all is only tested. A reload, or another tab's change to that shift, empties the queue.
+- **Clear, Take down, Show me a way and Undo lose no arrangement.** What each replaces is set aside, and Undo brings back the first in that queue. That pressing on comes round to them all is only tested. Only a confirmed Start over empties the queue.
 
 A proof says nothing about a step that panics or never ends. Indexes, sums, and that a face has some weight to show, are checked at run time wherever the compiler can't prove them.
 
@@ -39,7 +40,7 @@ These are only tested too:
 
 - The motion: that each kind of machine moves the right scraps, that shape changes a flight, and that a missed scrap comes round again. The table of materials' properties is taken as given by the proofs.
 - That no scrap gets into or through a divider, a drum, a belt or a bin's side. Each flight checks its own move, and generated layouts test that check. A machine that's put down on a scrap may let it out on either side.
-- That the machines are saved after each change, and shared between tabs.
+- That the machines and Undo's queue are saved after each change, and shared between tabs, so that neither a reload nor another tab loses an arrangement. Where saving fails, both work until the page is closed or reloaded.
 - That "The line is full" shows just when the limit of 2,200 loose scraps has held the shredder up in the last two seconds of the line's time. Like the gauges, it's brought up to date four times a second.
 - That each shift can be done with its kit, even after a dirty start, and that none is done in 70 seconds with no machines. These use the page's own seed.
 - All that the page draws or prints. Page tests look in the picture for scraps, arcs, goods, machines, piles, stamps and sparks, read the stacked bales tile by tile, and read back the gauges and the scales.
@@ -51,7 +52,7 @@ It has been run only on Chromium's software GPU, so its frame rate on a real one
 - Bottles are plastic or glass, and cans are steel or aluminum, which makes five materials with paper.
 - The physics is a toy's. Scraps don't collide with each other, they pass in front of a jet, and a rotor throws wherever it's aimed. A scrap that's wedged between two things jams until one is moved. Large shards of glass break too.
 - A shift can't be lost. While refused bales fill the shredder, deliveries wait, and while 2,200 scraps are loose, the shredder does.
-- Going to another shift, or reloading, starts the line over with no bales shipped. The machines stay.
+- Going to another shift, or reloading, starts the line over with no bales shipped. The machines and Undo stay.
 
 ## The code
 
