@@ -371,7 +371,7 @@ fn machines_shown(tab: BrowserTab) -> List<Text> {
 }
 
 // Something that takes machines away, or might take away the offer to bring them back.
-type Upset = clear | show | take_down | undo | linger | clear_elsewhere
+type Upset = clear | show | take_down | undo | linger | clear_elsewhere | reload | other_tab
 
 fn upset(tab: BrowserTab, how: Upset) {
   match how {
@@ -382,6 +382,15 @@ fn upset(tab: BrowserTab, how: Upset) {
     :linger => wait(15s)
     :clear_elsewhere => {
       for label in ["Tins", "Show me a way", "Clear", "Rush hour"] { tab.click(label) }
+    }
+    :reload => {
+      tab.reload()
+      tab.click("Rush hour")
+    }
+    :other_tab => {
+      other = open_tab("/")
+      for label in ["Rush hour", "Show me a way"] { other.click(label) }
+      other.close()
     }
   }
 }
@@ -394,7 +403,7 @@ fn undo(tab: BrowserTab) -> Bool {
 
 test "whatever two upsets follow each other, Undo brings back all that was built before either" {
   set_time_limit(480s)
-  (first, second) = (Upset.all[each(0..3)], Upset.all[each(0..6)])
+  (first, second) = (Upset.all[each(0..3)], each(Upset.all))
   tab = open_tab("/")
   tab.set_frame_rate(1)
   tab.click("Rush hour")
@@ -483,6 +492,85 @@ test "two tabs build on each other's machines, and don't overwrite them" {
     one.click(shift)
     expect one.count(css(".handle")) == 1 and one.is_visible(machine)
   }
+}
+
+test "after a reload, Undo brings back what Show me a way replaced, and then the solution" {
+  set_time_limit(480s)
+  tab = open_tab("/")
+  tab.set_frame_rate(1)
+  tab.click("Letters")
+  for key in ["1", "d", "1", "w", "4", "a", "s"] { tab.press(key) }
+  own = settings_shown(tab)
+  tab.click("Show me a way")
+  solution = settings_shown(tab)
+  expect own.size == 3 and solution.size == 1
+
+  tab.reload()
+  expect tab.is_disabled("Undo")
+  tab.click("Letters")
+  expect settings_shown(tab) == solution
+  for expected in [own, solution] {
+    tab.click("Undo")
+    expect settings_shown(tab) == expected
+  }
+}
+
+test "Undo in one tab brings back what another cleared, in both" {
+  set_time_limit(480s)
+  (one, other) = (open_tab("/"), open_tab("/"))
+  one.click("Clear")
+  expect other.count(css(".handle")) == 0
+  other.click("Undo")
+  for tab in [one, other] { expect tab.count(css(".handle")) == 5 and tab.is_disabled("Undo") }
+}
+
+test "a tab that missed another's change loses none of it, and alters no machine by mistake" {
+  set_time_limit(480s)
+  tab = open_tab("/")
+  tab.click("Rotor 1")
+
+  // This is what another tab saves after taking the rotor down.
+  other = open_tab("/", browser: "other")
+  other.click("Rotor 1")
+  other.press("x")
+  tab.store(:local, "shreds.plans", other.stored(:local, "shreds.plans"), is_heard: false)
+
+  (key, expected) = each(("x", 4), ("d", 4), ("4", 5))
+  tab.press(key)
+  expect tab.count(css(".handle")) == expected
+  expect tab.count(css(".settings")) == (if key == "4" { 1 } else { 0 })
+  tab.press_in("Magnet 1", "enter")
+  expect tab.value("Aim") == "-161"
+  tab.click("Undo")
+  expect tab.count(css(".handle")) == 5 and tab.is_visible("Rotor 1")
+}
+
+test "machines and ticks that were saved without an Undo still open" {
+  set_time_limit(480s)
+  tab = open_blank_tab()
+  jet = `{"kind":"jet","x":88,"y":36,"degrees":-17,"power":53}`
+  tab.store(:local, "shreds.plans", `{"by_shift":{"open_day":[],"letters":[` + jet + "]}}")
+  tab.store(:local, "shreds.progress", `{"finished":["tins","foil"]}`)
+  tab.visit("/")
+  expect tab.count(css(".done")) == 2 and tab.count(css(".handle")) == 0 and tab.is_disabled("Undo")
+  tab.click("Letters")
+  tab.press_in("Air jet 1", "enter")
+  expect tab.value("Aim") == "-17" and tab.value("Power") == "53" and tab.is_disabled("Undo")
+}
+
+test "where saving fails, Undo still works, whatever another tab goes on to save" {
+  set_time_limit(480s)
+  (tab, other) = (open_tab("/"), open_tab("/"))
+  tab.set_storage_full(true)
+  tab.press("3")
+  for label in ["Clear", "Tins", "Open day"] { tab.click(label) }
+  if each(false, true) {
+    tab.set_storage_full(false)
+    other.press("1")
+  }
+
+  tab.click("Undo")
+  expect tab.count(css(".handle")) == 6 and tab.is_visible("Rotor 6")
 }
 
 test "machines can still be put up when what's saved is unreadable, or there's no room to save" {

@@ -126,6 +126,13 @@ pub fn Layout.undo(edit self) {
   @machines = @set_aside.remove(0)
 }
 
+// Puts an arrangement at the end of Undo's queue.
+pub fn Layout.enqueue(edit self, machines: [Machine]) {
+  claim @keeps_all_of(old self)
+
+  @set_aside.push(Layout(@kit, machines).machines)
+}
+
 pub fn Layout.move(edit self, index: Size, to: Vec2) {
   @machines[index].at = to.max(top_left).min(bottom_right)
 }

@@ -22,9 +22,7 @@ pub live chosen = @choice?.index
 
 live saved = storage.slot("shreds.plans", Plans(), on.outside_change: catch_up())
 
-// Each shift keeps its own machines while the visitor looks at another.
-var layouts = Shift.all.map(each_shift => @saved.value.layout(each_shift))
-pub live layout = @layouts[Int(@shift)]
+pub var layout = @saved.value.layout(@shift)
 pub live chosen_machine = machine_at(@chosen)
 
 // The names of the shifts that have been done in this browser.
@@ -35,7 +33,9 @@ live progress = storage.slot("shreds.progress", Progress {})
 
 fn machine_at(index: Size?) -> Machine? { @layout.machines.get(try index) }
 
-pub fn begin(next: Shift) { (@shift, @choice) = (next, none) }
+pub fn begin(next: Shift) {
+  (@shift, @choice, @layout) = (next, none, @saved.value.layout(next))
+}
 
 pub fn is_finished(asked: Shift) -> Bool { @progress.value.finished.has(asked.name) }
 
@@ -61,19 +61,17 @@ pub fn undo() {
 pub fn choose(index: Size?) { @choice = index.map(picked => Choice { index: picked }) }
 
 pub fn add(kind: Kind) -> Bool {
-  if @layout.spare(kind) == 0 { return false }
-  change((edit it) => _ = it.add(kind))
-  choose(@layout.machines.size - 1)
-  true
+  is_added = @layout.spare(kind) > 0 and change((edit it) => it.add(kind))
+  if is_added { choose(@layout.machines.size - 1) }
+  is_added
 }
 
 pub fn remove_chosen() {
-  if @choice.take() is some(taken) { change((edit it) => it.remove(taken.index)) }
+  change_chosen((edit it, index) => it.remove(index))
+  @choice = none
 }
 
-pub fn move_chosen(to: Vec2) {
-  if @chosen is some(index) { change((edit it) => it.move(index, to)) }
-}
+pub fn move_chosen(to: Vec2) { change_chosen((edit it, index) => it.move(index, to)) }
 
 // Begins a drag of the chosen machine, in place of any other.
 pub fn grab(pointer: Int, grip: Grip) {
@@ -81,11 +79,10 @@ pub fn grab(pointer: Int, grip: Grip) {
 }
 
 pub fn drag(pointer: Int, to: Vec2) {
-  index = @chosen else return
   grip = grip_of(pointer) else return
   match grip {
     :machine(offset) => move_chosen(to + offset)
-    :knob => change((edit it) => it.pull_knob(index, to))
+    :knob => change_chosen((edit it, index) => it.pull_knob(index, to))
   }
 }
 
@@ -99,23 +96,34 @@ fn grip_of(pointer: Int) -> Grip? {
 }
 
 pub fn tune_chosen(degrees: Int, power: Int) {
-  if @chosen is some(index) { change((edit it) => it.tune(index, degrees, power)) }
+  change_chosen((edit it, index) => it.tune(index, degrees, power))
 }
 
-// Each of the visitor's changes goes through here, so that it's saved.
-fn change(make_change: fn(edit Layout)) {
-  var (changed, edited) = (@shift, @layout)
-  make_change(edit edited)
-  @saved.change(it => it.record(changed, edited.machines))
-  @layouts[Int(changed)] = edited
+// If another tab has changed the machines unheard, the index may now mean a different one.
+fn change_chosen(make_change: pure fn(edit Layout, Size)) {
+  index = @chosen else return
+  seen = @layout.machines
+  change((edit it) => if it.machines == seen { make_change(edit it, index) })
 }
 
-// Takes up what another tab has built. Undo starts over, since it was for the machines before.
+// Each of the visitor's changes goes through here. It's made to what was saved last, so it can't
+// wipe out what another tab has set aside.
+fn change<R: Owned>(make_change: pure fn(edit Layout) -> R) -> R {
+  changed = @shift
+  (latest, outcome) = @saved.change(plans => {
+    var edited = plans.layout(changed)
+    answer = make_change(edit edited)
+    plans.record(changed, edited)
+    (edited, answer)
+  })
+
+  @layout = latest
+  outcome
+}
+
+// Takes up what another tab has done.
 fn catch_up() {
-  for each_shift in Shift.all {
-    theirs = @saved.value.layout(each_shift)
-    if theirs.machines == @layouts[Int(each_shift)].machines { continue }
-    if each_shift == @shift { @choice = none }
-    @layouts[Int(each_shift)] = theirs
-  }
+  theirs = @saved.value.layout(@shift)
+  if theirs.machines != @layout.machines { @choice = none }
+  @layout = theirs
 }
