@@ -110,8 +110,9 @@ canvas { display: block; width: 100%; height: 100%; border-radius: 10px; }
 .toasts { --toasts-inset: auto 1rem 4rem auto; }
 dialog.scales { width: min(58rem, 94vw); max-width: none; }
 
-@media (width < 62rem) {
+@media (width < 69rem) {
   .bench { flex-wrap: wrap; justify-content: space-between; }
+  .bench .row button:not(.icon) { padding-inline: 0.5rem; }
   .hint, .settings { order: 1; flex-basis: 100%; }
 }
 
@@ -134,6 +135,7 @@ dialog.scales { width: min(58rem, 94vw); max-width: none; }
   .masthead, .brief { grid-column: 1 / -1; }
   .brief { padding-block: 0.2rem; font-size: 0.8rem; }
   .bench { flex-flow: column; align-items: stretch; justify-content: start; padding: 0 0.6rem; }
+  .bench .row { flex-wrap: wrap; }
   .tray { display: grid; grid-template-columns: 1fr 1fr; flex-basis: auto; }
   .spare { padding-inline: 0.2rem; }
   .hint, .settings { flex: none; flex-wrap: wrap; gap: 0; height: auto; }

@@ -1,15 +1,23 @@
 // The page.
+import widgets/dialog
 import widgets/tabs
 import widgets/toasts
 import widgets/tooltips
+import ./running
 import ./views/bench { Bench }
 import ./views/keys
 import ./views/masthead { Masthead }
 import ./views/stage { Stage }
+import ./workshop
+
+// Nothing starts over unless a visitor has just said yes.
+claim before workshop.start_over() { dialog.confirm returned true }
 
 view Page() {
   // Where the hall has to scroll, it starts at the end of the conveyor.
   task show_the_stream {
+    restart on running.visits
+
     await next_draw()
     Window.scroll("window", 170, 0)
   }
@@ -23,5 +31,6 @@ view Page() {
     <Bench/>
     <tooltips.Tooltips/>
     <toasts.ToastList/>
+    <dialog.ConfirmDialog/>
   </main>
 }

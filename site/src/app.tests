@@ -521,7 +521,9 @@ test "Undo in one tab brings back what another cleared, in both" {
   one.click("Clear")
   expect other.count(css(".handle")) == 0
   other.click("Undo")
-  for tab in [one, other] { expect tab.count(css(".handle")) == 5 and tab.is_disabled("Undo") }
+  for tab in [one, other] {
+    expect tab.count(css(".handle")) == 5 and tab.is_disabled("Undo")
+  }
 }
 
 test "a tab that missed another's change loses none of it, and alters no machine by mistake" {
@@ -583,7 +585,7 @@ test "machines can still be put up when what's saved is unreadable, or there's n
   expect tab.is_visible("Rotor 6") and tab.value("Aim") == "-17"
 }
 
-test "nothing but going to another shift starts the plant over" {
+test "no edit starts the plant over, and nor does another tab" {
   set_time_limit(480s)
   tab = open_tab("/")
   tab.set_frame_rate(10)
@@ -769,7 +771,9 @@ test "on a phone, the controls fit and the machines are in sight" {
   tab.resize(width, height)
   tab.reload()
   tab.click("Magnet 2")
-  for target in ["Add divider", "Help", "Power", "Undo", "Show me a way", "Rotor 1", "Air jet 3"] {
+  for target in [
+    "Add divider", "Help", "Power", "Undo", "Show me a way", "Start over", "Rotor 1", "Air jet 3",
+  ] {
     box = tab.bounding_box(target)
     expect box.x >= 0.0 and box.x + box.width <= F64(width) and box.y + box.height <= F64(height)
   }

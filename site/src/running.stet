@@ -33,6 +33,9 @@ pub var has_gpu: Bool? = none
 pub var report = Report {}
 var picked: Pick? = none
 pub var specimen: Scrap? = none
+
+// How many times this tab has started over for a new visitor.
+pub var visits = 0
 var screen: HTMLCanvasElement? = none
 
 pub fn draw_on(canvas: HTMLCanvasElement) { @screen = canvas }
@@ -43,6 +46,13 @@ pub fn set_pace(chosen: Pace) { @pace = chosen }
 
 pub fn toggle_pace(chosen: Pace) {
   @pace = if @pace == chosen { :usual } else { chosen }
+}
+
+// Leaves the page as on a first visit.
+pub fn start_over() {
+  workshop.start_over()
+  (@report, @picked) = (Report {}, none)
+  @visits += 1
 }
 
 // A browser may take its GPU away, as after a long sleep. The plant is kept on the CPU, so it loses
@@ -60,7 +70,7 @@ task find_gpu {
 }
 
 task run_plant {
-  restart on workshop.shift
+  restart on workshop.shift, @visits
 
   var line = warmed_up(workshop.shift)
   (@report, @pace, @specimen) = (Report.of(line), :usual, none)
@@ -68,7 +78,7 @@ task run_plant {
 }
 
 fn keep_running(edit line: Plant) {
-  // Until the visitor leaves the shift, the page never starts the plant over.
+  // Until the visitor leaves the shift or starts over, the page never makes a new plant.
   claim never uses Plant.new
 
   var last_frame = await Window.next_frame(), lag = 0.0, next_report = 0.0
@@ -108,8 +118,9 @@ fn keep_running(edit line: Plant) {
   }
 }
 
-// A shift begins with its line already running. When the page opens, it has been running for long
-// enough to have shipped some bales, which takes a moment to work out.
+// A shift begins with its line already running. At the start of a visit, when there's no report
+// yet, it has been running for long enough to have shipped some bales, which takes a moment to work
+// out.
 fn warmed_up(shift: Shift) -> Plant {
   var line = Plant(shift.job().order, seed)
   line.install(workshop.layout.machines)

@@ -20,7 +20,8 @@ data Drag { pointer: Int, grip: Grip }
 var choice: Choice? = none
 pub live chosen = @choice?.index
 
-live saved = storage.slot("shreds.plans", Plans(), on.outside_change: catch_up())
+const plans_key = "shreds.plans"
+live saved = storage.slot(plans_key, Plans(), on.outside_change: catch_up())
 
 pub var layout = @saved.value.layout(@shift)
 pub live chosen_machine = machine_at(@chosen)
@@ -29,7 +30,8 @@ pub live chosen_machine = machine_at(@chosen)
 data Progress { finished: List<Text> = [] }
 Progress is Json
 
-live progress = storage.slot("shreds.progress", Progress {})
+const progress_key = "shreds.progress"
+live progress = storage.slot(progress_key, Progress {})
 
 fn machine_at(index: Size?) -> Machine? { @layout.machines.get(try index) }
 
@@ -44,8 +46,23 @@ pub action finish() {
 
   (name, notice) = (@shift.name, "{@shift.title} is done: every bin has shipped a bale.")
   if not is_finished(@shift) { @progress.change(it => it.finished.push(name)) }
-  next = @shift.next() else return toasts.show(notice, kind: :success)
-  if await toasts.show_with_button(notice, "Next shift", kind: :success) { begin(next) }
+  if @shift.next() is some(next) {
+    if await toasts.show_with_button(notice, "Next shift", kind: :success) { begin(next) }
+  } else {
+    // Only a toast that has a button goes when this is stopped.
+    _ = await toasts.show_with_button(notice, "OK", kind: :success, duration: 5s)
+  }
+}
+
+// Throws away every shift's machines, Undo and ticks, and goes to the open day.
+pub fn start_over() {
+  finish.stop()
+
+  // A full storage may refuse a save, but it lets a key be removed.
+  for key in [plans_key, progress_key] { _ = Storage.set(:local, key, none) }
+  @saved.set(Plans())
+  @progress.set(Progress {})
+  begin(:open_day)
 }
 
 pub fn rearrange(machines: [Machine]) {

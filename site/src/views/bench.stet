@@ -1,9 +1,11 @@
 // The bar below the picture: a tray of spare machines, and the chosen machine's settings.
 import icons { Icon }
 import shading { Vec2 }
+import widgets/dialog
 import ../hall
 import ../layout { least_power }
 import ../machines { Kind, Machine }
+import ../running
 import ../workshop
 import ./handles
 
@@ -53,8 +55,22 @@ pub view Bench() {
       <button class="ghost" on.click={workshop.rearrange(workshop.shift.job().solution)}>
         "Show me a way"
       </button>
+      <button class="ghost" on.click={ask_to_start_over()}>"Start over"</button>
     </div>
   </footer>
+}
+
+action ask_to_start_over() {
+  skip if running
+
+  is_confirmed = await dialog.confirm(
+    "Start over for the next visitor?",
+    detail: "The machines, Undo and ticks of every shift will go.",
+    accept: "Yes, start over",
+    is_destructive: true,
+  )
+
+  if is_confirmed { running.start_over() }
 }
 
 // A click hangs a machine on a free hook, and a drag carries it to the pointer.
