@@ -157,3 +157,18 @@ test "on a phone, a finger can start over, and the stream is in sight again" {
   wait(100ms)
   expect tab.bounding_box("Rotor 1") == first
 }
+
+test "another tab loses what it couldn't save too, and saves again from there" {
+  set_time_limit(480s)
+  (tab, other) = (open_slowly(), open_slowly())
+  tab.click("Pause")
+  if each(true, false) { tab.press("1") }
+  other.set_storage_full(true)
+  use_up(other)
+  other.set_storage_full(false)
+  start_over(tab)
+  expect_nothing_left(other)
+
+  other.press("3")
+  expect tab.count(css(".handle")) == 6 and tab.is_visible("Rotor 6")
+}

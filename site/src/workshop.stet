@@ -33,6 +33,9 @@ Progress is Json
 const progress_key = "shreds.progress"
 live progress = storage.slot(progress_key, Progress {})
 
+// A slot that has failed to save takes nothing from other tabs, so this tells of a Start over.
+live start_overs = storage.slot("shreds.start_overs", 0, on.outside_change: drop_unsaved())
+
 fn machine_at(index: Size?) -> Machine? { @layout.machines.get(try index) }
 
 pub fn begin(next: Shift) {
@@ -62,6 +65,7 @@ pub fn start_over() {
   for key in [plans_key, progress_key] { _ = Storage.set(:local, key, none) }
   @saved.set(Plans())
   @progress.set(Progress {})
+  @start_overs.change(count => count += 1)
   begin(:open_day)
 }
 
@@ -144,3 +148,15 @@ fn catch_up() {
   if theirs.machines != @layout.machines { @choice = none }
   @layout = theirs
 }
+
+// The next visitor may have begun by now, so this goes by what's stored.
+fn drop_unsaved() {
+  if @saved.has_failed { @saved.set(stored<Plans>(plans_key) else Plans()) }
+  if @progress.has_failed {
+    @progress.set(stored<Progress>(progress_key) else Progress {})
+  }
+
+  catch_up()
+}
+
+fn stored<T: Json + Owned>(key: Str) -> T? { json.try_decode<T>(try Storage.get(:local, key)) }
