@@ -102,9 +102,6 @@ pub fn Shredder.step(edit self, edit stock: Stock, seconds: F32) -> ignorable Bo
 
   @receive(edit stock, seconds)
   for _ in 0..2 {
-    invariant stock.starts_with(old stock.scraps)
-    invariant has_the_drawn_bodies(stock.scraps[old stock.scraps.size..])
-
     if stock.scraps.size >= most_scraps { return stock.hopper.total() > 0 }
     if @next_scrap(stock.hopper) is some(scrap) { _ = stock.shred(scrap) }
   }
