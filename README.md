@@ -21,7 +21,7 @@ To run it and check it:
 
 These are proved, for any arrangement of machines and any length of play. Each says where its proof stops.
 
-- **Every gram of every material is kept.** The weight of all the goods that have fallen into the shredder equals what's in the shredder, loose, in the bins, in bales and shipped. Each item counts once, at its own weight, as it reaches the rollers, and nothing else in a step changes the total. That the page keeps one plant until you go to another shift is only tested.
+- **Every gram of every material is kept.** The weight of all the goods that have fallen into the shredder equals what's in the shredder, loose, in the bins, in bales and shipped. Each item counts once, at its own weight, as it reaches the rollers, and nothing else in a step changes the total. That the page keeps one plant until you go to another shift, or start over, is only tested.
 - **Machines act on physical properties alone.** In each step of the plant, every loose scrap moves once, by a function that's given only the hall with its machines, the scrap's motion, and its sail, magnetism and conductivity. Those three come from its pieces' density, thickness, weight, magnetism and conductivity. Nothing is proved of whether the forces are sensible.
 - **A scrap leaves the shredder with a motion that owes nothing to its material.** Each motion is drawn by a function that's given only the random numbers, and goes untouched to the next scrap that comes loose. None is passed over. That no material gets luckier numbers than another is only tested.
 - **Scraps stay stuck until they hit something hard.** A clump or a large shard breaks at a blow that's faster than 10 units a second, and at no other time. A blow is a hit on a metal surface, only the speed toward it counts, and the hardest in a step decides. Which things are metal, and which are near enough to try, are only tested.
@@ -32,7 +32,8 @@ These are proved, for any arrangement of machines and any length of play. Each s
 - **The figures are true.** Each figure that's worked out for the scales is the weight in that place. Each gauge has its own bin's contamination, and warns just when a bale of it would be refused. A shift counts as done just when each of its bins has shipped something. Printing the figures is only tested.
 - **No more machines are put up than the kit holds,** and a spare one can always be added. That the page gives each shift its own kit, and runs just those machines, is only tested.
 - **A machine that's added never hides another.** It hangs more than 9 units from every machine that's up, where machines can be dragged, and clear of the shredder and the conveyor. There's always such a place. That a click or a key adds it this way, and that the seven usual hooks are used first, are only tested.
-- **Clear, Take down, Show me a way and Undo lose no arrangement.** What each replaces is set aside, and Undo brings back the first in that queue. That pressing on comes round to them all is only tested. Only a confirmed Start over empties the queue.
+- **Clear, Take down, Show me a way and Undo lose no arrangement.** What each replaces is set aside, and Undo brings back the first in that queue. That pressing on comes round to them all, and that nothing but Start over empties the queue, are only tested.
+- **Start over happens only after a yes** to its question. What it then takes away is only tested.
 
 A proof says nothing about a step that panics or never ends. Indexes, sums, and that a face has some weight to show, are checked at run time wherever the compiler can't prove them.
 
@@ -53,6 +54,8 @@ It has been run only on Chromium's software GPU, so its frame rate on a real one
 - The physics is a toy's. Scraps don't collide with each other, they pass in front of a jet, and a rotor throws wherever it's aimed. A scrap that's wedged between two things jams until one is moved. Large shards of glass break too.
 - A shift can't be lost. While refused bales fill the shredder, deliveries wait, and while 2,200 scraps are loose, the shredder does.
 - Going to another shift, or reloading, starts the line over with no bales shipped. The machines and Undo stay.
+- Undo's queue has no limit, and it's saved with each move of a machine. In Chromium that takes about 2 ms with 100 arrangements set aside, 5 ms with 1,000 and 40 ms with 10,000, which nearly fills the browser's storage. Start over empties it.
+- After Start over, another tab's line can still earn a tick, if it goes on to finish its shift. Tabs hear of a Start over through the browser's storage, so where that takes nothing at all, each keeps its own unsaved work.
 
 ## The code
 
@@ -61,6 +64,6 @@ It's all in site/src. Start with plant.stet, which takes one step of the whole l
 - stock.stet owns all the waste. It and plant.stet have most of the claims, and outcomes.stet says what a step has to make of a scrap. grading.stet judges a bale, and faces.stet shares out its tiles.
 - flight.stet, machines.stet and surfaces.stet move a scrap. They're given its properties, and never its material.
 - picture/ draws it, starting from scene.stet. There are no images, since shaders cut each shape out of a quad.
-- running.stet and workshop.stet hold the page's state, plans.stet is how machines are saved, and views/ has the controls.
+- running.stet and workshop.stet hold the page's state, hooks.stet finds a place for a new machine, plans.stet is how machines and Undo are saved, and views/ has the controls.
 
 The page uses Stet's look, tabs, dialog, toasts, tooltips, shortcuts, icons and data_table. It leaves out extra/zoomable, whose drag to pan would compete with dragging a machine. On a phone the hall scrolls sideways instead. Undo is a button and not a toast, which would be gone before a visitor had watched a solution work.
