@@ -6,7 +6,7 @@ Shape matters: foil blows about like paper, and a wad falls faster than a strip.
 
 - Drag a machine from the tray into the hall. Drag its knob to set its aim and its power. Help lists the keys.
 - Undo brings back what Clear, Take down or Show me a way replaced. Press it again for earlier arrangements, and it comes round to the latest. It outlasts a reload, and tabs share it.
-- Start over clears the screen for the next visitor. It asks first, and then takes away every shift's machines, Undo and ticks, and leaves the page as on a first visit. Other open tabs lose those too, and their lines run on. Nothing starts over by itself.
+- Start over clears the screen for the next visitor. It asks first, and then takes away every shift's machines, Undo, ticks and best, and leaves the page as on a first visit. Other open tabs lose those too, and their lines run on. Nothing starts over by itself.
 - Play on the open day, where the line is already working, or take on five shifts. Each has its own waste, bins and kit, and is done when every bin has shipped a bale. The browser remembers which you've done, and the machines that are up in each.
 - Click a scrap, or press N, to follow it and to see what the machines can feel of it.
 - Pause, slow the line down or hurry it, and open the scales to see where every gram is.
@@ -16,6 +16,20 @@ To run it and check it:
     stet run                        # serves it at http://127.0.0.1:8080
     stet prove --thorough
     stet test --thorough --scripts  # needs Chromium
+
+## Streams, trials and bests
+
+**Streams** shows where each material went in the last 5 seconds of the line's time. A scrap counts when a bin catches it, and as Round again each time that it enters the lift. Each piece of a clump counts under its own material. A refused bale's ride doesn't count, but its scraps count anew once they're shredded. A material's *recovery* is the share of its row that reached its own bin, rounded down to a tenth of a percent, or "none" if the row has no weight. A gauge, and a refused bale's verdict, name the heaviest foreign material. Ties go by the order of the scales.
+
+**Run a trial** starts the line again, empty and at 0 s, and judges it at exactly 60 s of its own time. A paused line goes on at the usual pace. Any change to the shift's machines, from any tab, calls the trial off with a notice. Leaving the shift, reloading, or Start over in any tab ends it with no result. A result stays until it's closed, the shift is left or its line starts again. Its *score* is the lowest recovery, where "none" counts as 0.0%. Except on the open day, it gives stars:
+
+1. Every bin shipped a bale.
+2. Also, no bale was refused. A dirty one counts from when it's pressed.
+3. Also, the score is at least 99.0%.
+
+**Each shift keeps its best** starred result, with its machines. More stars win, and then the higher score, and a tie keeps the earlier one. Put up my best brings back its machines, and Undo brings back those that they replaced. Bests outlast a reload, and tabs share them. Where saving fails, they last until the page is closed or reloaded. Only Start over lowers or removes one.
+
+A trial of exactly Show me a way's arrangement isn't kept. That's the limit of the check: any difference, even one degree of aim, makes the arrangement the visitor's own.
 
 ## The rules
 
