@@ -2,8 +2,10 @@
 // modules can't write a Stock's fields, so its rules hold whatever they do.
 import ./body { Body }
 import ./grading { is_pure_enough }
+import ./hall
 import ./materials { Material, Mix }
 import ./scraps { Scrap }
+import ./tally { Tally }
 import ./trips { Trip }
 
 pub data Bale { wanted: Material, mix: Mix, trip: Trip }
@@ -12,6 +14,8 @@ pub fn Bale.is_accepted(self) -> Bool { @trip.way == :out }
 
 // `scraps` are loose, on a belt or in the air. `bins` has one Mix for each material's bin, and
 // `bales` are on their way from the presses. `shipped` has what each material's buyer has received.
+// `tally` counts from when the line started. `pressed` lists every bale since then, for proofs
+// alone.
 pub type Stock {
   pub readonly delivered: Mix = Mix {},
   pub readonly hopper: Mix = Mix {},
@@ -19,6 +23,8 @@ pub type Stock {
   pub readonly bins: List<Mix>,
   pub readonly bales: List<Bale> = [],
   pub readonly shipped: List<Mix>,
+  pub readonly tally: Tally = Tally {},
+  pub readonly pressed: ProofOnly<List<Bale>> = proof_only([]),
 } where bins.size == 5 and shipped.size == 5
   // Every gram of every material that was delivered is in exactly one place.
   claim every material: Material {
@@ -35,9 +41,19 @@ pub type Stock {
   claim every wanted: Material {
     @shipped[Int(wanted)] == Mix {} or is_pure_enough(@shipped[Int(wanted)], wanted)
   }
+  // Each gram that's caught is counted once: a bin's count is what it holds and what it has
+  // pressed.
+  claim every wanted: Material {
+    every material: Material {
+      @tally.bin(wanted).grams(material)
+        == @bins[Int(wanted)].grams(material)
+          + @pressed.sum(bale => if bale.wanted == wanted { bale.mix.grams(material) } else { 0 })
+    }
+  }
 
 pub fn Stock.new() -> Stock {
   claim result.delivered == Mix {}
+  claim result.tally == Tally {} and result.pressed.is_empty()
 
   Stock { bins: List.filled(5, Mix {}), shipped: List.filled(5, Mix {}) }
 }
@@ -76,6 +92,18 @@ pub fn Stock.move(edit self, index: Size, body: Body) {
   require index < @scraps.size
   claim @delivered == old @delivered
 
+  // Each piece goes round again as it passes the left wall into the lift, and at no other time.
+  spec moved = old @scraps[index]
+  claim every material: Material {
+    @tally.round_again.grams(material)
+      == old @tally.round_again.grams(material)
+        + (if moved.body.at.x >= 18 and body.at.x < 18 { moved.grams(material) } else { 0 })
+  }
+
+  if body.at.x < hall.left_wall <= @scraps[index].body.at.x {
+    @tally.round_again.add(@scraps[index].mix())
+  }
+
   @scraps[index].body = body
 }
 
@@ -102,8 +130,9 @@ pub fn Stock.collect(edit self, index: Size, wanted: Material) {
 
   claim every other: Material { other == wanted or @bin(other) == old @bin(other) }
 
-  scrap = @scraps.swap_remove(index)
-  @bins[Int(wanted)].add(scrap.mix())
+  mix = @scraps.swap_remove(index).mix()
+  @bins[Int(wanted)].add(mix)
+  @tally.bins[Int(wanted)].add(mix)
 }
 
 // Presses all that's in a bin into a bale. Its trip has to lead where its grade says.
@@ -113,9 +142,12 @@ pub fn Stock.press(edit self, wanted: Material, trip: Trip) {
   claim @bin(wanted) == Mix {} and @bales.size == old @bales.size + 1
   claim @bales[@bales.size - 1].mix == old @bin(wanted)
   claim @bales[@bales.size - 1].wanted == wanted
+  claim identical(@pressed, old @pressed + [@bales[@bales.size - 1]])
 
   mix = replace(edit @bins[Int(wanted)], Mix {})
-  @bales.push(Bale { wanted, mix, trip })
+  bale = Bale { wanted, mix, trip }
+  @bales.push(bale)
+  @pressed = proof_only(@pressed + [bale])
 }
 
 // Ends a bale's journey. An accepted one goes to its buyer, and any other back into the shredder.

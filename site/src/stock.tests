@@ -1,3 +1,4 @@
+import shading { vec2 }
 import ./scraps { Piece }
 
 const steel_curl = Piece { material: :steel, shape: :curl, grams: 9 }
@@ -36,4 +37,28 @@ test "a clump that's broken first makes a bale that's shipped" {
   stock.unload(0)
   expect stock.shipped[Int(Material.steel)] == Mix { steel: 9 }
   expect stock.scraps.map(scrap => scrap.piece) == [label]
+}
+
+test "a clump goes round again each time that it enters the lift, piece by piece" {
+  var stock = with_labeled_tin()
+  for lap in 1..=2 {
+    for at in [vec2(18, 90), vec2(17.9, 90), vec2(9, 50), vec2(17, 10), vec2(19, 10)] {
+      stock.move(0, Body { at })
+    }
+
+    expect stock.tally == Tally { round_again: Mix { steel: 9 * lap, paper: 2 * lap } }
+  }
+}
+
+test "a refused bale's ride isn't counted, but its scraps are when they're caught again" {
+  var stock = with_labeled_tin()
+  stock.collect(0, :steel)
+  once = copy stock.tally
+  expect once.bin(:steel) == Mix { steel: 9, paper: 2 }
+  stock.press(:steel, Trip { ..trip, way: :back })
+  stock.unload(0)
+  expect stock.shred(Scrap { piece: steel_curl })
+  expect stock.tally == once
+  stock.collect(0, :steel)
+  expect stock.tally.bin(:steel) == Mix { steel: 18, paper: 2 }
 }
