@@ -10,9 +10,14 @@ import ./scraps { Scrap }
 import ./shredder { Goods, Shredder }
 import ./stock { Bale, Stock }
 import ./surfaces { Surface }
+import ./tally { Tally }
 import ./trips
 
-pub const step_seconds = 1.0 / 60.0
+pub const steps_per_second = 60
+pub const step_seconds = 1.0 / F64(steps_per_second)
+
+// Streams looks back this far.
+pub const recent_seconds = 5
 
 // A blow on something hard has to be this fast to break a scrap.
 const breaking_speed = 10
@@ -37,7 +42,8 @@ pub data Spark { at: Vec2, struck_at: F64 }
 
 // `stack` is a record of the last few bales that were shipped, newest first. `bales_shipped` counts
 // them all, for each material. `held_up_at` is when the limit on loose scraps last held the
-// shredder up. `followed` is the index of a scrap that the visitor has picked.
+// shredder up. `followed` is the index of a scrap that the visitor has picked. `earlier` has the
+// stock's tally as it was before each recent step, oldest first.
 pub type Plant {
   pub readonly order: Order,
   pub readonly stock: Stock,
@@ -49,6 +55,7 @@ pub type Plant {
   pub readonly bales_shipped: [Int; 5] = [0; 5],
   pub readonly course: Course,
   followed: Size? = none,
+  earlier: List<Tally> = [],
 }
   // The stock answers for all the goods that have ever fallen in, so it can't be swapped for
   // another.
@@ -123,6 +130,8 @@ pub fn Plant.step(edit self) {
   // No bin is left full, unless its last bale is still in the way.
   claim every bay: Bay { @is_pressed_unless_busy(bay, old @stock.bales) }
 
+  @earlier.push(@stock.tally)
+  if @earlier.size > recent_seconds * steps_per_second { _ = @earlier.remove(0) }
   @time += step_seconds
   @sparks.retain(spark => @time - spark.struck_at < spark_seconds)
   if @shredder.step(edit @stock, F32(step_seconds)) { @held_up_at = @time }
@@ -136,6 +145,9 @@ pub fn Plant.run_for(edit self, seconds: F64) {
 
   for _ in 0..(seconds / step_seconds).round().to_int_clamped() { @step() }
 }
+
+// Where scraps have gone in the last few seconds.
+pub fn Plant.recent_tally(self) -> Tally { @stock.tally.since(@earlier.first() else Tally {}) }
 
 // How full a bin is, where 1 is a bale's worth.
 pub fn Plant.fullness(self, wanted: Material) -> F32 {

@@ -4,6 +4,7 @@ import ./hall { Bay }
 import ./ledger
 import ./materials { Material }
 import ./plant { Plant }
+import ./streams { Stream }
 
 // A full line lets the shredder cut in fits and starts, so it counts as full for this long after.
 const full_seconds = 2.0
@@ -22,11 +23,17 @@ pub data Gauge {
   verdict: Verdict?,
 }
 
-pub data Report { gauges: List<Gauge> = [], ledger: List<ledger.Entry> = [], is_full: Bool = false }
+pub data Report {
+  gauges: List<Gauge> = [],
+  ledger: List<ledger.Entry> = [],
+  streams: List<Stream> = [],
+  is_full: Bool = false,
+}
 
 pub fn Report.of(plant: Plant) -> Report {
   claim result.ledger.map(entry => entry.material) == Material.all
   claim every entry in result.ledger { entry.is_true_of(plant.stock) }
+  claim every row in result.streams { row.is_true_of(plant.recent_tally()) }
 
   // Every bin has a gauge, and every gauge is true of its own bin.
   claim result.gauges.map(bin => (bin.bay, bin.wanted)) == plant.order.bins()
@@ -40,6 +47,7 @@ pub fn Report.of(plant: Plant) -> Report {
   Report {
     gauges: plant.order.bins().map(((bay, wanted)) => gauge(plant, bay, wanted)),
     ledger: Material.all.map(material => ledger.entry(plant.stock, material)),
+    streams: streams.rows(plant.recent_tally(), plant.order),
     is_full: plant.held_up_at is some(moment) and plant.time - moment < full_seconds,
   }
 }
