@@ -53,14 +53,16 @@ canvas { display: block; width: 100%; height: 100%; border-radius: 10px; }
 .gauge.dirty { --verdict: #ff6b6b; }
 .gauge b { color: var(--material); font-size: 1.1em; }
 .gauge .reading { color: var(--verdict); text-align: right; }
-.gauge .bar { position: relative; height: 0.35em; border-radius: 0.2em; background: #fff2; }
+.gauge .foreign { grid-area: 2 / 2; color: var(--verdict); font-size: 0.9em; text-align: right; }
+.gauge .bar { grid-area: 3 / span 2; position: relative; height: 0.35em; border-radius: 0.2em; background: #fff2; }
 .gauge .bar i { display: block; height: 100%; background: var(--verdict); transition: width 0.25s; }
 .gauge .bar::after { content: ""; position: absolute; inset: -0.2em auto -0.2em 25%; border-left: 1px solid; }
-.gauge .shipped { min-width: 6.3em; color: #8b94a7; font-size: 0.9em; text-align: right; }
+.gauge .shipped { grid-area: 2 / 1; color: #8b94a7; font-size: 0.9em; }
 .gauge .shipped.some { color: white; }
 
 .verdict {
   position: absolute; top: calc(-15.5 * var(--unit)); left: 50%; translate: -50%;
+  width: max-content; max-width: 11.5em; white-space: normal; text-align: center; text-wrap: balance;
   padding: 0.25em 0.8em; border-radius: 1em; background: #157a3c; box-shadow: 0 0.1em 0.6em black;
   color: white; font-weight: 600; text-shadow: none; animation: stamp 0.2s ease-out;
 }

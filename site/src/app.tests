@@ -154,6 +154,15 @@ test "the gauges read what's in the bins" {
   }
 }
 
+test "each gauge names the heaviest foreign material, if there's any" {
+  set_time_limit(480s)
+  tab = open_tab("/")
+  expect tab.texts(css(".gauge .reading"))
+    == ["1.6% other", "5.9% other", "0.4% other", "0.0% other", "0.0% other"]
+  expect Material.all.map(wanted => tab.texts(css(".material-{wanted.name} .foreign")).join(""))
+    == ["mainly plastic", "mainly glass", "mainly steel", "", ""]
+}
+
 test "a machine is dragged from the tray, aimed by its knob, nudged and taken down" {
   set_time_limit(480s)
   tab = open_hall()
@@ -270,6 +279,7 @@ test "a mixed bale shows its mixture, is refused, and rides back to the lift" {
   tab.click("Tins")
   expect becomes_true(10s, () => tab.count(css(".verdict")) == 1)
   expect tab.texts(css(".material-glass .verdict.refused"))[0].starts_with("Refused at ")
+  expect tab.texts(css(".verdict"))[0].ends_with(", mainly steel")
   develop(tab)
   face = [75.0, 77.0, 78.5]
     .flat_map(y => colors_along(tab, (90.5, y), (101.5, y), 20))

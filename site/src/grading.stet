@@ -19,6 +19,22 @@ pub fn contamination(mix: Mix, wanted: Material) -> Int {
   (total - mix.grams(wanted)) * 1000 / total
 }
 
+// The heaviest material that doesn't belong, if there's any. A tie goes to the first on the scales.
+pub fn heaviest_foreign(mix: Mix, wanted: Material) -> Material? {
+  claim (result is none) == (mix.total() == mix.grams(wanted))
+  claim if result is some(named) {
+    named != wanted and every other: Material {
+      other == wanted
+        or mix.grams(other) < mix.grams(named)
+        or (mix.grams(other) == mix.grams(named) and Int(named) <= Int(other))
+    }
+  }
+
+  Material.all
+    .filter(other => other != wanted and mix.grams(other) > 0)
+    .min_by(other => (-Int(mix.grams(other)), Int(other)))
+}
+
 pub fn is_acceptable(mix: Mix, wanted: Material) -> Bool {
   claim result == is_pure_enough(mix, wanted)
 

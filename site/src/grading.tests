@@ -15,3 +15,9 @@ test "nothing at all, or a pure bale of the wrong material, is refused" {
   expect not is_acceptable(Mix {}, :glass)
   expect not is_acceptable(Mix { paper: 1000 }, :glass)
 }
+
+expect heaviest_foreign(Mix {}, :paper) is none
+expect heaviest_foreign(Mix { paper: 9 }, :paper) is none
+expect heaviest_foreign(Mix { glass: 3999, steel: 1 }, :glass) == :steel
+expect heaviest_foreign(Mix { paper: 4, steel: 9, aluminum: 5 }, :steel) == :aluminum
+expect heaviest_foreign(Mix { paper: 5, plastic: 5, aluminum: 5 }, :paper) == :plastic

@@ -10,14 +10,15 @@ import ./streams { Stream }
 const full_seconds = 2.0
 
 // What the scanner made of a bale.
-pub data Verdict { contamination: Int, is_accepted: Bool }
+pub data Verdict { contamination: Int, foreign: Material?, is_accepted: Bool }
 
 // `verdict` is on a bale that's still in the bin. `contamination` is in tenths of a percent, or
-// none while the bin is empty.
+// none while the bin is empty. `foreign` is the heaviest material that doesn't belong.
 pub data Gauge {
   bay: Bay,
   key wanted: Material,
   contamination: Int?,
+  foreign: Material?,
   is_too_dirty: Bool,
   bales_shipped: Int,
   verdict: Verdict?,
@@ -62,6 +63,7 @@ pub spec fn Gauge.is_true_of(self, plant: Plant) -> Bool {
   mix = plant.stock.bin(@wanted)
   @contamination
       == (if mix.total() == 0 { none } else { some(grading.contamination(mix, @wanted)) })
+    and @foreign == grading.heaviest_foreign(mix, @wanted)
     and @is_too_dirty == (mix.total() > 0 and not grading.is_pure_enough(mix, @wanted))
     and @bales_shipped == plant.bales_shipped[Int(@wanted)]
     and if @verdict is some(verdict) { verdict.is_accepted == (verdict.contamination < 50) }
@@ -76,6 +78,7 @@ fn gauge(plant: Plant, bay: Bay, wanted: Material) -> Gauge {
     bay,
     wanted,
     contamination: if is_empty { none } else { grading.contamination(mix, wanted) },
+    foreign: grading.heaviest_foreign(mix, wanted),
     is_too_dirty: not is_empty and not grading.is_acceptable(mix, wanted),
     bales_shipped: plant.bales_shipped[Int(wanted)],
     verdict: verdict_in(plant, bay),
@@ -88,6 +91,7 @@ fn verdict_in(plant: Plant, bay: Bay) -> Verdict? {
       bale.trip.bay == bay
         and verdict.is_accepted == bale.is_accepted()
         and verdict.contamination == grading.contamination(bale.mix, bale.wanted)
+        and verdict.foreign == grading.heaviest_foreign(bale.mix, bale.wanted)
     }
   }
 
@@ -96,6 +100,7 @@ fn verdict_in(plant: Plant, bay: Bay) -> Verdict? {
   )
   Verdict {
     contamination: grading.contamination(bale.mix, bale.wanted),
+    foreign: grading.heaviest_foreign(bale.mix, bale.wanted),
     is_accepted: bale.is_accepted(),
   }
 }
@@ -105,11 +110,9 @@ pub fn Gauge.reading(self) -> Text {
 }
 
 pub fn Verdict.wording(self) -> Text {
-  if @is_accepted {
-    "Accepted at {percent(@contamination)}"
-  } else {
-    "Refused at {percent(@contamination)}"
-  }
+  if @is_accepted { return "Accepted at {percent(@contamination)}" }
+  foreign = @foreign else panic("a refused bale has some other material in it")
+  "Refused at {percent(@contamination)}, mainly {foreign.name}"
 }
 
 fn percent(tenths: Int) -> Text { "{tenths / 10}.{tenths % 10}%" }

@@ -29,8 +29,10 @@ test "a verdict is shown from when a bale is graded until it has left" {
   plant.run_for(2.0)
   expect Report.of(plant).gauges[0].verdict is none
   plant.run_for(0.2)
-  expect Report.of(plant).gauges.map(gauge => gauge.verdict)
-    == [Verdict { contamination: 1000 * mix.glass / mix.total(), is_accepted: false }, none]
+  expect Report.of(plant).gauges.map(gauge => gauge.verdict) == [
+    Verdict { contamination: 1000 * mix.glass / mix.total(), foreign: :glass, is_accepted: false },
+    none,
+  ]
   plant.run_for(2.0)
   expect Report.of(plant).gauges[0].verdict is none
 }
@@ -64,5 +66,8 @@ test "a line is full just when its shredder has had to wait in the last two seco
   expect was_full and not Report.of(plant).is_full
 }
 
-expect Verdict { contamination: 50, is_accepted: false }.wording() == "Refused at 5.0%"
-expect Verdict { contamination: 7, is_accepted: true }.wording() == "Accepted at 0.7%"
+expect Verdict { contamination: 50, foreign: :glass, is_accepted: false }.wording()
+  == "Refused at 5.0%, mainly glass"
+
+expect Verdict { contamination: 7, foreign: :glass, is_accepted: true }.wording()
+  == "Accepted at 0.7%"

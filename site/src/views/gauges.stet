@@ -14,6 +14,9 @@ pub view BinGauge(gauge: Gauge) {
   >
     <b>{gauge.wanted.label}</b>
     <span class="reading">{gauge.reading()}</span>
+    if gauge.foreign is some(foreign) {
+      <span class="foreign">"mainly {foreign.name}"</span>
+    }
     <span class="bar">
       <i style.width="{min(gauge.contamination else 0, bar_tenths) * 100 / bar_tenths}%"></i>
     </span>
