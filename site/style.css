@@ -30,7 +30,7 @@ main { display: grid; grid-template: auto auto minmax(0, 1fr) auto / minmax(0, 1
 
 /* The stage is the largest box of the hall's shape that fits. --unit is one of the hall's units. */
 
-.panel { margin: 0; padding: 0; }
+.panel { display: grid; grid: minmax(0, 1fr) / minmax(0, 1fr); margin: 0; padding: 0; }
 .window { display: flex; height: 100%; overflow: auto hidden; container-type: size; }
 .stage {
   --unit: min(100cqw / 192, 100cqh / 100);
@@ -96,26 +96,65 @@ canvas { display: block; width: 100%; height: 100%; border-radius: 10px; }
 }
 .specimen meter { width: 6em; }
 
+/* The readouts stand beside the hall, or under it on an upright screen, and never cover it. */
+
+.panel:has(.readouts) { grid-template-columns: minmax(0, 1fr) min(27rem, 55%); }
+.readouts { display: flex; flex-direction: column; gap: 0.4rem; min-height: 0; padding-inline: 0.6rem; container-type: inline-size; }
+.readouts section { padding: 0.4em 0.6em; border-radius: 10px; background: #141927; font-size: clamp(0.62rem, 2.9cqw, 0.85rem); }
+.readouts h2 { margin: 0; font-size: 1.2em; }
+.readouts h2 small { color: var(--muted-foreground); font-size: 0.85em; font-weight: normal; }
+
+.stream-table { border: 0; background: none; }
+.stream-table table { width: 100%; min-width: 0 !important; table-layout: auto; font-size: inherit; }
+.stream-table tr { position: relative; height: auto; background: none; }
+.stream-table :is(th, td) {
+  position: static; width: 3.2em !important; height: auto; padding: 0.15em 0 0.65em 0.4em; border: 0;
+  background: none; box-shadow: none; font-size: inherit; line-height: 1.2;
+}
+.stream-table :is(th, td):first-child { padding-left: 0; }
+.stream-table :is(th, td):last-child { position: sticky; right: 0; background: #141927; }
+.stream-table th { padding-bottom: 0.2em; vertical-align: bottom; }
+.stream-table th, .stream-table th * { white-space: normal; }
+.stream-table b { color: var(--material); }
+.shares { position: absolute; inset: auto 0 0.2em; z-index: 1; display: flex; height: 0.35em; background: #fff1; }
+.shares i { background: var(--material); }
+.round-again { --material: #8b94a7; }
+
 /* Below the picture. The hint and the settings are one height, so that a drag doesn't move the stage. */
 
-.bench { display: flex; align-items: center; gap: 0.4rem 1.2rem; padding: 0.6rem 1rem; }
-.bench .row { flex-wrap: nowrap; --gap: 0; }
+.bench { display: grid; grid-template-columns: minmax(0, 1fr) auto; align-items: center; gap: 0.2rem 1.2rem; padding: 0.5rem 1rem; }
+.bench .row { grid-area: 1 / 2; justify-content: end; --gap: 0; }
+.bench .measures { grid-row: 2; --gap: 0.3rem; }
+.measures [aria-pressed="true"] { color: #ffc94d; }
 .tray { display: flex; gap: 0.4rem; }
 .spare { cursor: grab; touch-action: none; }
 .spare svg { color: var(--kind); }
 .spare small { min-width: 1.5em; border-radius: 1em; background: #ffffff1c; color: inherit; }
-.hint, .settings { flex: 1; min-width: 0; height: 2.5rem; margin: 0; display: flex; align-items: center; gap: 1rem; }
+.hint, .settings { min-width: 0; height: 2.5rem; margin: 0; display: flex; align-items: center; gap: 1rem; }
 .hint { color: var(--muted-foreground); line-height: 1.2; }
 .settings label { display: flex; flex: 0 1 15rem; min-width: 0; align-items: center; gap: 0.5rem; }
 .settings input { min-width: 0; flex: 1; }
 
-.toasts { --toasts-inset: auto 1rem 4rem auto; }
+.toasts { --toasts-inset: auto 1rem 6.5rem auto; }
 dialog.scales { width: min(58rem, 94vw); max-width: none; }
 
 @media (width < 69rem) {
-  .bench { flex-wrap: wrap; justify-content: space-between; }
   .bench .row button:not(.icon) { padding-inline: 0.5rem; }
-  .hint, .settings { order: 1; flex-basis: 100%; }
+}
+
+@media (width < 52rem) {
+  .spare { flex: 1; gap: 0.25rem; padding-inline: 0.2rem; font-size: 0.8rem; }
+}
+
+@media (width < 46rem) {
+  .bench { display: flex; flex-direction: column; align-items: stretch; }
+  .bench .row { justify-content: start; }
+  .bench .row button { font-size: 0.875rem; }
+}
+
+@media (orientation: portrait) {
+  .panel:has(.readouts) { grid-template: minmax(0, 1fr) fit-content(65%) / minmax(0, 1fr); }
+  .readouts { padding-top: 0.3rem; }
 }
 
 /* On an upright phone the hall would be tiny, so it's larger and scrolls sideways. */
@@ -126,9 +165,10 @@ dialog.scales { width: min(58rem, 94vw); max-width: none; }
   .masthead [role="tablist"] { order: 1; flex-basis: 100%; gap: 0.8rem; }
   .brief, .bench { padding-inline: 0.6rem; }
   .stage { --unit: min(max(100cqw / 192, 4.4px), 100cqh / 100); }
-  .tray { flex-basis: 100%; }
-  .spare { flex: 1; gap: 0.25rem; padding-inline: 0.2rem; font-size: 0.8rem; }
   .specimen { right: auto; left: 42%; }
+
+  /* The brief gives its room to the readouts. */
+  main:has(.readouts) .brief { height: 0; padding-block: 0.3rem 0; visibility: hidden; }
 }
 
 /* On a phone that's on its side, the bench stands beside the hall. */
@@ -136,9 +176,11 @@ dialog.scales { width: min(58rem, 94vw); max-width: none; }
   main { grid-template: auto auto minmax(0, 1fr) / minmax(0, 1fr) 15rem; }
   .masthead, .brief { grid-column: 1 / -1; }
   .brief { padding-block: 0.2rem; font-size: 0.8rem; }
-  .bench { flex-flow: column; align-items: stretch; justify-content: start; padding: 0 0.6rem; }
-  .bench .row { flex-wrap: wrap; }
-  .tray { display: grid; grid-template-columns: 1fr 1fr; flex-basis: auto; }
+  .panel:has(.readouts) .stage { --unit: 1cqh; }
+  .bench { display: flex; flex-direction: column; align-items: stretch; padding: 0 0.6rem; overflow-y: auto; }
+  .bench .row { justify-content: start; }
+  .bench :is(button, input) { height: 2rem; min-height: 0; font-size: 0.8rem; }
+  .tray { display: grid; grid-template-columns: 1fr 1fr; }
   .spare { padding-inline: 0.2rem; }
   .hint, .settings { flex: none; flex-wrap: wrap; gap: 0; height: auto; }
 }

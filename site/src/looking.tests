@@ -1,5 +1,5 @@
 // Helpers for tests that open the page and look at its picture. Places are in the hall's units.
-import test_tabs { BrowserTab, TestColor, css, open_blank_tab, wait }
+import test_tabs { BoundingBox, BrowserTab, TestColor, css, open_blank_tab, wait }
 import ./materials { Material }
 
 // Opens the page in a small window. Drawing in software is slow, so it's off until `develop`.
@@ -74,4 +74,10 @@ pub fn material_seen(color: TestColor, brighter_than: Int = 110) -> Material? {
   if r * 10 > g * 14 and g > b { return :steel }
   if r >= g and g * 10 > b * 11 and g * 10 > r * 8 { return :paper }
   none
+}
+
+// Whether all of a box is inside another.
+pub fn is_within(box: BoundingBox, frame: BoundingBox) -> Bool {
+  frame.x <= box.x and box.x + box.width <= frame.x + frame.width
+    and frame.y <= box.y and box.y + box.height <= frame.y + frame.height
 }

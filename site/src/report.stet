@@ -115,4 +115,4 @@ pub fn Verdict.wording(self) -> Text {
   "Refused at {percent(@contamination)}, mainly {foreign.name}"
 }
 
-fn percent(tenths: Int) -> Text { "{tenths / 10}.{tenths % 10}%" }
+pub fn percent(tenths: Int) -> Text { "{tenths / 10}.{tenths % 10}%" }

@@ -31,6 +31,7 @@ pub var pace = Pace.usual
 // This is none while the page is still finding out.
 pub var has_gpu: Bool? = none
 pub var report = Report {}
+pub var shows_streams = false
 var picked: Pick? = none
 pub var specimen: Scrap? = none
 
@@ -48,10 +49,12 @@ pub fn toggle_pace(chosen: Pace) {
   @pace = if @pace == chosen { :usual } else { chosen }
 }
 
+pub fn toggle_streams() { @shows_streams = not @shows_streams }
+
 // Leaves the page as on a first visit.
 pub fn start_over() {
   workshop.start_over()
-  (@report, @picked) = (Report {}, none)
+  (@report, @picked, @shows_streams) = (Report {}, none, false)
   @visits += 1
 }
 

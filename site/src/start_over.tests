@@ -76,7 +76,7 @@ test "from any shift, starting over shows just what a first visit does" {
     ("Rush hour", "Rush hour is done: every bin has shipped a bale."),
   )
 
-  for label in [shift, "Show me a way", "Fast forward"] { tab.click(label) }
+  for label in [shift, "Show me a way", "Fast forward", "Streams"] { tab.click(label) }
   expect notice == "" or becomes_true(30s, () => tab.is_visible(notice))
   for key in ["4", "n"] { tab.press(key) }
   wait(500ms)

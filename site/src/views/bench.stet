@@ -57,6 +57,11 @@ pub view Bench() {
       </button>
       <button class="ghost" on.click={ask_to_start_over()}>"Start over"</button>
     </div>
+    <div class="row measures">
+      <button aria-pressed={running.shows_streams} on.click={running.toggle_streams()}>
+        "Streams"
+      </button>
+    </div>
   </footer>
 }
 
