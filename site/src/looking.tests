@@ -78,6 +78,8 @@ pub fn material_seen(color: TestColor, brighter_than: Int = 110) -> Material? {
 
 // Whether all of a box is inside another.
 pub fn is_within(box: BoundingBox, frame: BoundingBox) -> Bool {
-  frame.x <= box.x and box.x + box.width <= frame.x + frame.width
-    and frame.y <= box.y and box.y + box.height <= frame.y + frame.height
+  frame.x <= box.x
+    and box.x + box.width <= frame.x + frame.width
+    and frame.y <= box.y
+    and box.y + box.height <= frame.y + frame.height
 }

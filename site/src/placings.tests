@@ -16,5 +16,10 @@ pub fn machines_of(placings: [Placing]) -> List<Machine> {
   })
 }
 
+// The jet that Show me a way puts up on Letters, where its power is 80.
+pub fn letters_jet(power: Int) -> List<Machine> {
+  [Machine { kind: :jet, at: vec2(64, 32), degrees: -13, power }]
+}
+
 // The return belt's top is at 92.2. No comparison holds for a place that isn't a number.
 pub fn is_in_hall(at: Vec2) -> Bool { 2 < at.x <= 174 and 1 <= at.y <= 92.2 }

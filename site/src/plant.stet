@@ -48,6 +48,7 @@ pub type Plant {
   pub readonly order: Order,
   pub readonly stock: Stock,
   pub readonly shredder: Shredder,
+  pub readonly steps: Int = 0,
   pub readonly time: F64 = 0.0,
   pub readonly held_up_at: F64? = none,
   pub readonly sparks: List<Spark> = [],
@@ -124,7 +125,7 @@ pub fn Plant.step(edit self) {
     @has_loose(copies_after(old @order, old @course, shredded, probe), probe)
   }
 
-  claim @is_set_up_as(old self)
+  claim @is_set_up_as(old self) and @steps == old @steps + 1
   claim never uses Stock.collect except [Plant.collect]
 
   // No bin is left full, unless its last bale is still in the way.
@@ -132,6 +133,7 @@ pub fn Plant.step(edit self) {
 
   @earlier.push(@stock.tally)
   if @earlier.size > recent_seconds * steps_per_second { _ = @earlier.remove(0) }
+  @steps += 1
   @time += step_seconds
   @sparks.retain(spark => @time - spark.struck_at < spark_seconds)
   if @shredder.step(edit @stock, F32(step_seconds)) { @held_up_at = @time }

@@ -24,6 +24,7 @@ pub type Stock {
   pub readonly bales: List<Bale> = [],
   pub readonly shipped: List<Mix>,
   pub readonly tally: Tally = Tally {},
+  pub readonly bales_refused: Int = 0,
   pub readonly pressed: ProofOnly<List<Bale>> = proof_only([]),
 } where bins.size == 5 and shipped.size == 5
   // Every gram of every material that was delivered is in exactly one place.
@@ -50,6 +51,8 @@ pub type Stock {
           + @pressed.sum(bale => if bale.wanted == wanted { bale.mix.grams(material) } else { 0 })
     }
   }
+  // A dirty bale counts as refused from when it's pressed.
+  claim @bales_refused == @pressed.count(bale => not is_pure_enough(bale.mix, bale.wanted))
 
 pub fn Stock.new() -> Stock {
   claim result.delivered == Mix {}
@@ -146,6 +149,7 @@ pub fn Stock.press(edit self, wanted: Material, trip: Trip) {
 
   mix = replace(edit @bins[Int(wanted)], Mix {})
   bale = Bale { wanted, mix, trip }
+  if not bale.is_accepted() { @bales_refused += 1 }
   @bales.push(bale)
   @pressed = proof_only(@pressed + [bale])
 }
