@@ -31,7 +31,7 @@ main { display: grid; grid-template: auto auto minmax(0, 1fr) auto / minmax(0, 1
 /* The stage is the largest box of the hall's shape that fits. --unit is one of the hall's units. */
 
 .panel { display: grid; grid: minmax(0, 1fr) / minmax(0, 1fr); margin: 0; padding: 0; }
-.window { display: flex; height: 100%; overflow: auto hidden; container-type: size; }
+.window { grid-area: 1 / 1; display: flex; height: 100%; overflow: auto hidden; container-type: size; }
 .stage {
   --unit: min(100cqw / 192, 100cqh / 100);
   position: relative; flex: none; margin: auto; overflow: clip; user-select: none;
@@ -42,6 +42,12 @@ canvas { display: block; width: 100%; height: 100%; border-radius: 10px; }
   position: absolute; top: 5%; left: 50%; translate: -50%; margin: 0; padding: 0.4em 1em;
   border-radius: 1em; background: #000c; text-align: center; pointer-events: none;
 }
+.trial-status { grid-area: 1 / 1; place-self: end center; z-index: 1; pointer-events: none; }
+.trial-status p {
+  display: flex; align-items: center; margin: 0; padding: 0.1em 0.8em; border-radius: 1em; background: #000d;
+  color: #ffc94d; font-size: 0.85rem; font-weight: 600; font-variant-numeric: tabular-nums;
+}
+.trial-status button { flex: none; height: 1.5rem; min-height: 0; margin-right: -0.8em; pointer-events: auto; }
 
 .gauge {
   --verdict: #8df0b0;
@@ -103,6 +109,15 @@ canvas { display: block; width: 100%; height: 100%; border-radius: 10px; }
 .readouts section { padding: 0.4em 0.6em; border-radius: 10px; background: #141927; font-size: clamp(0.62rem, 2.9cqw, 0.85rem); }
 .readouts h2 { margin: 0; font-size: 1.2em; }
 .readouts h2 small { color: var(--muted-foreground); font-size: 0.85em; font-weight: normal; }
+
+.result { min-height: 0; overflow-y: auto; }
+.result header { display: flex; align-items: center; gap: 0.8em; }
+.result header button { margin-left: auto; }
+.result p { margin: 0 0 0.2em; font-size: 1.1em; line-height: 1.3; }
+.result .stars { font-size: 1.4em; }
+.stars, .stars i { display: inline-flex; color: #8b94a7; }
+.stars svg { width: 1em; height: 1em; }
+.stars .earned svg { color: #ffc94d; fill: currentColor; }
 
 .stream-table { border: 0; background: none; }
 .stream-table table { width: 100%; min-width: 0 !important; table-layout: auto; font-size: inherit; }

@@ -3,6 +3,7 @@ import browser
 import gpu
 import graphics
 import shading { Vec2 }
+import ./judging
 import ./picture/scene
 import ./plant { Plant, step_seconds }
 import ./report { Report }
@@ -10,7 +11,7 @@ import ./scraps { Scrap }
 import ./shifts { Shift }
 import ./workshop
 
-// Every visit begins with the same deliveries.
+// Every visit, and every trial, begins with the same deliveries.
 pub const seed = 5
 
 // Figures that change more often than this are hard to read.
@@ -73,15 +74,24 @@ task find_gpu {
 }
 
 task run_plant {
-  restart on workshop.shift, @visits
+  restart on workshop.shift, @visits, judging.starts
 
-  var line = warmed_up(workshop.shift)
-  (@report, @pace, @specimen) = (Report.of(line), :usual, none)
+  var line = Plant(workshop.shift.job().order, seed)
+  line.install(workshop.layout.machines)
+  if judging.status == :under_way {
+    if @pace == :paused { @pace = :usual }
+  } else {
+    judging.dismiss()
+    warm_up(edit line)
+    @pace = :usual
+  }
+
+  (@report, @specimen) = (Report.of(line), none)
   await keep_running(edit line)
 }
 
 fn keep_running(edit line: Plant) {
-  // Until the visitor leaves the shift or starts over, the page never makes a new plant.
+  // Until the visitor leaves the shift, runs a trial or starts over, the page never makes a new plant.
   claim never uses Plant.new
 
   var last_frame = await Window.next_frame(), lag = 0.0, next_report = 0.0
@@ -105,6 +115,7 @@ fn keep_running(edit line: Plant) {
     lag -= elapsed
     while lag < 0.0 {
       line.step()
+      judging.observe(line)
       lag += step_seconds
     }
 
@@ -124,11 +135,8 @@ fn keep_running(edit line: Plant) {
 // A shift begins with its line already running. At the start of a visit, when there's no report
 // yet, it has been running for long enough to have shipped some bales, which takes a moment to work
 // out.
-fn warmed_up(shift: Shift) -> Plant {
-  var line = Plant(shift.job().order, seed)
-  line.install(workshop.layout.machines)
+fn warm_up(edit line: Plant) {
   line.run_for(if @report.gauges.is_empty() { 30.0 } else { 4.0 })
-  line
 }
 
 fn publish(take latest: Report) {

@@ -33,6 +33,8 @@ pub fn Shift.first_layout(self) -> Layout {
   Layout(@job().kit, if self == :open_day { @job().solution } else { [] })
 }
 
+pub fn Shift.gives_stars(self) -> Bool { self != :open_day }
+
 pub fn Shift.next(self) -> Shift? { Shift.all.get(Int(self) + 1) }
 
 const open_day = Job {

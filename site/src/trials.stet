@@ -6,7 +6,7 @@ import ./streams { Stream }
 pub const trial_seconds = 60
 
 // The score for a third star.
-const high_score = 990
+pub const high_score = 990
 
 pub type Stars = Int where 0 <= it <= 3
 

@@ -26,6 +26,10 @@ live saved = storage.slot(plans_key, Plans(), on.outside_change: catch_up())
 pub var layout = @saved.value.layout(@shift)
 pub live chosen_machine = machine_at(@chosen)
 
+// How many times the machines have been changed, here or by another tab. It tells of a change even
+// if that has since been reversed.
+pub var changes = 0
+
 // The names of the shifts that have been done in this browser.
 data Progress { finished: List<Text> = [] }
 Progress is Json
@@ -35,6 +39,7 @@ live progress = storage.slot(progress_key, Progress {})
 
 // A slot that has failed to save takes nothing from other tabs, so this tells of a Start over.
 live start_overs = storage.slot("shreds.start_overs", 0, on.outside_change: drop_unsaved())
+pub live fresh_starts = @start_overs.value
 
 fn machine_at(index: Size?) -> Machine? { @layout.machines.get(try index) }
 
@@ -138,7 +143,7 @@ fn change<R: Owned>(make_change: pure fn(edit Layout) -> R) -> R {
     (edited, answer)
   })
 
-  @layout = latest
+  put_up(latest)
   outcome
 }
 
@@ -146,7 +151,18 @@ fn change<R: Owned>(make_change: pure fn(edit Layout) -> R) -> R {
 fn catch_up() {
   theirs = @saved.value.layout(@shift)
   if theirs.machines != @layout.machines { @choice = none }
-  @layout = theirs
+  put_up(theirs)
+}
+
+fn put_up(take latest: Layout) {
+  if latest.machines != @layout.machines { @changes += 1 }
+  @layout = latest
+}
+
+// Takes up what another tab has done, even if the browser has yet to tell of it.
+pub fn read_again() {
+  @start_overs.read_again()
+  @saved.read_again()
 }
 
 // The next visitor may have begun by now, so this goes by what's stored.

@@ -3,6 +3,7 @@ import icons { Icon }
 import shading { Vec2 }
 import widgets/dialog
 import ../hall
+import ../judging
 import ../layout { least_power }
 import ../machines { Kind, Machine }
 import ../running
@@ -61,6 +62,7 @@ pub view Bench() {
       <button aria-pressed={running.shows_streams} on.click={running.toggle_streams()}>
         "Streams"
       </button>
+      <button id="run-trial" class="primary" on.click={judging.start()}>"Run a trial"</button>
     </div>
   </footer>
 }

@@ -1,0 +1,52 @@
+// The trial that this tab is running, or its result.
+import ./plant { Plant }
+import ./shifts { Shift }
+import ./trials { Findings }
+import ./workshop
+
+// How the workshop stood when the trial began.
+data Entry { shift: Shift, changes: Int, fresh_starts: Int }
+
+pub type Status = no_trial | under_way | called_off
+
+var entry: Entry? = none
+pub live status = status_of(@entry)
+
+// How many trials this tab has begun.
+pub var starts = 0
+pub var seconds_left = trials.trial_seconds
+pub var findings: Findings? = none
+
+fn status_of(entered: Entry?) -> Status {
+  began = entered else return :no_trial
+  if began.shift != workshop.shift or began.fresh_starts != workshop.fresh_starts {
+    return :no_trial
+  }
+
+  if began.changes == workshop.changes { :under_way } else { :called_off }
+}
+
+pub fn start() {
+  workshop.read_again()
+  @entry = Entry {
+    shift: workshop.shift,
+    changes: workshop.changes,
+    fresh_starts: workshop.fresh_starts,
+  }
+
+  (@seconds_left, @findings) = (trials.trial_seconds, none)
+  @starts += 1
+}
+
+// Puts away the trial, its notice or its result.
+pub fn dismiss() { (@entry, @findings) = (none, none) }
+
+// It's called after every step, since a frame may run the line past the end of the trial.
+pub fn observe(line: Plant) {
+  if @status != :under_way { return }
+  @seconds_left = trials.seconds_left(line)
+  found = trials.findings(line) else return
+
+  workshop.read_again()
+  if @status == :under_way { (@entry, @findings) = (none, found) }
+}
