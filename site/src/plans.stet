@@ -6,8 +6,8 @@ import ./layout { Kit, Layout }
 import ./machines { Kind, Machine }
 import ./shifts { Shift }
 
-data Placement { kind: Kind, x: F32, y: F32, degrees: i16, power: u8 }
-Placement is Json
+pub data Placement { kind: Kind, x: F32, y: F32, degrees: i16, power: u8 }
+pub Placement is Json
 
 // A shift that the visitor hasn't touched has no entry.
 pub type Plans {
@@ -35,7 +35,7 @@ pub fn Plans.layout(self, shift: Shift) -> Layout {
   built
 }
 
-fn placements_of(machines: [Machine]) -> List<Placement> {
+pub fn placements_of(machines: [Machine]) -> List<Placement> {
   machines.map(machine => Placement {
     kind: machine.kind,
     x: machine.at.x,
@@ -46,7 +46,7 @@ fn placements_of(machines: [Machine]) -> List<Placement> {
 }
 
 // What's saved may have been edited by hand, so each machine is put up as a visitor would do it.
-fn layout_of(placements: [Placement], kit: Kit) -> Layout {
+pub fn layout_of(placements: [Placement], kit: Kit) -> Layout {
   var built = Layout(kit)
   for placement in placements {
     if not built.add(placement.kind) { continue }
