@@ -116,6 +116,7 @@ canvas { display: block; width: 100%; height: 100%; border-radius: 10px; }
 .result p { margin: 0 0 0.2em; font-size: 1.1em; line-height: 1.3; }
 .result .stars { font-size: 1.4em; }
 .stars, .stars i { display: inline-flex; color: #8b94a7; }
+[role="tab"] .stars { font-size: 0.7em; }
 .stars svg { width: 1em; height: 1em; }
 .stars .earned svg { color: #ffc94d; fill: currentColor; }
 

@@ -4,6 +4,7 @@ import widgets/tabs
 import widgets/toasts
 import widgets/tooltips
 import ./judging
+import ./records
 import ./running
 import ./views/bench { Bench }
 import ./views/keys
@@ -15,9 +16,10 @@ import ./workshop
 
 // Nothing starts over unless a visitor has just said yes.
 claim before workshop.start_over() { dialog.confirm returned true }
+claim before records.remove_all() { dialog.confirm returned true }
 
 view Page() {
-  live has_readouts = running.shows_streams or judging.findings is not none
+  live has_readouts = running.shows_streams or judging.ruling is not none
 
   // Where the hall has to scroll, it starts at the end of the conveyor. A readout changes its size.
   task show_the_stream {
@@ -36,7 +38,7 @@ view Page() {
       if @has_readouts {
         <div class="readouts">
           if running.shows_streams { <StreamsPanel/> }
-          if judging.findings is some(found) { <TrialResult found={found}/> }
+          if judging.ruling is some(ruling) { <TrialResult ruling={ruling}/> }
         </div>
       }
     </tabs.Panel>

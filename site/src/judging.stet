@@ -1,5 +1,7 @@
 // The trial that this tab is running, or its result.
+import ./bests { Fate, Record }
 import ./plant { Plant }
+import ./records
 import ./shifts { Shift }
 import ./trials { Findings }
 import ./workshop
@@ -9,13 +11,16 @@ data Entry { shift: Shift, changes: Int, fresh_starts: Int }
 
 pub type Status = no_trial | under_way | called_off
 
+// `rival` is the shift's best from before this trial.
+pub data Ruling { found: Findings, record: Record, rival: Record?, fate: Fate, is_saved: Bool }
+
 var entry: Entry? = none
 pub live status = status_of(@entry)
 
 // How many trials this tab has begun.
 pub var starts = 0
 pub var seconds_left = trials.trial_seconds
-pub var findings: Findings? = none
+pub var ruling: Ruling? = none
 
 fn status_of(entered: Entry?) -> Status {
   began = entered else return :no_trial
@@ -34,12 +39,12 @@ pub fn start() {
     fresh_starts: workshop.fresh_starts,
   }
 
-  (@seconds_left, @findings) = (trials.trial_seconds, none)
+  (@seconds_left, @ruling) = (trials.trial_seconds, none)
   @starts += 1
 }
 
 // Puts away the trial, its notice or its result.
-pub fn dismiss() { (@entry, @findings) = (none, none) }
+pub fn dismiss() { (@entry, @ruling) = (none, none) }
 
 // It's called after every step, since a frame may run the line past the end of the trial.
 pub fn observe(line: Plant) {
@@ -48,5 +53,16 @@ pub fn observe(line: Plant) {
   found = trials.findings(line) else return
 
   workshop.read_again()
-  if @status == :under_way { (@entry, @findings) = (none, found) }
+  if @status == :under_way { (@entry, @ruling) = (none, rule_on(found)) }
+}
+
+fn rule_on(found: Findings) -> Ruling {
+  claim before records.keep(kept) { bests.fate_of(record: kept) returned :kept }
+
+  records.read_again()
+  rival = records.best(workshop.shift)
+  record = Record.of(workshop.shift, workshop.layout.machines, found)
+  fate = bests.fate_of(record, workshop.layout.machines, rival)
+  is_saved = fate == :kept and records.keep(record)
+  Ruling { found, record, rival, fate, is_saved }
 }

@@ -6,6 +6,7 @@ import shading { Vec2 }
 import ./judging
 import ./picture/scene
 import ./plant { Plant, step_seconds }
+import ./records
 import ./report { Report }
 import ./scraps { Scrap }
 import ./shifts { Shift }
@@ -55,6 +56,7 @@ pub fn toggle_streams() { @shows_streams = not @shows_streams }
 // Leaves the page as on a first visit.
 pub fn start_over() {
   workshop.start_over()
+  records.remove_all()
   (@report, @picked, @shows_streams) = (Report {}, none, false)
   @visits += 1
 }
@@ -91,7 +93,8 @@ task run_plant {
 }
 
 fn keep_running(edit line: Plant) {
-  // Until the visitor leaves the shift, runs a trial or starts over, the page never makes a new plant.
+  // Until the visitor leaves the shift, runs a trial or starts over, the page never makes a new
+  // plant.
   claim never uses Plant.new
 
   var last_frame = await Window.next_frame(), lag = 0.0, next_report = 0.0

@@ -38,7 +38,7 @@ test "Start over asks first, and cancelling changes nothing" {
   wait(15s)
   before = tab.screen()
   tab.click("Start over")
-  expect tab.has_text(css("dialog"), "The machines, Undo and ticks of every shift will go.")
+  expect tab.has_text(css("dialog"), "The machines, Undo, ticks and bests of every shift will go.")
   if each(true, false) { tab.click("Cancel") } else { tab.press("escape") }
   wait(1s)
   expect tab.screen() == before

@@ -6,6 +6,7 @@ import ../hall
 import ../judging
 import ../layout { least_power }
 import ../machines { Kind, Machine }
+import ../records
 import ../running
 import ../workshop
 import ./handles
@@ -18,6 +19,8 @@ table purpose(kind: Kind) -> Str {
 }
 
 pub view Bench() {
+  live best = records.best(workshop.shift)
+
   <footer class="bench">
     <div class="tray" role="group" aria-label="Spare machines">
       for kind in Kind.all {
@@ -63,6 +66,12 @@ pub view Bench() {
         "Streams"
       </button>
       <button id="run-trial" class="primary" on.click={judging.start()}>"Run a trial"</button>
+      <button
+        disabled={@best is none}
+        on.click={if @best is some(best) { workshop.rearrange(best.machines()) }}
+      >
+        "Put up my best"
+      </button>
     </div>
   </footer>
 }
@@ -72,7 +81,7 @@ action ask_to_start_over() {
 
   is_confirmed = await dialog.confirm(
     "Start over for the next visitor?",
-    detail: "The machines, Undo and ticks of every shift will go.",
+    detail: "The machines, Undo, ticks and bests of every shift will go.",
     accept: "Yes, start over",
     is_destructive: true,
   )

@@ -2,11 +2,13 @@
 import icons { Icon }
 import widgets/tabs
 import ../grading { limit_percent }
+import ../records
 import ../running { Pace }
 import ../shifts { Shift }
 import ../workshop
 import ./keys { Help }
 import ./scales { Scales }
+import ./trial { StarRow }
 
 pub view Masthead() {
   var shows_scales = false
@@ -26,6 +28,7 @@ pub view Masthead() {
         if workshop.is_finished(shift) {
           <span class="done" role="img" aria-label="done"><Icon name={icons.check}/></span>
         }
+        if records.best(shift) is some(best) { <StarRow stars={best.stars}/> }
       }
     </tabs.Tabs>
     <div class="row">

@@ -1,8 +1,8 @@
 // A trial's countdown, and its result.
 import icons { Icon }
-import ../judging
+import ../judging { Ruling }
 import ../report { percent }
-import ../trials { Findings, Stars, high_score }
+import ../trials { Stars, high_score }
 import ../workshop
 import ./streams { StreamsTable }
 
@@ -13,22 +13,29 @@ pub view TrialStatus() {
     <div role="status">
       if judging.status == :called_off {
         <p>"The machines changed, so the trial is off." <Dismiss label="Close the notice"/></p>
-      } else if judging.findings is some(found) {
-        <span class="sr-only">"The trial is over, with a score of {percent(found.score)}."</span>
+      } else if judging.ruling is some(ruling) {
+        <span class="sr-only">
+          "The trial is over, with a score of {percent(ruling.found.score)}."
+        </span>
       }
     </div>
   </div>
 }
 
-pub view TrialResult(found: Findings) {
+pub view TrialResult(ruling: Ruling) {
+  found = ruling.found
+
   <section class="result" aria-labelledby="result-title">
     <header>
       <h2 id="result-title">"Trial score: {percent(found.score)}"</h2>
       if workshop.shift.gives_stars() { <StarRow stars={found.stars}/> }
       <Dismiss label="Close the result"/>
     </header>
-    <p>"{found.bales_shipped.with_noun("bale", "bales")} shipped, and {found.bales_refused} refused."</p>
+    <p>
+      "{found.bales_shipped.with_noun("bale", "bales")} shipped, and {found.bales_refused} refused."
+    </p>
     if workshop.shift.gives_stars() { <p>{next_star(found.stars)}</p> }
+    <p class="standing">"{comparison(ruling)} {fate_wording(ruling)}"</p>
     <StreamsTable rows={found.streams} label="The whole trial's streams, in grams"/>
   </section>
 }
@@ -42,9 +49,36 @@ fn next_star(stars: Stars) -> Text {
   }
 }
 
+fn comparison(ruling: Ruling) -> Text {
+  best = ruling.rival else return ""
+  verb = if ruling.record.beats(best) {
+    "beats"
+  } else if best.beats(ruling.record) {
+    "falls short of"
+  } else {
+    "ties with"
+  }
+
+  "This {verb} your best of {best.stars.with_noun("star", "stars")} and {percent(best.score)}."
+}
+
+fn fate_wording(ruling: Ruling) -> Text {
+  match ruling.fate {
+    :kept if ruling.is_saved => "It's your new best."
+    :kept =>
+      "It's your new best, but couldn't be saved. It lasts until you close or reload the page."
+    :no_better => "The earlier one stays."
+    :no_star => "Only a result with a star is kept."
+    :shown_way => "It's Show me a way's arrangement, so it isn't kept."
+    :no_stars_here => "The open day has no stars, so this isn't kept."
+  }
+}
+
 pub view StarRow(stars: Stars) {
   <span class="stars" role="img" aria-label={stars.with_noun("star", "stars")}>
-    for star in 1..=3 { <i class.earned={star <= stars}><Icon name={icons.star}/></i> }
+    for star in 1..=3 {
+      <i class.earned={star <= stars}><Icon name={icons.star}/></i>
+    }
   </span>
 }
 
@@ -54,5 +88,7 @@ view Dismiss(label: Str) {
     Window.focus("run-trial")
   }
 
-  <button class="ghost icon small" aria-label={label} on.click={close()}><Icon name={icons.x}/></button>
+  <button class="ghost icon small" aria-label={label} on.click={close()}>
+    <Icon name={icons.x}/>
+  </button>
 }
