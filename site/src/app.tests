@@ -637,6 +637,15 @@ test "the keys add, turn, strengthen and take down a machine, as the help says" 
   expect tab.has_text(css("dialog"), "Take it down")
 }
 
+test "Help explains Streams, trials and bests" {
+  set_time_limit(480s)
+  tab = open_tab("/")
+  tab.click("Help")
+  for words in ["last 5 seconds", "after 60 seconds", "at least 99.0%", "Put up my best"] {
+    expect tab.has_text(css("dialog"), words)
+  }
+}
+
 test "on a small screen, each dialog opens at its top" {
   set_time_limit(480s)
   tab = open_tab("/")

@@ -3,7 +3,10 @@ import widgets/dialog
 import widgets/shortcuts { Command }
 import ../grading { limit_percent }
 import ../machines { Kind }
+import ../plant { recent_seconds }
+import ../report { percent }
 import ../running
+import ../trials { high_score, trial_seconds }
 import ../workshop
 
 type Deed = add(Kind) | turn(Int) | strengthen(Int) | take_down | follow | let_go | pause | hurry
@@ -57,6 +60,24 @@ pub view Help(on.close) {
     <p>
       "A full bin is pressed into a bale, which ships if under {limit_percent}% of its weight is other material. A refused bale goes back to the shredder, and whatever misses the bins rides round again."
     </p>
+    <h3>"Streams"</h3>
+    <p>
+      "Streams shows how many grams of each material fell into each bin, or went round again by the lift, in the last {recent_seconds} seconds. Its bar has the bins' colors, and gray for round again. A material's recovery is the share that reached its own bin. A gauge, and a refused bale, name the heaviest material that doesn't belong."
+    </p>
+    <h3>"Trials"</h3>
+    <p>
+      "Run a trial starts the line again, empty, and judges it after {trial_seconds} seconds of its own time, at any pace. Changing a machine calls it off. The score is the lowest recovery. Except on the open day, there are three stars to earn:"
+    </p>
+    <ol>
+      <li>"Every bin shipped a bale."</li>
+      <li>"Also, no bale was refused."</li>
+      <li>"Also, the score is at least {percent(high_score)}."</li>
+    </ol>
+    <h3>"Bests"</h3>
+    <p>
+      "Each shift keeps your best starred result, and its tab shows the stars. More stars win, and then the higher score. Put up my best brings back its machines, and Undo those that they replaced. Show me a way's own arrangement isn't kept. Bests stay in this browser until someone starts over."
+    </p>
+    <h3>"Keys"</h3>
     <shortcuts.Sheet commands={commands}/>
     <p class="muted">"The arrow keys move a machine that has the focus."</p>
     <footer><button on.click={on.close()}>"Close"</button></footer>
