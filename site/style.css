@@ -187,16 +187,23 @@ dialog.scales { width: min(58rem, 94vw); max-width: none; }
   main:has(.readouts) .brief { height: 0; padding-block: 0.3rem 0; visibility: hidden; }
 }
 
+@media (width < 24.3rem) {
+  .spare svg { display: none; }
+  .readouts { padding-inline: 0; }
+}
+
 /* On a phone that's on its side, the bench stands beside the hall. */
 @media (height < 30rem) and (orientation: landscape) {
   main { grid-template: auto auto minmax(0, 1fr) / minmax(0, 1fr) 15rem; }
   .masthead, .brief { grid-column: 1 / -1; }
   .brief { padding-block: 0.2rem; font-size: 0.8rem; }
   .panel:has(.readouts) .stage { --unit: 1cqh; }
+  .readouts { padding-inline: 0.2rem 0; }
   .bench { display: flex; flex-direction: column; align-items: stretch; padding: 0 0.6rem; overflow-y: auto; }
   .bench .row { justify-content: start; }
   .bench :is(button, input) { height: 2rem; min-height: 0; font-size: 0.8rem; }
   .tray { display: grid; grid-template-columns: 1fr 1fr; }
   .spare { padding-inline: 0.2rem; }
-  .hint, .settings { flex: none; flex-wrap: wrap; gap: 0; height: auto; }
+  .hint, .settings { flex: none; flex-wrap: wrap; gap: 0; height: auto; font-size: 0.8rem; }
+  .settings label { flex-basis: 10.5rem; }
 }

@@ -1,7 +1,9 @@
-import test_tabs { BrowserTab, TestColor, becomes_true, css, open_blank_tab, open_tab, wait }
+import test_tabs {
+  BoundingBox, BrowserTab, TestColor, becomes_true, css, open_blank_tab, open_tab, wait,
+}
 import ./faces { Face }
 import ./looking {
-  click_at, color_at, colors_along, develop, drag_to, is_at, material_seen, open_hall,
+  click_at, color_at, colors_along, develop, drag_to, is_at, is_within, material_seen, open_hall,
 }
 import ./machines { Kind }
 import ./materials { Material }
@@ -798,6 +800,21 @@ test "on a phone, the controls fit and the machines are in sight" {
   }
 
   expect tab.bounding_box(css("canvas")).height > 280.0
+}
+
+test "on a narrow or a low screen, every button on the bench is whole" {
+  set_time_limit(480s)
+  tab = open_blank_tab()
+  if each(true, false) { tab.add_touch_screen() }
+  tab.visit("/")
+  for label in ["Pause", "Magnet 2", "Streams"] { tab.click(label) }
+  for (width, height) in [(320, 568), (360, 740), (390, 800), (740, 900), (844, 390)] {
+    tab.resize(width, height)
+    window = BoundingBox { x: 0.0, y: 0.0, width: F64(width), height: F64(height) }
+    boxes = tab.bounding_boxes(css(".bench button"))
+    expect boxes.size == 12 and boxes.filter(box => not is_within(box, window)) == []
+    expect not tab.overflows_horizontally(css(".bench, .tray, .bench button, .stream-table"))
+  }
 }
 
 test "the plant goes on where it was when the GPU comes back" {
