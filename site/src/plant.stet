@@ -80,6 +80,7 @@ pub type Plant {
 
 pub fn Plant.new(order: Order, seed: Int) -> Plant {
   claim result.stock.delivered == Mix {}
+  claim result.steps == 0 and result.stock.tally == Tally {} and result.stock.pressed.is_empty()
 
   shredder = Shredder(order.goods, order.clumping, seed)
   Plant { order, stock: Stock(), shredder, course: Course(order.fixtures(), []) }

@@ -27,6 +27,10 @@ pub fn best(shift: Shift) -> Record? { bests.best_of(@unsaved + @saved, shift) }
 
 // Returns false if the record couldn't be saved, and so will last only as long as the page.
 pub fn keep(record: Record) -> Bool {
+  // It writes only to a key that holds nothing.
+  claim before Storage.set_if_unchanged(_, _, held, _) { held is none }
+  claim Storage.set never called
+
   key = "{key_prefix}{record.shift.name}/{record.stars}/{record.score}"
   is_saved = Storage.set_if_unchanged(:local, key, none, json.encode(record))
   if not is_saved { @unsaved.push(record) }
