@@ -155,6 +155,7 @@ canvas { display: block; width: 100%; height: 100%; border-radius: 10px; }
 dialog.scales { width: min(58rem, 94vw); max-width: none; }
 
 @media (width < 69rem) {
+  .trial-status { justify-self: start; }
   .bench .row button:not(.icon) { padding-inline: 0.5rem; }
 }
 
@@ -206,4 +207,5 @@ dialog.scales { width: min(58rem, 94vw); max-width: none; }
   .spare { padding-inline: 0.2rem; }
   .hint, .settings { flex: none; flex-wrap: wrap; gap: 0; height: auto; font-size: 0.8rem; }
   .settings label { flex-basis: 10.5rem; }
+  .toasts { --toasts-inset: auto 0.6rem 0.3rem auto; }
 }
