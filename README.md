@@ -10,6 +10,7 @@ Shape matters: foil blows about like paper, and a wad falls faster than a strip.
 - Play on the open day, where the line is already working, or take on five shifts. Each has its own waste, bins and kit, and is done when every bin has shipped a bale. The browser remembers which you've done, and the machines that are up in each.
 - Click a scrap, or press N, to follow it and to see what the machines can feel of it.
 - Pause, slow the line down or hurry it, and open the scales to see where every gram is.
+- Open Streams to see where each material goes, and run a trial to earn up to three stars on a shift.
 
 To run it and check it:
 
@@ -29,13 +30,13 @@ To run it and check it:
 
 **Each shift keeps its best** starred result, with its machines. More stars win, and then the higher score, and a tie keeps the earlier one. Put up my best brings back its machines, and Undo brings back those that they replaced. Bests outlast a reload, and tabs share them. Where saving fails, they last until the page is closed or reloaded. Only Start over lowers or removes one.
 
-A trial of exactly Show me a way's arrangement isn't kept. That's the limit of the check: any difference, even one degree of aim, makes the arrangement the visitor's own.
+A trial of exactly Show me a way's arrangement isn't kept. That's the limit of the check: any difference, even one degree of aim, makes the arrangement the visitor's own. The order in which the same machines were put up isn't a difference.
 
 ## The rules
 
 These are proved, for any arrangement of machines and any length of play. Each says where its proof stops.
 
-- **Every gram of every material is kept.** The weight of all the goods that have fallen into the shredder equals what's in the shredder, loose, in the bins, in bales and shipped. Each item counts once, at its own weight, as it reaches the rollers, and nothing else in a step changes the total. That the page keeps one plant until you go to another shift, or start over, is only tested.
+- **Every gram of every material is kept.** The weight of all the goods that have fallen into the shredder equals what's in the shredder, loose, in the bins, in bales and shipped. Each item counts once, at its own weight, as it reaches the rollers, and nothing else in a step changes the total. That the page keeps one plant until you go to another shift, run a trial or start over, is only tested.
 - **Machines act on physical properties alone.** In each step of the plant, every loose scrap moves once, by a function that's given only the hall with its machines, the scrap's motion, and its sail, magnetism and conductivity. Those three come from its pieces' density, thickness, weight, magnetism and conductivity. Nothing is proved of whether the forces are sensible.
 - **A scrap leaves the shredder with a motion that owes nothing to its material.** Each motion is drawn by a function that's given only the random numbers, and goes untouched to the next scrap that comes loose. None is passed over. That no material gets luckier numbers than another is only tested.
 - **Scraps stay stuck until they hit something hard.** A clump or a large shard breaks at a blow that's faster than 10 units a second, and at no other time. A blow is a hit on a metal surface, only the speed toward it counts, and the hardest in a step decides. Which things are metal, and which are near enough to try, are only tested.
@@ -43,11 +44,14 @@ These are proved, for any arrangement of machines and any length of play. Each s
 - **No scrap ends a step past a wall, over the ceiling or sunk in the return belt.** That holds because each flight ends by putting such a scrap back. The only way through the left wall into the lift is by its mouth. That a scrap's place is always a number, and never a NaN, is only tested.
 - **A bale is accepted if under 5% of its weight is other material, and not otherwise.** A bale holds just what was in its bin. When it's unloaded, an accepted one goes to its buyer and a refused one to the shredder. So no buyer's total is ever at or over the limit. That every bale gets to the end of its trip is only tested.
 - **A bale's face is true.** Of its 280 tiles, each material is allotted its share of the weight, to within one tile, and each tile is laid once. The mosaic that's made for a bale or a pile has the face of its own mixture. Passing those mosaics to the GPU, and painting them, are only tested. Straps and a stamp cover some tiles.
-- **The figures are true.** Each figure that's worked out for the scales is the weight in that place. Each gauge has its own bin's contamination, and warns just when a bale of it would be refused. A shift counts as done just when each of its bins has shipped something. Printing the figures is only tested.
+- **The figures are true.** Each figure that's worked out for the scales is the weight in that place. Each gauge has its own bin's contamination, and warns just when a bale of it would be refused. The material that a gauge or a verdict names is the heaviest foreign one, and the first on the scales in a tie. A shift counts as done just when each of its bins has shipped something. Printing the figures is only tested.
+- **Streams counts every caught gram once.** Since the line started, a bin's count of each material equals what it holds plus what it has pressed. A move adds a scrap's pieces to Round again just when it takes the scrap into the lift. Each figure in a row is the count for its own place. A recovery is the row's true share, rounded down, and is never 100.0% if a gram went astray. That the panel looks back just 5 seconds, and that nothing else adds to Round again, are only tested.
+- **A trial is judged at its 3,600th step, and at no other.** Its score is the lowest recovery, and its stars follow the three rules above. Every dirty bale that has been pressed counts as refused. That the page starts a trial on an empty line, and calls it off when it should, is only tested.
+- **A result is kept only if it has a star, beats the best and isn't Show me a way's,** and never on the open day. No record beats its shift's best, and adding records in any order can't lower that. Keeping one writes only to an empty key in the browser's storage. Reading the records back, which of two that tie is shown, and that no other code touches their keys, are only tested.
 - **No more machines are put up than the kit holds,** and a spare one can always be added. That the page gives each shift its own kit, and runs just those machines, is only tested.
 - **A machine that's added never hides another.** It hangs more than 9 units from every machine that's up, where machines can be dragged, and clear of the shredder and the conveyor. There's always such a place. That a click or a key adds it this way, and that the seven usual hooks are used first, are only tested.
 - **Clear, Take down, Show me a way and Undo lose no arrangement.** What each replaces is set aside, and Undo brings back the first in that queue. That pressing on comes round to them all, and that nothing but Start over empties the queue, are only tested.
-- **Start over happens only after a yes** to its question. What it then takes away is only tested.
+- **Start over happens only after a yes** to its question, and so does removing the bests. What it then takes away is only tested.
 
 A proof says nothing about a step that panics or never ends. Indexes, sums, and that a face has some weight to show, are checked at run time wherever the compiler can't prove them.
 
@@ -56,9 +60,11 @@ These are only tested too:
 - The motion: that each kind of machine moves the right scraps, that shape changes a flight, and that a missed scrap comes round again. The table of materials' properties is taken as given by the proofs.
 - That no scrap gets into or through a divider, a drum, a belt or a bin's side. Each flight checks its own move, and generated layouts test that check. A machine that's put down on a scrap may let it out on either side.
 - That the machines and Undo's queue are saved after each change, and shared between tabs, so that neither a reload nor another tab loses an arrangement. Where saving fails, both work until the page is closed or reloaded.
+- That a trial's result depends only on the shift and its machines. It's tried at each pace, at three frame rates, after other play and while scraps are followed.
+- That only Start over lowers or removes a saved best. It's tried with tabs that finish together, that missed another's result, and that have failed to save.
 - That "The line is full" shows just when the limit of 2,200 loose scraps has held the shredder up in the last two seconds of the line's time. Like the gauges, it's brought up to date four times a second.
 - That each shift can be done with its kit, even after a dirty start, and that none is done in 70 seconds with no machines. These use the page's own seed.
-- All that the page draws or prints. Page tests look in the picture for scraps, arcs, goods, machines, piles, stamps and sparks, read the stacked bales tile by tile, and read back the gauges and the scales.
+- All that the page draws or prints. Page tests look in the picture for scraps, arcs, goods, machines, piles, stamps and sparks, read the stacked bales tile by tile, and read back the gauges, the scales, Streams and a trial's result.
 
 It has been run only on Chromium's software GPU, so its frame rate on a real one is unknown.
 
@@ -70,6 +76,9 @@ It has been run only on Chromium's software GPU, so its frame rate on a real one
 - Going to another shift, or reloading, starts the line over with no bales shipped. The machines and Undo stay.
 - Undo's queue has no limit, and it's saved with each move of a machine. In Chromium that takes about 2 ms with 100 arrangements set aside, 5 ms with 1,000 and 40 ms with 10,000, which nearly fills the browser's storage. Start over empties it.
 - After Start over, another tab's line can still earn a tick, if it goes on to finish its shift. Tabs hear of a Start over through the browser's storage, so where that takes nothing at all, each keeps its own unsaved work.
+- Streams has its rows in the order of the scales, and its bins in the order that they stand in. It's brought up to date four times a second. It and a result stand beside the hall, or under it on an upright screen, and on a phone the shift's brief makes way for them.
+- The notice that a trial is off stays until it's closed or the line starts again, since the change may have come while its tab was hidden. A press that drags a machine by even a pixel is a change.
+- Undo never sets a bare hall aside, so if Put up my best replaced nothing, it's Clear that brings that back.
 
 ## The code
 
@@ -77,7 +86,8 @@ It's all in site/src. Start with plant.stet, which takes one step of the whole l
 
 - stock.stet owns all the waste. It and plant.stet have most of the claims, and outcomes.stet says what a step has to make of a scrap. grading.stet judges a bale, and faces.stet shares out its tiles.
 - flight.stet, machines.stet and surfaces.stet move a scrap. They're given its properties, and never its material.
+- tally.stet counts where scraps go, and streams.stet makes the table's rows. trials.stet judges a line, and bests.stet says which result is kept.
 - picture/ draws it, starting from scene.stet. There are no images, since shaders cut each shape out of a quad.
-- running.stet and workshop.stet hold the page's state, hooks.stet finds a place for a new machine, plans.stet is how machines and Undo are saved, and views/ has the controls.
+- running.stet, workshop.stet and judging.stet hold the page's state, and records.stet saves the bests. hooks.stet finds a place for a new machine, plans.stet is how machines and Undo are saved, and views/ has the controls.
 
-The page uses Stet's look, tabs, dialog, toasts, tooltips, shortcuts, icons and data_table. It leaves out extra/zoomable, whose drag to pan would compete with dragging a machine. On a phone the hall scrolls sideways instead. Undo is a button and not a toast, which would be gone before a visitor had watched a solution work.
+The page uses Stet's look, tabs, dialog, toasts, tooltips, shortcuts, icons and data_table. It leaves out extra/zoomable, whose drag to pan would compete with dragging a machine. On a phone the hall scrolls sideways instead. Undo is a button and not a toast, which would be gone before a visitor had watched a solution work. For the same reason, the notice that a trial is off isn't a toast. A result isn't a dialog, which would hide the line and the shifts' tabs.
