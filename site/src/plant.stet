@@ -56,7 +56,7 @@ pub type Plant {
   pub readonly bales_shipped: [Int; 5] = [0; 5],
   pub readonly course: Course,
   followed: Size? = none,
-  earlier: List<Tally> = [],
+  earlier: Deque<Tally> = Deque(),
 }
   // The stock answers for all the goods that have ever fallen in, so it can't be swapped for
   // another.
@@ -132,8 +132,8 @@ pub fn Plant.step(edit self) {
   // No bin is left full, unless its last bale is still in the way.
   claim every bay: Bay { @is_pressed_unless_busy(bay, old @stock.bales) }
 
-  @earlier.push(@stock.tally)
-  if @earlier.size > recent_seconds * steps_per_second { _ = @earlier.remove(0) }
+  @earlier.push_back(@stock.tally)
+  if @earlier.size > recent_seconds * steps_per_second { _ = @earlier.pop_front() }
   @steps += 1
   @time += step_seconds
   @sparks.retain(spark => @time - spark.struck_at < spark_seconds)
