@@ -8,6 +8,7 @@ Shape matters: foil blows about like paper, and a wad falls faster than a strip.
 - Undo brings back what Clear, Take down or Show me a way replaced. Press it again for earlier arrangements, and it comes round to the latest. It outlasts a reload, and tabs share it.
 - Start over clears the screen for the next visitor. It asks first, and then takes away every shift's machines, Undo, ticks and best, and leaves the page as on a first visit. Other open tabs lose those too, and their lines run on. Nothing starts over by itself.
 - Play on the open day, where the line is already working, or take on five shifts. Each has its own waste, bins and kit, and is done when every bin has shipped a bale. The browser remembers which you've done, and the machines that are up in each.
+- Press Tip out, or T, to send every dirty pile straight back to the shredder.
 - Click a scrap, or press N, to follow it and to see what the machines can feel of it.
 - Pause, slow the line down or hurry it, and open the scales to see where every gram is.
 - Open Streams to see where each material goes, and run a trial to earn up to three stars on a shift.
@@ -18,11 +19,17 @@ To run it and check it:
     stet prove --thorough
     stet test --thorough --scripts  # needs Chromium
 
+## Tip out
+
+**Tip out** empties every dirty bin at once. A bin is dirty if its pile isn't empty, and 5% or more of its weight is other material at that moment. The whole pile goes straight into the shredder, even if it's full and waiting for the press, and deliveries wait for it as they do for a refused bale. A clean pile stays, and so does every bale. A notice gives the total or says that no bin is dirty, and replaces the last such notice. It works at any pace, Pause included, and touches only this tab's line.
+
+**Tipping a pile calls a trial off,** with a notice. The ticket for Tip out doesn't mention trials, but a result has to depend only on the shift and its machines, and tipping could earn a star by getting rid of a pile before it's refused. A press that finds no dirty bin leaves the trial running, and a result that's already shown stays.
+
 ## Streams, trials and bests
 
-**Streams** shows where each material went in the last 5 seconds of the line's time. A scrap counts when a bin catches it, and as Round again each time that it enters the lift. Each piece of a clump counts under its own material. A refused bale's ride doesn't count, but its scraps count anew once they're shredded. A material's *recovery* is the share of its row that reached its own bin, rounded down to a tenth of a percent, or "none" if the row has no weight. A gauge, and a refused bale's verdict, name the heaviest foreign material. Ties go by the order of the scales.
+**Streams** shows where each material went in the last 5 seconds of the line's time. A scrap counts when a bin catches it, and as Round again each time that it enters the lift. Each piece of a clump counts under its own material. A refused bale's ride doesn't count, and nor does tipping, but their scraps count anew once they're shredded. What a bin had caught stays counted. A material's *recovery* is the share of its row that reached its own bin, rounded down to a tenth of a percent, or "none" if the row has no weight. A gauge, and a refused bale's verdict, name the heaviest foreign material. Ties go by the order of the scales.
 
-**Run a trial** starts the line again, empty and at 0 s, and judges it at exactly 60 s of its own time. A paused line goes on at the usual pace. Any change to the shift's machines, from any tab, calls the trial off with a notice. Leaving the shift, reloading, or Start over in any tab ends it with no result. A result stays until it's closed, the shift is left or its line starts again. Its *score* is the lowest recovery, where "none" counts as 0.0%. Except on the open day, it gives stars:
+**Run a trial** starts the line again, empty and at 0 s, and judges it at exactly 60 s of its own time. A paused line goes on at the usual pace. Any change to the shift's machines, from any tab, calls the trial off with a notice, and so does tipping a pile in its own tab. Leaving the shift, reloading, or Start over in any tab ends it with no result. A result stays until it's closed, the shift is left or its line starts again. Its *score* is the lowest recovery, where "none" counts as 0.0%. Except on the open day, it gives stars:
 
 1. Every bin shipped a bale.
 2. Also, no bale was refused. A dirty one counts from when it's pressed.
