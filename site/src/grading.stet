@@ -41,6 +41,14 @@ pub fn is_acceptable(mix: Mix, wanted: Material) -> Bool {
   mix.total() > 0 and contamination(mix, wanted) < limit_percent * 10
 }
 
+// Whether a bin that holds this pile is dirty, so that its gauge warns and Tip out empties it.
+pub fn is_dirty(pile: Mix, wanted: Material) -> Bool {
+  spec foreign = Material.all.sum(other => if other == wanted { 0 } else { pile.grams(other) })
+  claim result == (pile.total() > 0 and 100 * foreign >= 5 * pile.total())
+
+  pile.total() > 0 and not is_acceptable(pile, wanted)
+}
+
 // The same rule as a buyer would put it, with no gauge and no rounding: more than 95% of the weight
 // is what they ordered.
 pub spec fn is_pure_enough(mix: Mix, wanted: Material) -> Bool {

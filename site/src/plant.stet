@@ -81,6 +81,7 @@ pub type Plant {
 pub fn Plant.new(order: Order, seed: Int) -> Plant {
   claim result.stock.delivered == Mix {}
   claim result.steps == 0 and result.stock.tally == Tally {} and result.stock.pressed.is_empty()
+  claim result.stock.tipped.is_empty()
 
   shredder = Shredder(order.goods, order.clumping, seed)
   Plant { order, stock: Stock(), shredder, course: Course(order.fixtures(), []) }
@@ -128,6 +129,7 @@ pub fn Plant.step(edit self) {
 
   claim @is_set_up_as(old self) and @steps == old @steps + 1
   claim never uses Stock.collect except [Plant.collect]
+  claim never uses Stock.tip_out
 
   // No bin is left full, unless its last bale is still in the way.
   claim every bay: Bay { @is_pressed_unless_busy(bay, old @stock.bales) }
@@ -147,6 +149,15 @@ pub fn Plant.run_for(edit self, seconds: F64) {
   claim @stock.delivered.holds(old @stock.delivered)
 
   for _ in 0..(seconds / step_seconds).round().to_int_clamped() { @step() }
+}
+
+// Tips every dirty bin out into the shredder, and returns the weight.
+pub fn Plant.tip_out(edit self) -> Int {
+  claim @stock.is_tipped_from(old @stock) and identical(self, Plant { ..old self, stock: @stock })
+  claim result == @stock.hopper.total() - old @stock.hopper.total()
+  claim if result == 0 { identical(self, old self) }
+
+  @stock.tip_out()
 }
 
 // Where scraps have gone in the last few seconds.

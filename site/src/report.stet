@@ -79,7 +79,7 @@ fn gauge(plant: Plant, bay: Bay, wanted: Material) -> Gauge {
     wanted,
     contamination: if is_empty { none } else { grading.contamination(mix, wanted) },
     foreign: grading.heaviest_foreign(mix, wanted),
-    is_too_dirty: not is_empty and not grading.is_acceptable(mix, wanted),
+    is_too_dirty: grading.is_dirty(mix, wanted),
     bales_shipped: plant.bales_shipped[Int(wanted)],
     verdict: verdict_in(plant, bay),
   }

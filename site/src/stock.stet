@@ -1,7 +1,7 @@
 // All the waste in the plant, and every way in which it passes from one place to the next. Other
 // modules can't write a Stock's fields, so its rules hold whatever they do.
 import ./body { Body }
-import ./grading { is_pure_enough }
+import ./grading { is_dirty, is_pure_enough }
 import ./hall
 import ./materials { Material, Mix }
 import ./scraps { Scrap }
@@ -12,10 +12,12 @@ pub data Bale { wanted: Material, mix: Mix, trip: Trip }
 
 pub fn Bale.is_accepted(self) -> Bool { @trip.way == :out }
 
+pub data Pile { wanted: Material, mix: Mix }
+
 // `scraps` are loose, on a belt or in the air. `bins` has one Mix for each material's bin, and
 // `bales` are on their way from the presses. `shipped` has what each material's buyer has received.
-// `tally` counts from when the line started. `pressed` lists every bale since then, for proofs
-// alone.
+// `tally` counts from when the line started. `pressed` lists every bale since then, and `tipped`
+// every pile that was tipped out, for proofs alone.
 pub type Stock {
   pub readonly delivered: Mix = Mix {},
   pub readonly hopper: Mix = Mix {},
@@ -26,6 +28,7 @@ pub type Stock {
   pub readonly tally: Tally = Tally {},
   pub readonly bales_refused: Int = 0,
   pub readonly pressed: ProofOnly<List<Bale>> = proof_only([]),
+  pub readonly tipped: ProofOnly<List<Pile>> = proof_only([]),
 } where bins.size == 5 and shipped.size == 5
   // Every gram of every material that was delivered is in exactly one place.
   claim every material: Material {
@@ -42,21 +45,24 @@ pub type Stock {
   claim every wanted: Material {
     @shipped[Int(wanted)] == Mix {} or is_pure_enough(@shipped[Int(wanted)], wanted)
   }
-  // Each gram that's caught is counted once: a bin's count is what it holds and what it has
-  // pressed.
+  // Each gram that's caught is counted once: a bin's count is what it holds, what it has pressed
+  // and what has been tipped out of it.
   claim every wanted: Material {
     every material: Material {
       @tally.bin(wanted).grams(material)
         == @bins[Int(wanted)].grams(material)
           + @pressed.sum(bale => if bale.wanted == wanted { bale.mix.grams(material) } else { 0 })
+          + @tipped.sum(pile => if pile.wanted == wanted { pile.mix.grams(material) } else { 0 })
     }
   }
+  // No pile that would have made a good bale is ever tipped out.
+  claim every pile in @tipped { not is_pure_enough(pile.mix, pile.wanted) }
   // A dirty bale counts as refused from when it's pressed.
   claim @bales_refused == @pressed.count(bale => not is_pure_enough(bale.mix, bale.wanted))
 
 pub fn Stock.new() -> Stock {
   claim result.delivered == Mix {}
-  claim result.tally == Tally {} and result.pressed.is_empty()
+  claim result.tally == Tally {} and result.pressed.is_empty() and result.tipped.is_empty()
 
   Stock { bins: List.filled(5, Mix {}), shipped: List.filled(5, Mix {}) }
 }
@@ -152,6 +158,37 @@ pub fn Stock.press(edit self, wanted: Material, trip: Trip) {
   if not bale.is_accepted() { @bales_refused += 1 }
   @bales.push(bale)
   @pressed = proof_only(@pressed + [bale])
+}
+
+// Tips every dirty pile into the hopper, and returns their weight.
+pub fn Stock.tip_out(edit self) -> Int {
+  claim @is_tipped_from(old self) and result == @hopper.total() - old @hopper.total()
+  claim (result == 0) == every wanted: Material { not is_dirty(old @bin(wanted), wanted) }
+  claim if result == 0 { identical(self, old self) }
+
+  var grams = 0
+  for wanted in Material.all {
+    if not is_dirty(@bin(wanted), wanted) { continue }
+    mix = replace(edit @bins[Int(wanted)], Mix {})
+    @hopper.add(mix)
+    @tipped = proof_only(@tipped + [Pile { wanted, mix }])
+    grams += mix.total()
+  }
+
+  grams
+}
+
+// Whether just the dirty piles have gone, whole, to the hopper, and all else is as it was.
+pub spec fn Stock.is_tipped_from(self, before: Stock) -> Bool {
+  (every wanted: Material {
+    @bin(wanted) == (if is_dirty(before.bin(wanted), wanted) { Mix {} } else { before.bin(wanted) })
+  })
+    and (every material: Material {
+      @hopper.grams(material) - before.hopper.grams(material) == Material.all.sum(
+        wanted => before.bin(wanted).grams(material) - @bin(wanted).grams(material)
+      )
+    })
+    and identical(self, Stock { ..before, bins: @bins, hopper: @hopper, tipped: @tipped })
 }
 
 // Ends a bale's journey. An accepted one goes to its buyer, and any other back into the shredder.
