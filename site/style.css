@@ -159,7 +159,11 @@ dialog.scales { width: min(58rem, 94vw); max-width: none; }
   .bench .row button:not(.icon) { padding-inline: 0.5rem; }
 }
 
-@media (width < 52rem) {
+@media (width < 24.3rem), (46rem <= width < 52rem) {
+  .bench .row.measures button:not(.icon) { padding-inline: 0.35rem; font-size: 0.8rem; }
+}
+
+@media (width < 60rem) {
   .spare { flex: 1; gap: 0.25rem; padding-inline: 0.2rem; font-size: 0.8rem; }
 }
 
@@ -167,6 +171,9 @@ dialog.scales { width: min(58rem, 94vw); max-width: none; }
   .bench { display: flex; flex-direction: column; align-items: stretch; }
   .bench .row { justify-content: start; }
   .bench .row button { font-size: 0.875rem; }
+
+  /* The bench is taller here, so a toast would cover the tray. */
+  .toasts { --toasts-inset: 7.5rem 0.6rem auto auto; }
 }
 
 @media (orientation: portrait) {

@@ -808,11 +808,11 @@ test "on a narrow or a low screen, every button on the bench is whole" {
   if each(true, false) { tab.add_touch_screen() }
   tab.visit("/")
   for label in ["Pause", "Magnet 2", "Streams"] { tab.click(label) }
-  for (width, height) in [(320, 568), (360, 740), (390, 800), (740, 900), (844, 390)] {
+  for (width, height) in [(320, 568), (360, 740), (390, 800), (740, 900), (840, 900), (844, 390)] {
     tab.resize(width, height)
     window = BoundingBox { x: 0.0, y: 0.0, width: F64(width), height: F64(height) }
     boxes = tab.bounding_boxes(css(".bench button"))
-    expect boxes.size == 12 and boxes.filter(box => not is_within(box, window)) == []
+    expect boxes.size == 13 and boxes.filter(box => not is_within(box, window)) == []
     expect not tab.overflows_horizontally(css(".bench, .tray, .bench button, .stream-table"))
   }
 }

@@ -6,10 +6,11 @@ import ./shifts { Shift }
 import ./trials { Findings }
 import ./workshop
 
-// How the workshop stood when the trial began.
-data Entry { shift: Shift, changes: Int, fresh_starts: Int }
+// How the workshop stood when the trial began, and whether a pile has been tipped out of its line.
+data Entry { shift: Shift, changes: Int, fresh_starts: Int, is_tipped: Bool = false }
 
-pub type Status = no_trial | under_way | called_off
+pub type Cause = machines_changed | pile_tipped
+pub type Status = no_trial | under_way | called_off(Cause)
 
 // `rival` is the shift's best from before this trial.
 pub data Ruling { found: Findings, record: Record, rival: Record?, fate: Fate, is_saved: Bool }
@@ -28,7 +29,8 @@ fn status_of(entered: Entry?) -> Status {
     return :no_trial
   }
 
-  if began.changes == workshop.changes { :under_way } else { :called_off }
+  if began.is_tipped { return :called_off(:pile_tipped) }
+  if began.changes == workshop.changes { :under_way } else { :called_off(:machines_changed) }
 }
 
 pub fn start() {
@@ -45,6 +47,11 @@ pub fn start() {
 
 // Puts away the trial, its notice or its result.
 pub fn dismiss() { (@entry, @ruling) = (none, none) }
+
+// A result has to depend only on the shift and its machines, so a line that's tipped isn't judged.
+pub fn note_tipping() {
+  if @status == :under_way and edit @entry is some(began) { began.is_tipped = true }
+}
 
 // It's called after every step, since a frame may run the line past the end of the trial.
 pub fn observe(line: Plant) {

@@ -3,6 +3,7 @@ import browser
 import gpu
 import graphics
 import shading { Vec2 }
+import widgets/toasts
 import ./judging
 import ./picture/scene
 import ./plant { Plant, step_seconds }
@@ -36,6 +37,7 @@ pub var report = Report {}
 pub var shows_streams = false
 var picked: Pick? = none
 pub var specimen: Scrap? = none
+var is_asked_to_tip = false
 
 // How many times this tab has started over for a new visitor.
 pub var visits = 0
@@ -44,6 +46,9 @@ var screen: HTMLCanvasElement? = none
 pub fn draw_on(canvas: HTMLCanvasElement) { @screen = canvas }
 
 pub fn pick(asked: Pick) { @picked = asked }
+
+// The bins are tipped in the next frame, before the line takes another step.
+pub fn ask_to_tip() { @is_asked_to_tip = true }
 
 pub fn set_pace(chosen: Pace) { @pace = chosen }
 
@@ -77,6 +82,10 @@ task find_gpu {
 
 task run_plant {
   restart on workshop.shift, @visits, judging.starts
+
+  // A press of Tip out, and its notice, belong to the line that was running then.
+  @is_asked_to_tip = false
+  tell_of_tipping.stop()
 
   var line = Plant(workshop.shift.job().order, seed)
   line.install(workshop.layout.machines)
@@ -115,6 +124,12 @@ fn keep_running(edit line: Plant) {
       @specimen = line.followed_scrap()
     }
 
+    if @is_asked_to_tip {
+      @is_asked_to_tip = false
+      tip_out(edit line)
+      next_report = now
+    }
+
     lag -= elapsed
     while lag < 0.0 {
       line.step()
@@ -133,6 +148,25 @@ fn keep_running(edit line: Plant) {
       scene.draw(canvas, line, F32(lag), F32(elapsed))
     }
   }
+}
+
+fn tip_out(edit line: Plant) {
+  claim after Plant.tip_out(_) returned grams { grams == 0 or judging.note_tipping called }
+
+  grams = line.tip_out()
+  if grams == 0 {
+    tell_of_tipping("No bin is dirty.")
+  } else {
+    judging.note_tipping()
+    tell_of_tipping("Tipped {grams.with_commas()} g back into the shredder.")
+  }
+}
+
+action tell_of_tipping(notice: Text) {
+  restart if running
+
+  // Only a toast that has a button goes when this is restarted or stopped.
+  _ = await toasts.show_with_button(notice, "OK", duration: 5s)
 }
 
 // A shift begins with its line already running. At the start of a visit, when there's no report

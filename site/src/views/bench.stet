@@ -62,6 +62,7 @@ pub view Bench() {
       <button class="ghost" on.click={ask_to_start_over()}>"Start over"</button>
     </div>
     <div class="row measures">
+      <button on.click={running.ask_to_tip()}>"Tip out"</button>
       <button aria-pressed={running.shows_streams} on.click={running.toggle_streams()}>
         "Streams"
       </button>

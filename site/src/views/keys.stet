@@ -9,7 +9,16 @@ import ../running
 import ../trials { high_score, trial_seconds }
 import ../workshop
 
-type Deed = add(Kind) | turn(Int) | strengthen(Int) | take_down | follow | let_go | pause | hurry
+type Deed =
+  | add(Kind)
+  | turn(Int)
+  | strengthen(Int)
+  | take_down
+  | follow
+  | let_go
+  | tip_out
+  | pause
+  | hurry
 
 const commands: List<Command<Deed>> = [
   Command { id: :add(:jet), label: "Add an air jet", keys: "1" },
@@ -23,6 +32,7 @@ const commands: List<Command<Deed>> = [
   Command { id: :take_down, label: "Take it down", keys: "x" },
   Command { id: :follow, label: "Follow the next scrap", keys: "n" },
   Command { id: :let_go, label: "Let go of the scrap and the machine", keys: "escape" },
+  Command { id: :tip_out, label: "Tip out every dirty bin", keys: "t" },
   Command { id: :pause, label: "Pause, or go on", keys: "p" },
   Command { id: :hurry, label: "Run fast, or at the usual pace", keys: "f" },
 ]
@@ -41,6 +51,7 @@ pub fn press(event: KeyEvent) {
       running.pick(:nothing)
       workshop.choose(none)
     }
+    :tip_out => running.ask_to_tip()
     :pause => running.toggle_pace(:paused)
     :hurry => running.toggle_pace(:fast)
   }

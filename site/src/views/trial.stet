@@ -1,6 +1,6 @@
 // A trial's countdown, and its result.
 import icons { Icon }
-import ../judging { Ruling }
+import ../judging { Cause, Ruling }
 import ../report { percent }
 import ../trials { Stars, high_score }
 import ../workshop
@@ -11,8 +11,8 @@ pub view TrialStatus() {
   <div class="trial-status">
     if judging.status == :under_way { <p role="timer">"Trial: {judging.seconds_left} s left"</p> }
     <div role="status">
-      if judging.status == :called_off {
-        <p>"The machines changed, so the trial is off." <Dismiss label="Close the notice"/></p>
+      if judging.status is :called_off(cause) {
+        <p>"{cause_wording(cause)}, so the trial is off." <Dismiss label="Close the notice"/></p>
       } else if judging.ruling is some(ruling) {
         <span class="sr-only">
           "The trial is over, with a score of {percent(ruling.found.score)}."
@@ -20,6 +20,11 @@ pub view TrialStatus() {
       }
     </div>
   </div>
+}
+
+table cause_wording(cause: Cause) -> Str {
+  :machines_changed => "The machines changed"
+  :pile_tipped      => "A bin was tipped out"
 }
 
 pub view TrialResult(ruling: Ruling) {
