@@ -71,13 +71,17 @@ pub view Help(on.close) {
     <p>
       "A full bin is pressed into a bale, which ships if under {limit_percent}% of its weight is other material. A refused bale goes back to the shredder, and whatever misses the bins rides round again."
     </p>
+    <h3>"Tip out"</h3>
+    <p>
+      "Tip out sends the pile in every dirty bin straight back to the shredder, so you can see at once whether a mend has worked. A bin is dirty if {limit_percent}% or more of its weight is other material. Clean piles and pressed bales stay, and Streams keeps what the bin had caught."
+    </p>
     <h3>"Streams"</h3>
     <p>
       "Streams shows how many grams of each material fell into each bin, or went round again by the lift, in the last {recent_seconds} seconds. Its bar has the bins' colors, and gray for round again. A material's recovery is the share that reached its own bin. A gauge, and a refused bale, name the heaviest material that doesn't belong."
     </p>
     <h3>"Trials"</h3>
     <p>
-      "Run a trial starts the line again, empty, and judges it after {trial_seconds} seconds of its own time, at any pace. Changing a machine calls it off. The score is the lowest recovery. Except on the open day, there are three stars to earn:"
+      "Run a trial starts the line again, empty, and judges it after {trial_seconds} seconds of its own time, at any pace. Changing a machine, or tipping out a bin, calls it off. The score is the lowest recovery. Except on the open day, there are three stars to earn:"
     </p>
     <ol>
       <li>"Every bin shipped a bale."</li>
