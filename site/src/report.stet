@@ -95,6 +95,8 @@ fn verdict_in(plant: Plant, bay: Bay) -> Verdict? {
     }
   }
 
+  claim if result is some(verdict) { verdict.is_accepted == (verdict.contamination < 50) }
+
   bale = try plant.stock.bales.first_where(
     other => other.trip.bay == bay and other.trip.is_on_show(plant.time)
   )

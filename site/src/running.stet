@@ -11,6 +11,7 @@ import ./records
 import ./report { Report }
 import ./scraps { Scrap }
 import ./shifts { Shift }
+import ./stock { Stock }
 import ./workshop
 
 // Every visit, and every trial, begins with the same deliveries.
@@ -105,6 +106,7 @@ fn keep_running(edit line: Plant) {
   // Until the visitor leaves the shift, runs a trial or starts over, the page never makes a new
   // plant.
   claim never uses Plant.new
+  claim never uses Stock.tip_out except [tip_out]
 
   var last_frame = await Window.next_frame(), lag = 0.0, next_report = 0.0
   loop {
@@ -126,7 +128,7 @@ fn keep_running(edit line: Plant) {
 
     if @is_asked_to_tip {
       @is_asked_to_tip = false
-      tip_out(edit line)
+      tell_of_tipping(tip_out(edit line))
       next_report = now
     }
 
@@ -150,20 +152,26 @@ fn keep_running(edit line: Plant) {
   }
 }
 
-fn tip_out(edit line: Plant) {
+fn tip_out(edit line: Plant) -> Int {
+  // A trial always hears of a pile that's tipped, and of nothing less.
   claim after Plant.tip_out(_) returned grams { grams == 0 or judging.note_tipping called }
+  claim before judging.note_tipping() {
+    any Plant.tip_out(_) returned grams { grams != 0 }
+  }
 
   grams = line.tip_out()
-  if grams == 0 {
-    tell_of_tipping("No bin is dirty.")
-  } else {
-    judging.note_tipping()
-    tell_of_tipping("Tipped {grams.with_commas()} g back into the shredder.")
-  }
+  if grams != 0 { judging.note_tipping() }
+  grams
 }
 
-action tell_of_tipping(notice: Text) {
+action tell_of_tipping(grams: Int) {
   restart if running
+
+  notice = if grams == 0 {
+    "No bin is dirty."
+  } else {
+    "Tipped {grams.with_commas()} g back into the shredder."
+  }
 
   // Only a toast that has a button goes when this is restarted or stopped.
   _ = await toasts.show_with_button(notice, "OK", duration: 5s)

@@ -167,7 +167,19 @@ pub fn Stock.tip_out(edit self) -> Int {
   claim if result == 0 { identical(self, old self) }
 
   var grams = 0
-  for wanted in Material.all {
+  for index, wanted in Material.all {
+    invariant every other: Material {
+      pile = old @bin(other)
+      @bin(other) == (if Int(other) < index and is_dirty(pile, other) { Mix {} } else { pile })
+    }
+
+    invariant every other in Material.all[..index] {
+      grams > 0 or not is_dirty(old @bin(other), other)
+    }
+
+    invariant grams == @hopper.total() - old @hopper.total()
+    invariant grams >= 0 and if grams == 0 { identical(self, old self) }
+
     if not is_dirty(@bin(wanted), wanted) { continue }
     mix = replace(edit @bins[Int(wanted)], Mix {})
     @hopper.add(mix)
@@ -184,9 +196,8 @@ pub spec fn Stock.is_tipped_from(self, before: Stock) -> Bool {
     @bin(wanted) == (if is_dirty(before.bin(wanted), wanted) { Mix {} } else { before.bin(wanted) })
   })
     and (every material: Material {
-      @hopper.grams(material) - before.hopper.grams(material) == Material.all.sum(
-        wanted => before.bin(wanted).grams(material) - @bin(wanted).grams(material)
-      )
+      @hopper.grams(material) + @bins.sum(bin => bin.grams(material))
+        == before.hopper.grams(material) + before.bins.sum(bin => bin.grams(material))
     })
     and identical(self, Stock { ..before, bins: @bins, hopper: @hopper, tipped: @tipped })
 }
