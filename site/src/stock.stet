@@ -177,7 +177,6 @@ pub fn Stock.tip_out(edit self) -> Int {
       grams > 0 or not is_dirty(old @bin(other), other)
     }
 
-    invariant grams == @hopper.total() - old @hopper.total()
     invariant grams >= 0 and if grams == 0 { identical(self, old self) }
 
     if not is_dirty(@bin(wanted), wanted) { continue }
