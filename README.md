@@ -50,10 +50,11 @@ These are proved, for any arrangement of machines and any length of play. Each s
 - **A scrap goes only into the bin that it's in,** and is always caught if it comes down to that bin's floor. A full bin is pressed as soon as its last bale is out of the way, and no bale is short of weight. Working out which bin a place is in is only tested, and so is that a bin's sides hold.
 - **No scrap ends a step past a wall, over the ceiling or sunk in the return belt.** That holds because each flight ends by putting such a scrap back. The only way through the left wall into the lift is by its mouth. That a scrap's place is always a number, and never a NaN, is only tested.
 - **A bale is accepted if under 5% of its weight is other material, and not otherwise.** A bale holds just what was in its bin. When it's unloaded, an accepted one goes to its buyer and a refused one to the shredder. So no buyer's total is ever at or over the limit. That every bale gets to the end of its trip is only tested.
+- **Tipping loses no gram of any material, and makes none.** It empties just the dirty bins, and the shredder gains exactly what they held. It takes nothing from a clean pile or a bale, and changes nothing else in the plant, Streams included. The total that's worked out for the notice is what the shredder gained, and with no dirty bin nothing changes. That the button and T do this, to their own tab's line alone, and the notice's wording, are only tested.
 - **A bale's face is true.** Of its 280 tiles, each material is allotted its share of the weight, to within one tile, and each tile is laid once. The mosaic that's made for a bale or a pile has the face of its own mixture. Passing those mosaics to the GPU, and painting them, are only tested. Straps and a stamp cover some tiles.
 - **The figures are true.** Each figure that's worked out for the scales is the weight in that place. Each gauge has its own bin's contamination, and warns just when a bale of it would be refused. The material that a gauge or a verdict names is the heaviest foreign one, and the first on the scales in a tie. A shift counts as done just when each of its bins has shipped something. Printing the figures is only tested.
-- **Streams counts every caught gram once.** Since the line started, a bin's count of each material equals what it holds plus what it has pressed. A move adds a scrap's pieces to Round again just when it takes the scrap into the lift. Each figure in a row is the count for its own place. A recovery is the row's true share, rounded down, and is never 100.0% if a gram went astray. That the panel looks back just 5 seconds, and that nothing else adds to Round again, are only tested.
-- **A trial is judged at its 3,600th step, and at no other.** Its score is the lowest recovery, and its stars follow the three rules above. Every dirty bale that has been pressed counts as refused. That the page starts a trial on an empty line, and calls it off when it should, is only tested.
+- **Streams counts every caught gram once.** Since the line started, a bin's count of each material equals what it holds, plus what it has pressed, plus what has been tipped out of it. A move adds a scrap's pieces to Round again just when it takes the scrap into the lift. Each figure in a row is the count for its own place. A recovery is the row's true share, rounded down, and is never 100.0% if a gram went astray. That the panel looks back just 5 seconds, and that nothing else adds to Round again, are only tested.
+- **A trial is judged at its 3,600th step, and at no other.** Its score is the lowest recovery, and its stars follow the three rules above. Every dirty bale that has been pressed counts as refused. That the page starts a trial on an empty line, and calls it off when it should, is only tested. Of that, it's proved only that the trial is told whenever a pile is tipped.
 - **A result is kept only if it has a star, beats the best and isn't Show me a way's,** and never on the open day. No record beats its shift's best, and adding records in any order can't lower that. Keeping one writes only to an empty key in the browser's storage. Reading the records back, which of two that tie is shown, and that no other code touches their keys, are only tested.
 - **No more machines are put up than the kit holds,** and a spare one can always be added. That the page gives each shift its own kit, and runs just those machines, is only tested.
 - **A machine that's added never hides another.** It hangs more than 9 units from every machine that's up, where machines can be dragged, and clear of the shredder and the conveyor. There's always such a place. That a click or a key adds it this way, and that the seven usual hooks are used first, are only tested.
@@ -67,10 +68,10 @@ These are only tested too:
 - The motion: that each kind of machine moves the right scraps, that shape changes a flight, and that a missed scrap comes round again. The table of materials' properties is taken as given by the proofs.
 - That no scrap gets into or through a divider, a drum, a belt or a bin's side. Each flight checks its own move, and generated layouts test that check. A machine that's put down on a scrap may let it out on either side.
 - That the machines and Undo's queue are saved after each change, and shared between tabs, so that neither a reload nor another tab loses an arrangement. Where saving fails, both work until the page is closed or reloaded.
-- That a trial's result depends only on the shift and its machines. It's tried at each pace, at three frame rates, after other play and while scraps are followed.
+- That a trial's result depends only on the shift and its machines. It's tried at each pace, at three frame rates, after other play, while scraps are followed, after a Tip out that found nothing and while another tab tips.
 - That only Start over lowers or removes a saved best. It's tried with tabs that finish together, that missed another's result, and that have failed to save.
 - That "The line is full" shows just when the limit of 2,200 loose scraps has held the shredder up in the last two seconds of the line's time. Like the gauges, it's brought up to date four times a second.
-- That each shift can be done with its kit, even after a dirty start, and that none is done in 70 seconds with no machines. These use the page's own seed.
+- That each shift can be done with its kit, even after a dirty start, and that none is done in 70 seconds with no machines and no tipping. These use the page's own seed.
 - All that the page draws or prints. Page tests look in the picture for scraps, arcs, goods, machines, piles, stamps and sparks, read the stacked bales tile by tile, and read back the gauges, the scales, Streams and a trial's result.
 
 It has been run only on Chromium's software GPU, so its frame rate on a real one is unknown.
@@ -84,6 +85,7 @@ It has been run only on Chromium's software GPU, so its frame rate on a real one
 - Undo's queue has no limit, and it's saved with each move of a machine. In Chromium that takes about 2 ms with 100 arrangements set aside, 5 ms with 1,000 and 40 ms with 10,000, which nearly fills the browser's storage. Start over empties it.
 - After Start over, another tab's line can still earn a tick, if it goes on to finish its shift. Tabs hear of a Start over through the browser's storage, so where that takes nothing at all, each keeps its own unsaved work.
 - Streams has its rows in the order of the scales, and its bins in the order that they stand in. It's brought up to date four times a second. It and a result stand beside the hall, or under it on an upright screen, and on a phone the shift's brief makes way for them.
+- Tip out's notice lasts 5 seconds, and goes sooner if the line starts again. It doesn't replace the notice that a shift is done. Presses that fall between the same two frames count as one. On a narrow screen, toasts show at the top, so that they don't cover the tray.
 - The notice that a trial is off stays until it's closed or the line starts again, since the change may have come while its tab was hidden. A press that drags a machine by even a pixel is a change.
 - Undo never sets a bare hall aside, so if Put up my best replaced nothing, it's Clear that brings that back.
 
