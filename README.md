@@ -41,34 +41,49 @@ A trial of exactly Show me a way's arrangement isn't kept. That's the limit of t
 
 ## The rules
 
-These are proved, for any arrangement of machines and any length of play. Each says where its proof stops.
+The rules below are proved, for any arrangement of machines and any length of play, except where one says otherwise. They share two limits:
 
-- **Every gram of every material is kept.** The weight of all the goods that have fallen into the shredder equals what's in the shredder, loose, in the bins, in bales and shipped. Each item counts once, at its own weight, as it reaches the rollers, and nothing else in a step changes the total. That the page keeps one plant until you go to another shift, run a trial or start over, is only tested.
-- **Machines act on physical properties alone.** In each step of the plant, every loose scrap moves once, by a function that's given only the hall with its machines, the scrap's motion, and its sail, magnetism and conductivity. Those three come from its pieces' density, thickness, weight, magnetism and conductivity. Nothing is proved of whether the forces are sensible.
-- **A scrap leaves the shredder with a motion that owes nothing to its material.** Each motion is drawn by a function that's given only the random numbers, and goes untouched to the next scrap that comes loose. None is passed over. That no material gets luckier numbers than another is only tested.
-- **Scraps stay stuck until they hit something hard.** A clump or a large shard breaks at a blow that's faster than 10 units a second, and at no other time. A blow is a hit on a metal surface, only the speed toward it counts, and the hardest in a step decides. Which things are metal, and which are near enough to try, are only tested.
-- **A scrap goes only into the bin that it's in,** and is always caught if it comes down to that bin's floor. A full bin is pressed as soon as its last bale is out of the way, and no bale is short of weight. Working out which bin a place is in is only tested, and so is that a bin's sides hold.
-- **No scrap ends a step past a wall, over the ceiling or sunk in the return belt.** That holds because each flight ends by putting such a scrap back. The only way through the left wall into the lift is by its mouth. That a scrap's place is always a number, and never a NaN, is only tested.
-- **A bale is accepted if under 5% of its weight is other material, and not otherwise.** A bale holds just what was in its bin. When it's unloaded, an accepted one goes to its buyer and a refused one to the shredder. So no buyer's total is ever at or over the limit. That every bale gets to the end of its trip is only tested.
-- **Tipping loses no gram of any material, and makes none.** It empties just the dirty bins, and the shredder gains exactly what they held. It takes nothing from a clean pile or a bale, and changes nothing else in the plant, Streams included. The total that's worked out for the notice is what the shredder gained, and with no dirty bin nothing changes. That the button and T do this, to their own tab's line alone, and the notice's wording, are only tested.
-- **A bale's face is true.** Of its 280 tiles, each material is allotted its share of the weight, to within one tile, and each tile is laid once. The mosaic that's made for a bale or a pile has the face of its own mixture. Passing those mosaics to the GPU, and painting them, are only tested. Straps and a stamp cover some tiles.
-- **The figures are true.** Each figure that's worked out for the scales is the weight in that place. Each gauge has its own bin's contamination, and warns just when a bale of it would be refused. The material that a gauge or a verdict names is the heaviest foreign one, and the first on the scales in a tie. A shift counts as done just when each of its bins has shipped something. Printing the figures is only tested.
-- **Streams counts every caught gram once.** Since the line started, a bin's count of each material equals what it holds, plus what it has pressed, plus what has been tipped out of it. A move adds a scrap's pieces to Round again just when it takes the scrap into the lift. Each figure in a row is the count for its own place. A recovery is the row's true share, rounded down, and is never 100.0% if a gram went astray. That the panel looks back just 5 seconds, and that nothing else adds to Round again, are only tested.
-- **A trial is judged at its 3,600th step, and at no other.** Its score is the lowest recovery, and its stars follow the three rules above. Every dirty bale that has been pressed counts as refused. That the page starts a trial on an empty line, and calls it off when it should, is only tested. Of that, it's proved only that the trial is told whenever a pile is tipped.
-- **A result is kept only if it has a star, beats the best and isn't Show me a way's,** and never on the open day. No record beats its shift's best, and adding records in any order can't lower that. Keeping one writes only to an empty key in the browser's storage. Reading the records back, which of two that tie is shown, and that no other code touches their keys, are only tested.
-- **No more machines are put up than the kit holds,** and a spare one can always be added. That the page gives each shift its own kit, and runs just those machines, is only tested.
-- **A machine that's added never hides another.** It hangs more than 9 units from every machine that's up, where machines can be dragged, and clear of the shredder and the conveyor. There's always such a place. That a click or a key adds it this way, and that the seven usual hooks are used first, are only tested.
-- **Clear, Take down, Show me a way and Undo lose no arrangement.** What each replaces is set aside, and Undo brings back the first in that queue. That pressing on comes round to them all, and that nothing but Start over empties the queue, are only tested.
-- **Start over happens only after a yes** to its question, and so does removing the bests. What it then takes away is only tested.
+- The proofs are about the line, the machines and the figures that are worked out from them. **What the page does with those is only tested:** that each button, key and drag does the right thing to the right line, and all that's saved, drawn or printed. It's also only tested that the page keeps one line until you change shift, run a trial or start over.
+- A proof says nothing about a step that panics or never ends. Indexes and sums that the compiler can't prove safe are checked as the page runs.
 
-A proof says nothing about a step that panics or never ends. Indexes, sums, and that a face has some weight to show, are checked at run time wherever the compiler can't prove them.
+### The line
 
-These are only tested too:
+- **Every gram of every material is kept.** What has been delivered equals what's in the shredder, loose, in the bins, in bales and shipped. Each item counts once, at its own weight, as it reaches the rollers.
+- **Machines act on physical properties alone.** Every loose scrap moves once in each step. Its move depends only on the hall, the machines, its own motion, and how much air it catches, how magnetic it is and how well it conducts. Those three come from its pieces' measurements, and never from a material's name. That the forces are sensible is only tested.
+- **The shredder sorts nothing.** Each scrap sets off with the next random motion, whatever it's made of. That no material gets luckier numbers than another is only tested.
+- **Scraps stay stuck until they hit something hard.** A clump or a large shard breaks just when it moves into metal at more than 10 units a second. Which things are metal, and which are near enough to hit, are only tested.
+- **No scrap leaves the hall,** because one that passes a wall, the ceiling or the return belt is put back in the same step. The only way through the left wall is by the lift's mouth. That a scrap's place is always a valid number is only tested.
+- **A bin catches only the scraps that are in it,** and every one that comes down to its floor. Working out which bin a place is in, and that a bin's sides hold, are only tested. Nothing proves that a scrap ever lands. Some stay at a rotor or on a bin's rim, and after hours they can fill the line (REVIEWS.md).
+- **A full bin is pressed** as soon as its last bale is out of the way. The bale holds just what was in the bin, and is never short of weight.
+- **A bale is accepted just when under 5% of its weight is other material.** An accepted bale goes to its buyer and a refused one to the shredder, so no buyer's total ever reaches the limit. That every bale gets to the end of its trip is only tested.
+- **Tipping loses no gram of any material, and makes none.** It empties just the dirty bins, and the shredder gains exactly what they held, which is the total for the notice. Nothing else in the line changes, so clean piles, bales and Streams stay as they were.
+
+### The figures
+
+- **A bale's face is true.** Of its 280 tiles, each material gets its share of the weight, to within one tile. Straps and a stamp cover some of them. A pile has a true face too, but shows only as much of it as the bin is full.
+- **The scales and the gauges are true.** Each figure on the scales is the weight in that place. A gauge has its own bin's contamination, and warns just when a bale of it would be refused. A gauge or a verdict names the heaviest foreign material, or the first on the scales in a tie.
+- **A shift is done just when each of its bins has shipped a bale.**
+- **Streams counts every caught gram once.** Since the line started, a bin's count of each material is what it holds, has pressed and has had tipped out. A scrap counts as Round again each time that it enters the lift. A recovery is the row's true share, rounded down, so it's never 100.0% if a gram went astray. That the panel looks back just 5 seconds, and that nothing else adds to Round again, are only tested.
+
+### Trials and bests
+
+- **A trial is judged at exactly 60 s, and at no other time.** Its score is the lowest recovery, and its stars follow the three rules above. That a trial starts on an empty line, gets its result and is called off when it should be is only tested, though it's proved that the trial is told of every tipping.
+- **A result is kept only if it has a star, beats the best and isn't Show me a way's,** and never on the open day. That it's compared with the latest saved best, and that Show me a way's machines are recognized in another order, are only tested.
+- **A new result never lowers a best.** The best is the highest of a shift's saved results, and saving one never writes over another. Which of two that tie is shown, and that only Start over removes them, are only tested.
+
+### Machines
+
+- **No more machines are put up than the kit holds,** and a spare one can always be added.
+- **A machine that's added by a click or a key never hides another.** It's proved that there's always a free hook, more than 9 units from every machine, where machines can be dragged, and clear of the shredder and the conveyor. That a click or a key uses a hook, and the seven usual ones first, is only tested. In a low window, a click that slips breaks this rule (REVIEWS.md).
+- **Clear, Take down, Show me a way and Undo lose no arrangement.** What each replaces joins a queue, and Undo brings back the first in it. Three things are only tested: that the queue survives being saved and read back, which happens at every change; that pressing on comes round to them all; and that only Start over empties it.
+- **Start over happens only after a yes** to its question. What it then takes away is only tested.
+
+### Only tested
 
 - The motion: that each kind of machine moves the right scraps, that shape changes a flight, and that a missed scrap comes round again. The table of materials' properties is taken as given by the proofs.
 - That no scrap gets into or through a divider, a drum, a belt or a bin's side. Each flight checks its own move, and generated layouts test that check. A machine that's put down on a scrap may let it out on either side.
 - That the machines and Undo's queue are saved after each change, and shared between tabs, so that neither a reload nor another tab loses an arrangement. Where saving fails, both work until the page is closed or reloaded.
-- That a trial's result depends only on the shift and its machines. It's tried at each pace, at three frame rates, after other play, while scraps are followed, after a Tip out that found nothing and while another tab tips.
+- That a trial's result depends only on the shift and its machines. It's tried at each pace, at three frame rates, after other play, while scraps are followed, after a Tip out that found nothing and while another tab tips. But the same machines can get another result if they were put up in another order (REVIEWS.md).
 - That only Start over lowers or removes a saved best. It's tried with tabs that finish together, that missed another's result, and that have failed to save.
 - That "The line is full" shows just when the limit of 2,200 loose scraps has held the shredder up in the last two seconds of the line's time. Like the gauges, it's brought up to date four times a second.
 - That each shift can be done with its kit, even after a dirty start, and that none is done in 70 seconds with no machines and no tipping. These use the page's own seed.
