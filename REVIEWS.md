@@ -63,3 +63,39 @@ Then do it all afresh, but add the divider first.
 - Without the page: 200 lines whose machines were moved at random for a minute, some with tipping. No scrap was found outside the hall. Each shift ran bare for 30 minutes, with and without a tipping each second. None did itself, and Show me a way then finished each within 43 s.
 
 Nothing was tried on a real GPU or phone.
+
+## 2027-01-09, of 8d1d600
+
+This review ran the built site in a headless Chromium, with the browser's own input, storage and clock. It found two small bugs, both in the display. The first question for the owner matters more than either. The four bugs above weren't tried again, since the code hasn't changed.
+
+### 5. On a phone or a tablet, the scales open with their top out of sight
+
+**Input.** On a touch screen of 390 by 800, tap Scales.
+
+**Right answer.** The dialog opens at its top, as Help does. Its title is there, and so is the only sentence that says that the figures are grams, and how they add up.
+
+**What it did.** It opened scrolled down by 141 px, on "Paper" and figures with no unit. The title was also out of sight at 320 by 568, 667 by 375, 768 by 1024 and 844 by 390. The test "on a small screen, each dialog opens at its top" uses that last size, and passes.
+
+### 6. On a phone that's on its side, another column's digits run into the recoveries
+
+**Input.** On a touch screen of 667 by 375, go to Rush hour, press Show me a way, and run a trial to its end.
+
+**Right answer.** Aluminum's recovery reads "100.0%", with nothing after it.
+
+**What it did.** It read "100.0%74", and each other recovery had part of a 0 after it. Those are the ends of the Aluminum bin's figures, such as 4,674. Paper's 5,143 read "5,14". Swiping the table to its far end cleared that up, but took the materials' names out of sight. Streams has stray marks too at 568 by 320. At 844 by 390 the result is fine.
+
+### For the owner to decide
+
+- **A line that jams for good can get three stars and 100.0%.** On Tins, press Show me a way, and then 2. Move the new magnet 52 left and 10 up, to (36, 26), set its aim to 92 and its power to 63, and run a trial. From about 24 s the page says "The line is full". At 60 s, 25,731 g of the 35,910 g delivered are still loose, and just two bales have shipped. Two minutes later it's still two, and nothing is landing. Yet the result says "That's all three stars. It's your new best." A tie keeps the earlier best, so no working line can replace it until Start over. This follows the ticket's rules, in which a scrap that never lands isn't counted, but that ticket set out to tell a wasteful line from a perfect one. Should waste that's held up in the hall count against a trial? Two of 150 random additions to Letters' solution also filled the line and scored 100.0%.
+- **A second tap on Start over can confirm it.** At 667 by 375, "Yes, start over" opens over the middle of the open day's Start over button. Two taps there, 0.6 s apart, took away the saved machines, a tick and a best. Taps 0.3 s apart or less left the question open. Should the two buttons be kept apart?
+- **A machine that's added by a key is chosen, but the arrow keys move another.** On Tins, click a magnet, press 4, and then press Down. The magnet moves, and the new divider doesn't. Help does say that the arrows move the machine that has the focus, but Undo doesn't take back a move.
+
+### Also tried, with nothing wrong
+
+- Two real tabs: long drags in one, Show me a way in the other during a drag, and coming Back to a page that had missed a Clear or a Start over.
+- With site data blocked, a trial, Put up my best and Start over all worked, and the page said that it couldn't save.
+- The open day's trial gave the ticket's figures. Keys worked in capitals, from a slider, and after the focused control had gone or been disabled.
+- The picture came back after a canvas of no size, and after a crash of the GPU's process. After a second crash Chromium gave no GPU, and the page said that it needs one. After three minutes of changing shifts and starting trials, the heap was 5.4 MB, and the page had no more nodes.
+- Without the page: 500 trials of Show me a way's arrangements, with random machines added. No scrap rose into a bin from below. 109 of them filled the line, and each shipped from every bin again within two minutes of losing the extra machines.
+
+Nothing was tried on a real GPU or phone, or in another browser.
