@@ -23,3 +23,6 @@ pub fn letters_jet(power: Int) -> List<Machine> {
 
 // The return belt's top is at 92.2. No comparison holds for a place that isn't a number.
 pub fn is_in_hall(at: Vec2) -> Bool { 2 < at.x <= 174 and 1 <= at.y <= 92.2 }
+
+// With Show me a way's magnet on Tins, this one jams the conveyor for good.
+pub const jamming_magnet = Machine { kind: :magnet, at: vec2(36, 26), degrees: 92, power: 63 }

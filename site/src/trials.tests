@@ -1,6 +1,6 @@
 import shading { vec2 }
 import ./machines { Machine }
-import ./placings { letters_jet }
+import ./placings { jamming_magnet, letters_jet }
 import ./report { Report }
 import ./shifts { Shift }
 
@@ -72,6 +72,14 @@ test "on Letters, a stronger jet earns more stars" {
   if power == 65 {
     expect (paper.to_bin(:paper), paper.round_again) == (12_500, 1164)
   }
+}
+
+test "a Tins line that jams is marked down for the waste that never lands" {
+  set_time_limit(120s)
+  found = trial(:tins, Shift.tins.job().solution + [jamming_magnet])
+  expect found.streams.map(row => row.to_bin(row.material)) == [4758, 3262]
+  expect found.streams.filter_map(row => row.recovery()) == [236, 239]
+  expect (found.stars, found.score, found.bales_shipped, found.bales_refused) == (2, 236, 2, 0)
 }
 
 test "following scraps, and putting up the same machines again, make no difference to a trial" {
