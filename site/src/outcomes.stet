@@ -5,15 +5,21 @@ import ./scraps { Scrap }
 
 // What a scrap becomes, if no bin catches it. The course is given its body and its properties, and
 // nothing else. It comes apart at a blow that's faster than 10, if it can, and at no other time.
+// Entering the lift begins a new lap, and breaking doesn't.
 pub spec fn outcome(course: Course, scrap: Scrap) -> [Scrap] {
   claim 1 <= result.size <= 2
   claim identical(result[result.size - 1].body.at, result[0].body.at)
 
   (body, blow) = course.flown(scrap.body, scrap.properties(), F32(1.0 / 60.0))
+  enters_lift = scrap.body.at.x >= 18 and body.at.x < 18
+  moved = Scrap { ..scrap, body, lap_steps: if enters_lift { 0 } else { scrap.lap_steps } }
   if blow > 10 and scrap.fragments() is some((first, second)) {
-    [Scrap { piece: first, body }, Scrap { piece: second, body: body.flung() }]
+    [
+      Scrap { ..moved, piece: first, stuck: none },
+      Scrap { ..moved, piece: second, stuck: none, body: body.flung() },
+    ]
   } else {
-    [Scrap { ..scrap, body }]
+    [moved]
   }
 }
 

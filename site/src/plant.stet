@@ -139,6 +139,7 @@ pub fn Plant.step(edit self) {
   @steps += 1
   @time += step_seconds
   @sparks.retain(spark => @time - spark.struck_at < spark_seconds)
+  @stock.tick()
   if @shredder.step(edit @stock, F32(step_seconds)) { @held_up_at = @time }
   @move_scraps()
   @press_full_bins()
@@ -359,9 +360,10 @@ spec fn Plant.is_set_up_as(self, other: Plant) -> Bool {
   identical(@course, other.course) and identical(@order, other.order)
 }
 
-// A claim can't make a call that edits, so this makes it on copies.
+// A claim can't make calls that edit, so this makes them on copies.
 fn after_shredding(take shredder: Shredder, take stock: Stock) -> Stock {
   var (cutter, waste) = (shredder, stock)
+  waste.tick()
   cutter.step(edit waste, F32(step_seconds))
   waste
 }

@@ -96,6 +96,17 @@ pub fn Stock.shred(edit self, take scrap: Scrap) -> Bool {
   true
 }
 
+// Counts one step of the line's time for each loose scrap.
+pub fn Stock.tick(edit self) {
+  claim identical(self, Stock { ..old self, scraps: @scraps })
+  claim identical(@scraps, (old @scraps).map(scrap => Scrap {
+    ..scrap,
+    lap_steps: scrap.lap_steps + 1,
+  }))
+
+  for edit scrap in @scraps { scrap.lap_steps += 1 }
+}
+
 // Flight, belts and the lift all come down to this, so none of them can change a weight.
 pub fn Stock.move(edit self, index: Size, body: Body) {
   require index < @scraps.size
@@ -111,6 +122,7 @@ pub fn Stock.move(edit self, index: Size, body: Body) {
 
   if body.at.x < hall.left_wall <= @scraps[index].body.at.x {
     @tally.round_again.add(@scraps[index].mix())
+    @scraps[index].lap_steps = 0
   }
 
   @scraps[index].body = body
@@ -123,8 +135,8 @@ pub fn Stock.break_up(edit self, index: Size, flung: Body) -> Bool {
   claim @delivered == old @delivered
 
   (first, second) = @scraps[index].fragments() else return false
-  @scraps[index] = Scrap { piece: first, body: @scraps[index].body }
-  @scraps.push(Scrap { piece: second, body: flung })
+  @scraps[index] = Scrap { ..@scraps[index], piece: first, stuck: none }
+  @scraps.push(Scrap { ..@scraps[index], piece: second, body: flung })
   true
 }
 

@@ -1,6 +1,8 @@
 // How a line that's on trial is judged.
 import ./grading { is_pure_enough }
+import ./materials { Material }
 import ./plant { Plant, steps_per_second }
+import ./stock { Stock }
 import ./streams { Stream }
 
 pub const trial_seconds = 60
@@ -37,6 +39,11 @@ pub fn findings(line: Plant) -> Findings? {
         == line.stock.pressed.count(bale => not is_pure_enough(bale.mix, bale.wanted))
   }
 
+  // No line is called perfect if a gram of a material has gone astray, or has hung about for 20 s.
+  claim if result is some(found) and found.score == 1000 {
+    every row in found.streams { is_all_sorted(line.stock, row.material) }
+  }
+
   if line.steps != trial_seconds * steps_per_second { return none }
   rows = streams.rows(line.stock.tally, line.order)
   score = score_of(rows)
@@ -47,6 +54,14 @@ pub fn findings(line: Plant) -> Findings? {
     score,
     stars: stars_for(line, score),
   }
+}
+
+spec fn is_all_sorted(stock: Stock, material: Material) -> Bool {
+  stock.tally.round_again.grams(material) == 0
+    and (every wanted: Material {
+      wanted == material or stock.tally.bin(wanted).grams(material) == 0
+    })
+    and every scrap in stock.scraps { scrap.lap_steps < 20 * 60 or scrap.grams(material) == 0 }
 }
 
 fn score_of(rows: [Stream]) -> Score {
