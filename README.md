@@ -29,7 +29,11 @@ To run it and check it:
 
 **Streams** shows where each material went in the last 5 seconds of the line's time. A scrap counts when a bin catches it, and as Round again each time that it enters the lift. Each piece of a clump counts under its own material. A refused bale's ride doesn't count, and nor does tipping, but their scraps count anew once they're shredded. What a bin had caught stays counted. A material's *recovery* is the share of its row that reached its own bin, rounded down to a tenth of a percent, or "none" if the row has no weight. A gauge, and a refused bale's verdict, name the heaviest foreign material. Ties go by the order of the scales.
 
-**Run a trial** starts the line again, empty and at 0 s, and judges it at exactly 60 s of its own time. A paused line goes on at the usual pace. Any change to the shift's machines, from any tab, calls the trial off with a notice, and so does tipping a pile in its own tab. Leaving the shift, reloading, or Start over in any tab ends it with no result. A result stays until it's closed, the shift is left or its line starts again. Its *score* is the lowest recovery, where "none" counts as 0.0%. Except on the open day, it gives stars:
+**Run a trial** starts the line again, empty and at 0 s, and judges it at exactly 60 s of its own time. A paused line goes on at the usual pace. Any change to the shift's machines, from any tab, calls the trial off with a notice, and so does tipping a pile in its own tab. Leaving the shift, reloading, or Start over in any tab ends it with no result. A result stays until it's closed, the shift is left or its line starts again.
+
+**Waste that never lands counts against a trial.** At 60 s, a loose scrap is *held up* if 20 s or more have passed since it left the shredder or last entered the lift. Breaking doesn't restart that time, and each piece of a clump counts under its own material. In a result, a recovery is what reached its own bin, as a share of its row and its held-up weight together, and is "none" only if both are empty. The Streams panel leaves held-up waste out, and a best that was saved before this rule keeps its stars and its score.
+
+A result's *score* is the lowest recovery, where "none" counts as 0.0%. Except on the open day, it gives stars:
 
 1. Every bin shipped a bale.
 2. Also, no bale was refused. A dirty one counts from when it's pressed.
@@ -68,6 +72,7 @@ The rules below are proved, for any arrangement of machines and any length of pl
 ### Trials and bests
 
 - **A trial is judged at exactly 60 s, and at no other time.** Its score is the lowest recovery, and its stars follow the three rules above. That a trial starts on an empty line, gets its result and is called off when it should be is only tested, though it's proved that the trial is told of every tipping.
+- **A result is never 100.0% if a gram of a material that the shift delivers went astray or is held up.** Each row counts just the loose scraps that have gone 20 s without a new lap, and only the lift begins one.
 - **A result is kept only if it has a star, beats the best and isn't Show me a way's,** and never on the open day. That it's compared with the latest saved best, and that Show me a way's machines are recognized in another order, are only tested.
 - **A new result never lowers a best.** The best is the highest of a shift's saved results, and saving one never writes over another. Which of two that tie is shown, and that only Start over removes them, are only tested.
 

@@ -15,8 +15,8 @@ test "the open day's result is the same at any pace or frame rate, and after oth
   expect trial_status(tab) == "Trial: 1 s left" and result_of(tab) == []
   wait(300ms)
   first = result_of(tab)
-  expect first[..2] == ["Trial score: 96.6%", "10 bales shipped, and 1 refused."]
-  expect first.has("Glass 11 253 14,237 108 0 129 96.6%")
+  expect first[..2] == ["Trial score: 96.5%", "10 bales shipped, and 1 refused."]
+  expect first.has("Glass 11 253 14,237 108 0 129 96.5%")
   expect tab.count(css(".stars")) == 0 and trial_status(tab) == ""
 
   tab.set_frame_rate(13)

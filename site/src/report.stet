@@ -34,7 +34,7 @@ pub data Report {
 pub fn Report.of(plant: Plant) -> Report {
   claim result.ledger.map(entry => entry.material) == Material.all
   claim every entry in result.ledger { entry.is_true_of(plant.stock) }
-  claim every row in result.streams { row.is_true_of(plant.recent_tally()) }
+  claim every row in result.streams { row.is_true_of(plant.recent_tally()) and row.held_up == 0 }
 
   // Every bin has a gauge, and every gauge is true of its own bin.
   claim result.gauges.map(bin => (bin.bay, bin.wanted)) == plant.order.bins()

@@ -1,20 +1,23 @@
 // The rows of the Streams table, which say where each material went.
 import fields
-import ./materials { Material }
+import ./materials { Material, Mix }
 import ./plant { Order }
 import ./tally { Tally }
 
-// `to_bins` has the grams of this material that each material's bin caught.
-pub data Stream { material: Material, to_bins: List<Size>, round_again: Size }
+// `to_bins` has the grams of this material that each material's bin caught. Only a trial's result
+// counts what's `held_up`.
+pub data Stream { material: Material, to_bins: List<Size>, round_again: Size, held_up: Size = 0 }
   where to_bins.size == 5
 
 pub Stream is fields.Fields
 
 // A row for each material that's delivered, in the order of the scales.
-pub fn rows(tally: Tally, order: Order) -> List<Stream> {
+pub fn rows(tally: Tally, order: Order, held_up: Mix = Mix {}) -> List<Stream> {
   claim result.map(row => row.material)
     == Material.all.filter(material => order.goods.any(goods => goods.material == material))
-  claim every row in result { row.is_true_of(tally) }
+  claim every row in result {
+    row.is_true_of(tally) and row.held_up == held_up.grams(row.material)
+  }
 
   Material.all
     .filter(material => order.goods.any(goods => goods.material == material))
@@ -22,6 +25,7 @@ pub fn rows(tally: Tally, order: Order) -> List<Stream> {
       material,
       to_bins: tally.bins.map(bin => bin.grams(material)),
       round_again: tally.round_again.grams(material),
+      held_up: held_up.grams(material),
     })
 }
 
@@ -33,13 +37,14 @@ pub spec fn Stream.is_true_of(self, tally: Tally) -> Bool {
 
 pub fn Stream.to_bin(self, wanted: Material) -> Size { @to_bins[Int(wanted)] }
 
-pub fn Stream.total(self) -> Int { @to_bins.sum(grams => Int(grams)) + @round_again }
+pub fn Stream.total(self) -> Int { @to_bins.sum(grams => Int(grams)) + @round_again + @held_up }
 
 // The share that reached its own bin, in tenths of a percent and rounded down.
 pub fn Stream.recovery(self) -> Int? {
   spec own = @to_bin(@material)
-  spec lost =
-    @round_again + Material.all.sum(wanted => if wanted == @material { 0 } else { @to_bin(wanted) })
+  spec lost = @round_again
+    + @held_up
+    + Material.all.sum(wanted => if wanted == @material { 0 } else { @to_bin(wanted) })
 
   claim (result is none) == (own + lost == 0)
   claim if result is some(tenths) {

@@ -46,3 +46,9 @@ test "a row that only goes round again recovers 0, and one with no weight has no
 }
 
 expect Stream { material: :glass, to_bins: [0, 0, 99_999, 0, 0], round_again: 1 }.recovery() == 999
+
+test "a row that's only held up recovers 0, and one gram that's held up spoils a perfect row" {
+  tally = Tally { bins: [Mix {}, Mix {}, Mix { glass: 99_999 }, Mix {}, Mix {}] }
+  shown = rows(tally, Shift.letters.job().order, held_up: Mix { paper: 3, glass: 1 })
+  expect shown.filter_map(row => row.recovery()) == [0, 999]
+}

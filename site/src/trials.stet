@@ -1,11 +1,15 @@
 // How a line that's on trial is judged.
 import ./grading { is_pure_enough }
-import ./materials { Material }
+import ./materials { Material, Mix }
 import ./plant { Plant, steps_per_second }
 import ./stock { Stock }
 import ./streams { Stream }
 
 pub const trial_seconds = 60
+
+// A loose scrap is held up once this long has passed since it left the shredder or entered the
+// lift.
+pub const held_up_seconds = 20
 
 // The score for a third star.
 pub const high_score = 990
@@ -31,7 +35,7 @@ pub fn seconds_left(line: Plant) -> Int { trial_seconds - line.steps / steps_per
 pub fn findings(line: Plant) -> Findings? {
   claim (result is none) == (line.steps != 60 * 60)
   claim if result is some(found) {
-    found.streams == streams.rows(line.stock.tally, line.order)
+    found.streams == streams.rows(line.stock.tally, line.order, held_up: held_up(line.stock))
       and found.score == score_of(found.streams)
       and found.stars == stars_for(line, found.score)
       and found.bales_shipped == line.bales_shipped.sum()
@@ -45,7 +49,7 @@ pub fn findings(line: Plant) -> Findings? {
   }
 
   if line.steps != trial_seconds * steps_per_second { return none }
-  rows = streams.rows(line.stock.tally, line.order)
+  rows = streams.rows(line.stock.tally, line.order, held_up: held_up(line.stock))
   score = score_of(rows)
   Findings {
     streams: rows,
@@ -62,6 +66,30 @@ spec fn is_all_sorted(stock: Stock, material: Material) -> Bool {
       wanted == material or stock.tally.bin(wanted).grams(material) == 0
     })
     and every scrap in stock.scraps { scrap.lap_steps < 20 * 60 or scrap.grams(material) == 0 }
+}
+
+fn held_up(stock: Stock) -> Mix {
+  claim every material: Material {
+    result.grams(material) == stock.scraps.sum(scrap => if scrap.lap_steps >= 20 * 60 {
+      scrap.grams(material)
+    } else {
+      0
+    })
+  }
+
+  // No scrap that has hung about is left out.
+  claim every material: Material {
+    every scrap in stock.scraps {
+      scrap.lap_steps < 20 * 60 or scrap.grams(material) <= result.grams(material)
+    }
+  }
+
+  var held = Mix {}
+  for scrap in stock.scraps {
+    if scrap.lap_steps >= held_up_seconds * steps_per_second { held.add(scrap.mix()) }
+  }
+
+  held
 }
 
 fn score_of(rows: [Stream]) -> Score {

@@ -1,7 +1,9 @@
 import shading { vec2 }
+import ./body { Body }
 import ./machines { Machine }
 import ./placings { jamming_magnet, letters_jet }
 import ./report { Report }
+import ./scraps { Piece, Scrap }
 import ./shifts { Shift }
 
 // Runs a trial, and calls `between_steps` all through it.
@@ -30,9 +32,14 @@ test "the open day scores its recovery of glass, and has a bale refused for the 
     }
   })
 
-  expect (found.score, found.bales_shipped, found.bales_refused) == (966, 10, 1)
-  expect found.streams[2]
-    == Stream { material: :glass, to_bins: [11, 253, 14_237, 108, 0], round_again: 129 }
+  expect (found.score, found.bales_shipped, found.bales_refused) == (965, 10, 1)
+  expect found.streams[2] == Stream {
+    material: :glass,
+    to_bins: [11, 253, 14_237, 108, 0],
+    round_again: 129,
+    held_up: 10,
+  }
+
   expect refusals.size == 1 and refusals.has("Plastic: Refused at 10.3%, mainly glass")
 }
 
@@ -53,13 +60,13 @@ test "a dirty bale that's pressed in the last half second of a bare Letters coun
   expect (found.stars, found.bales_shipped, found.bales_refused) == (0, 1, 12)
   expect last_pressed_at.to_fixed(1) == "59.5"
   expect found.streams[0]
-    == Stream { material: :paper, to_bins: [0, 0, 4265, 0, 0], round_again: 19_026 }
+    == Stream { material: :paper, to_bins: [0, 0, 4265, 0, 0], round_again: 19_026, held_up: 3 }
 }
 
 test "on Letters, a stronger jet earns more stars" {
   set_time_limit(120s)
   (power, stars, score) =
-    each((59, 1, 573), (62, 2, 618), (65, 2, 914), (77, 3, 1000), (80, 3, 1000), (83, 3, 1000))
+    each((59, 1, 573), (62, 2, 616), (65, 2, 914), (77, 3, 1000), (80, 3, 1000), (83, 3, 1000))
   found = trial(:letters, letters_jet(power))
   expect found.stars == stars and found.score == score
 
@@ -78,8 +85,67 @@ test "a Tins line that jams is marked down for the waste that never lands" {
   set_time_limit(120s)
   found = trial(:tins, Shift.tins.job().solution + [jamming_magnet])
   expect found.streams.map(row => row.to_bin(row.material)) == [4758, 3262]
+  expect found.streams.map(row => row.held_up) == [15_335, 10_379]
+  expect found.streams.all(row => row.total() == row.to_bin(row.material) + row.held_up)
   expect found.streams.filter_map(row => row.recovery()) == [236, 239]
   expect (found.stars, found.score, found.bales_shipped, found.bales_refused) == (2, 236, 2, 0)
+}
+
+test "paper that a jet holds up counts against Letters, though the line never fills" {
+  set_time_limit(120s)
+  jet = Machine { kind: :jet, at: vec2(45, 49), degrees: -84, power: 82 }
+  found = watched_trial(:letters, Shift.letters.job().solution + [jet], (edit line) => {
+    expect line.held_up_at is none
+  })
+
+  expect (found.stars, found.score, found.bales_shipped) == (2, 825, 13)
+  expect (found.streams[0].to_bin(:paper), found.streams[0].held_up) == (9576, 2028)
+  expect found.streams[1].recovery() == 1000
+}
+
+test "a little aluminum that a rotor holds up costs Foil its third star" {
+  set_time_limit(120s)
+  rotor = Machine { kind: :rotor, at: vec2(91, 25), degrees: 30, power: 93 }
+  found = trial(:foil, Shift.foil.job().solution + [rotor])
+  expect (found.stars, found.score) == (2, 987)
+  expect (found.streams[2].to_bin(:aluminum), found.streams[2].held_up) == (6850, 89)
+}
+
+test "Show me a way's lines hold up little or nothing, and keep their stars" {
+  set_time_limit(120s)
+  (shift, held, score, shipped, refused) = each(
+    (Shift.open_day, Mix { glass: 10, aluminum: 1 }, 965, 10, 1),
+    (Shift.letters, Mix {}, 1000, 15, 0),
+    (Shift.tins, Mix {}, 1000, 17, 0),
+    (Shift.foil, Mix {}, 1000, 12, 0),
+    (Shift.clumps, Mix {}, 995, 16, 0),
+    (Shift.rush_hour, Mix { paper: 19 }, 992, 12, 0),
+  )
+
+  found = trial(shift, shift.job().solution)
+  expect found.streams.all(row => row.held_up == held.grams(row.material))
+  expect (found.score, found.bales_shipped, found.bales_refused) == (score, shipped, refused)
+  expect found.stars == 3 or not shift.gives_stars()
+}
+
+test "a clump is held up from 20 s on, piece by piece, whether or not it has broken meanwhile" {
+  var stock = Stock()
+  stock.deliver(Mix { steel: 9, paper: 2 })
+  expect stock.shred(Scrap {
+    piece: Piece { material: :steel, shape: :curl, grams: 9 },
+    stuck: Piece { material: :paper, shape: :strip, grams: 2 },
+    body: Body { at: vec2(30, 90) },
+  })
+
+  for _ in 0..20 * 60 - 1 { stock.tick() }
+  expect held_up(stock) == Mix {}
+  if each(true, false) { expect stock.break_up(0, Body { at: vec2(30, 90) }) }
+  stock.tick()
+  expect held_up(stock) == Mix { steel: 9, paper: 2 }
+
+  // Entering the lift starts the time again.
+  for index in 0..stock.scraps.size { stock.move(index, Body { at: vec2(17, 90) }) }
+  expect held_up(stock) == Mix {}
 }
 
 test "following scraps, and putting up the same machines again, make no difference to a trial" {
