@@ -31,7 +31,7 @@ To run it and check it:
 
 **Run a trial** starts the line again, empty and at 0 s, and judges it at exactly 60 s of its own time. A paused line goes on at the usual pace. Any change to the shift's machines, from any tab, calls the trial off with a notice, and so does tipping a pile in its own tab. Leaving the shift, reloading, or Start over in any tab ends it with no result. A result stays until it's closed, the shift is left or its line starts again.
 
-**Waste that never lands counts against a trial.** At 60 s, a loose scrap is *held up* if 20 s or more have passed since it left the shredder or last entered the lift. Breaking doesn't restart that time, and each piece of a clump counts under its own material. In a result, a recovery is what reached its own bin, as a share of its row and its held-up weight together, and is "none" only if both are empty. The Streams panel leaves held-up waste out, and a best that was saved before this rule keeps its stars and its score.
+**Waste that never lands counts against a trial.** At 60 s, a loose scrap is *held up* if 20 s or more have passed since it left the shredder or last entered the lift. Breaking doesn't restart that time, and each piece of a clump counts under its own material. In a result, a recovery is what reached its own bin, as a share of its row and its held-up weight together, and is "none" only if both are empty. The result gives each material's held-up weight, if it has any, and leaves a gap for it in the row's bar. The Streams panel leaves held-up waste out, and a best that was saved before this rule keeps its stars and its score.
 
 A result's *score* is the lowest recovery, where "none" counts as 0.0%. Except on the open day, it gives stars:
 

@@ -643,7 +643,7 @@ test "Help explains Streams, trials and bests" {
   set_time_limit(480s)
   tab = open_tab("/")
   tab.click("Help")
-  for words in ["last 5 seconds", "after 60 seconds", "at least 99.0%", "Put up my best"] {
+  for words in ["last 5 seconds", "after 60 seconds", "at least 99.0%", "held up if 20 seconds or more", "Put up my best"] {
     expect tab.has_text(css("dialog"), words)
   }
 }

@@ -82,6 +82,43 @@ test "a result has its stars, says what the next one needs, and earns a tick as 
   }
 }
 
+test "a jammed line's result says what's held up, and a working line beats it" {
+  set_time_limit(480s)
+  tab = open_shift("Tins")
+  for label in ["Show me a way", "Add magnet", "Streams"] { tab.click(label) }
+  tab.focus("Magnet 2")
+  for (key, count) in [("left", 52), ("up", 10)] {
+    for _ in 0..count { tab.press(key) }
+  }
+
+  tab.type("Aim", "92")
+  tab.type("Power", "63")
+  run_trial(tab)
+  expect result_of(tab) == [
+    "Trial score: 23.6%",
+    "2 bales shipped, and 0 refused.",
+    "For a third star, the score has to be at least 99.0%.",
+    "It's your new best.",
+    "Held up in the hall: 15,335 g of glass, 10,379 g of steel.",
+    "Material Steel bin Glass bin Round again Recovery",
+    "Glass 0 4,758 0 23.6%",
+    "Steel 3,262 0 0 23.9%",
+  ]
+  expect tab.count(css(".result .earned")) == 2
+  expect tab.texts(css(".streams .recovery")) == ["none", "none"]
+
+  glass = ".result tr:has(b.material-glass)"
+  whole = tab.bounding_box(css("{glass} .shares")).width
+  expect tab.bounding_box(css("{glass} i.material-glass")).width.is_near(whole * 0.2368, 0.5)
+
+  tab.click("Take down")
+  tab.press_in("Magnet 1", "enter")
+  tab.type("Power", "46")
+  run_trial(tab)
+  expect result_of(tab)[3] == "This beats your best of 2 stars and 23.6%. It's your new best."
+  expect tab.count(css(".held-up")) == 0
+}
+
 test "a result stays while the line runs on, until it's closed or the line starts again" {
   set_time_limit(480s)
   tab = open_shift("Tins")

@@ -6,7 +6,7 @@ import ../machines { Kind }
 import ../plant { recent_seconds }
 import ../report { percent }
 import ../running
-import ../trials { high_score, trial_seconds }
+import ../trials { held_up_seconds, high_score, trial_seconds }
 import ../workshop
 
 type Deed =
@@ -88,6 +88,9 @@ pub view Help(on.close) {
       <li>"Also, no bale was refused."</li>
       <li>"Also, the score is at least {percent(high_score)}."</li>
     </ol>
+    <p>
+      "Waste that never lands counts against a trial. At its end, a loose scrap is held up if {held_up_seconds} seconds or more have passed since it left the shredder or last entered the lift. The result gives that weight, and its recoveries count it as not recovered."
+    </p>
     <h3>"Bests"</h3>
     <p>
       "Each shift keeps your best starred result, and its tab shows the stars. More stars win, and then the higher score. Put up my best brings back its machines, and Undo those that they replaced. Show me a way's own arrangement isn't kept. Bests stay in this browser until someone starts over."

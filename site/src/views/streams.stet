@@ -42,12 +42,14 @@ fn figure_column(field: Str, label: Str) -> data_table.Column {
   data_table.column(field, label, sortable: false, numeric: true, has_data: false)
 }
 
-// The row's figures as a bar, with each bin's share in that bin's color.
+// The row's figures as a bar, with each bin's share in that bin's color. What's held up leaves a
+// gap at the end.
 view Shares(row: Stream, bins: List<Material>) {
   <span class="shares" aria-hidden="true">
     for wanted in bins {
       <i class="material-{wanted.name}" style.flex-grow="{row.to_bin(wanted)}"></i>
     }
     <i class="round-again" style.flex-grow="{row.round_again}"></i>
+    <span style.flex-grow="{row.held_up}"></span>
   </span>
 }

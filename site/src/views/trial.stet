@@ -29,6 +29,9 @@ table cause_wording(cause: Cause) -> Str {
 
 pub view TrialResult(ruling: Ruling) {
   found = ruling.found
+  held = found.streams
+    .filter(row => row.held_up > 0)
+    .map(row => "{row.held_up.with_commas()} g of {row.material.name}")
 
   <section class="result" aria-labelledby="result-title">
     <header>
@@ -41,6 +44,7 @@ pub view TrialResult(ruling: Ruling) {
     </p>
     if workshop.shift.gives_stars() { <p>{next_star(found.stars)}</p> }
     <p class="standing">"{comparison(ruling)} {fate_wording(ruling)}"</p>
+    if not held.is_empty() { <p class="held-up">"Held up in the hall: {held.join(", ")}."</p> }
     <StreamsTable rows={found.streams} label="The whole trial's streams, in grams"/>
   </section>
 }
