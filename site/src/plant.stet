@@ -63,6 +63,8 @@ pub type Plant {
   claim every material: Material {
     @stock.delivered.grams(material) == @shredder.swallowed(material)
   }
+  // No scrap stays loose for five minutes, whether it's at rest, in an eddy or riding round.
+  claim every scrap in @stock.scraps { scrap.loose_steps < 5 * 60 * 60 }
   // No bale is short of weight, and each was pressed in the bay that holds its material's bin.
   claim every bale in @stock.bales {
     bale.mix.total() >= bale_grams(bale.wanted) and @order.bays[bale.trip.bay] == bale.wanted

@@ -203,6 +203,26 @@ test "every scrap keeps a real place in the hall while machines are moved into t
   }
 }
 
+test "whatever the machines and the bins, no scrap stays loose for five minutes" (
+  placings: Placings,
+  bays: [Material?; 5],
+  pieces: [Piece; 6],
+) {
+  set_time_limit(480s)
+  var plant = Plant(Order { goods: [], clumping: 0.0, bays }, 1)
+  plant.install(machines_of(placings))
+
+  // The shredder never cuts a scrap with so low a perch.
+  for index, piece in pieces {
+    body = Body { at: vec2(30 + 20 * F32(index), 15), perch: 0.39 }
+    plant.stock.deliver(piece.mix())
+    expect plant.stock.shred(Scrap { piece, body })
+  }
+
+  plant.run_for(300.0)
+  expect plant.stock.scraps.count(scrap => scrap.body.perch == 0.39) == 0
+}
+
 test "a machine that's put down exactly on a scrap doesn't lose it" (kind: machines.Kind) {
   var plant = with_clump([none; 5], vec2(100, 40), Vec2.zero())
   plant.install([Machine { kind, at: vec2(100, 40), power: 100 }])

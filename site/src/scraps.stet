@@ -20,9 +20,10 @@ pub type PieceGrams = Int where 1 <= it <= 100
 
 pub data Piece { material: Material, shape: Shape, grams: PieceGrams }
 
-// A scrap is one piece, or two that are still stuck together. `lap_steps` counts the line's steps
-// since it left the shredder or last entered the lift.
-pub data Scrap { piece: Piece, stuck: Piece? = none, body: Body = Body {}, lap_steps: Size = 0 }
+// A scrap is one piece, or two that are still stuck together. `loose_steps` counts the line's
+// steps since it left the shredder, and `lap_steps` those since then or since it last entered the
+// lift.
+pub data Scrap { piece: Piece, stuck: Piece? = none, body: Body = Body {}, loose_steps: Size = 0, lap_steps: Size = 0 }
 
 pub fn Piece.mix(self) -> Mix { Mix.only(@material, @grams) }
 

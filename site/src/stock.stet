@@ -99,12 +99,15 @@ pub fn Stock.shred(edit self, take scrap: Scrap) -> Bool {
 // Counts one step of the line's time for each loose scrap.
 pub fn Stock.tick(edit self) {
   claim identical(self, Stock { ..old self, scraps: @scraps })
-  claim identical(@scraps, (old @scraps).map(scrap => Scrap {
-    ..scrap,
-    lap_steps: scrap.lap_steps + 1,
-  }))
+  claim identical(
+    @scraps,
+    (old @scraps).map(scrap => Scrap { ..scrap, loose_steps: scrap.loose_steps + 1, lap_steps: scrap.lap_steps + 1 }),
+  )
 
-  for edit scrap in @scraps { scrap.lap_steps += 1 }
+  for edit scrap in @scraps {
+    scrap.loose_steps += 1
+    scrap.lap_steps += 1
+  }
 }
 
 // Flight, belts and the lift all come down to this, so none of them can change a weight.
