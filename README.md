@@ -18,6 +18,11 @@ To run it and check it:
     stet run                        # serves it at http://127.0.0.1:8080
     stet prove --thorough
     stet test --thorough --scripts  # needs Chromium
+    stet build slow/all_day.stet && tmp/all_day  # eight hours of each shift, in about six minutes
+
+## Freeing stuck scraps
+
+**A scrap that's still loose 5 minutes after it left the shredder goes straight back into it,** wherever it is and whatever it's made of. Neither breaking nor the lift restarts that time, so the rule also takes a scrap that rides round and round without landing. Streams counts it as Round again, once, and it counts anew when it's shredded. Nothing is freed in a line's first 5 minutes, so no trial is touched. The rule doesn't mend a jam: machines that trap scraps go on to trap the next ones.
 
 ## Tip out
 
@@ -27,7 +32,7 @@ To run it and check it:
 
 ## Streams, trials and bests
 
-**Streams** shows where each material went in the last 5 seconds of the line's time. A scrap counts when a bin catches it, and as Round again each time that it enters the lift. Each piece of a clump counts under its own material. A refused bale's ride doesn't count, and nor does tipping, but their scraps count anew once they're shredded. What a bin had caught stays counted. A material's *recovery* is the share of its row that reached its own bin, rounded down to a tenth of a percent, or "none" if the row has no weight. A gauge, and a refused bale's verdict, name the heaviest foreign material. Ties go by the order of the scales.
+**Streams** shows where each material went in the last 5 seconds of the line's time. A scrap counts when a bin catches it, and as Round again each time that it enters the lift or is freed. Each piece of a clump counts under its own material. A refused bale's ride doesn't count, and nor does tipping, but their scraps count anew once they're shredded. What a bin had caught stays counted. A material's *recovery* is the share of its row that reached its own bin, rounded down to a tenth of a percent, or "none" if the row has no weight. A gauge, and a refused bale's verdict, name the heaviest foreign material. Ties go by the order of the scales.
 
 **Run a trial** starts the line again, empty and at 0 s, and judges it at exactly 60 s of its own time. A paused line goes on at the usual pace. Any change to the shift's machines, from any tab, calls the trial off with a notice, and so does tipping a pile in its own tab. Leaving the shift, reloading, or Start over in any tab ends it with no result. A result stays until it's closed, the shift is left or its line starts again.
 
@@ -53,11 +58,12 @@ The rules below are proved, for any arrangement of machines and any length of pl
 ### The line
 
 - **Every gram of every material is kept.** What has been delivered equals what's in the shredder, loose, in the bins, in bales and shipped. Each item counts once, at its own weight, as it reaches the rollers.
-- **Machines act on physical properties alone.** Every loose scrap moves once in each step. Its move depends only on the hall, the machines, its own motion, and how much air it catches, how magnetic it is and how well it conducts. Those three come from its pieces' measurements, and never from a material's name. That the forces are sensible is only tested.
+- **Machines act on physical properties alone.** Every loose scrap moves once in each step, unless it's freed. Its move depends only on the hall, the machines, its own motion, and how much air it catches, how magnetic it is and how well it conducts. Those three come from its pieces' measurements, and never from a material's name. That the forces are sensible is only tested.
 - **The shredder sorts nothing.** Each scrap sets off with the next random motion, whatever it's made of. That no material gets luckier numbers than another is only tested.
 - **Scraps stay stuck until they hit something hard.** A clump or a large shard breaks just when it moves into metal at more than 10 units a second. Which things are metal, and which are near enough to hit, are only tested.
 - **No scrap leaves the hall,** because one that passes a wall, the ceiling or the return belt is put back in the same step. The only way through the left wall is by the lift's mouth. That a scrap's place is always a valid number is only tested.
-- **A bin catches only the scraps that are in it,** and every one that comes down to its floor. Working out which bin a place is in, and that a bin's sides hold, are only tested. Nothing proves that a scrap ever lands. Some stay at a rotor or on a bin's rim, and after hours they can fill the line (REVIEWS.md).
+- **A bin catches only the scraps that are in it,** and every one that comes down to its floor. Working out which bin a place is in, and that a bin's sides hold, are only tested.
+- **No scrap stays loose for 5 minutes.** Freeing takes just the scraps whose time is up, and goes by nothing else. The shredder gains exactly their weight of each material, and so does Round again. No bin or bale changes, and nothing is freed in a line's first 5 minutes. That Show me a way's lines then keep their rate for 8 hours is only tested.
 - **A full bin is pressed** as soon as its last bale is out of the way. The bale holds just what was in the bin, and is never short of weight.
 - **A bale is accepted just when under 5% of its weight is other material.** An accepted bale goes to its buyer and a refused one to the shredder, so no buyer's total ever reaches the limit. That every bale gets to the end of its trip is only tested.
 - **Tipping loses no gram of any material, and makes none.** It empties just the dirty bins, and the shredder gains exactly what they held, which is the total for the notice. Nothing else in the line changes, so clean piles, bales and Streams stay as they were.
@@ -67,7 +73,7 @@ The rules below are proved, for any arrangement of machines and any length of pl
 - **A bale's face is true.** Of its 280 tiles, each material gets its share of the weight, to within one tile. Straps and a stamp cover some of them. A pile has a true face too, but shows only as much of it as the bin is full.
 - **The scales and the gauges are true.** Each figure on the scales is the weight in that place. A gauge has its own bin's contamination, and warns just when a bale of it would be refused. A gauge or a verdict names the heaviest foreign material, or the first on the scales in a tie.
 - **A shift is done just when each of its bins has shipped a bale.**
-- **Streams counts every caught gram once.** Since the line started, a bin's count of each material is what it holds, has pressed and has had tipped out. A scrap counts as Round again each time that it enters the lift. A recovery is the row's true share, rounded down, so it's never 100.0% if a gram went astray. That the panel looks back just 5 seconds, and that nothing else adds to Round again, are only tested.
+- **Streams counts every caught gram once.** Since the line started, a bin's count of each material is what it holds, has pressed and has had tipped out. A scrap counts as Round again each time that it enters the lift or is freed. A recovery is the row's true share, rounded down, so it's never 100.0% if a gram went astray. That the panel looks back just 5 seconds, and that nothing else adds to Round again, are only tested.
 
 ### Trials and bests
 
@@ -99,7 +105,7 @@ It has been run only on Chromium's software GPU, so its frame rate on a real one
 ## Choices that the brief left open
 
 - Bottles are plastic or glass, and cans are steel or aluminum, which makes five materials with paper.
-- The physics is a toy's. Scraps don't collide with each other, they pass in front of a jet, and a rotor throws wherever it's aimed. A scrap that's wedged between two things jams until one is moved. Large shards of glass break too.
+- The physics is a toy's. Scraps don't collide with each other, they pass in front of a jet, and a rotor throws wherever it's aimed. A scrap that's wedged between two things jams until one is moved, or it's freed. Large shards of glass break too.
 - A shift can't be lost. While refused bales fill the shredder, deliveries wait, and while 2,200 scraps are loose, the shredder does.
 - Going to another shift, or reloading, starts the line over with no bales shipped. The machines and Undo stay.
 - Undo's queue has no limit, and it's saved with each move of a machine. In Chromium that takes about 2 ms with 100 arrangements set aside, 5 ms with 1,000 and 40 ms with 10,000, which nearly fills the browser's storage. Start over empties it.

@@ -19,6 +19,10 @@ pub const step_seconds = 1.0 / F64(steps_per_second)
 // Streams looks back this far.
 pub const recent_seconds = 5
 
+// A scrap that's still loose this long after it was cut goes back to the shredder.
+pub const most_loose_minutes = 5
+const most_loose_steps = most_loose_minutes * 60 * steps_per_second
+
 // A blow on something hard has to be this fast to break a scrap.
 const breaking_speed = 10
 const picking_distance = 8
@@ -48,7 +52,7 @@ pub type Plant {
   pub readonly order: Order,
   pub readonly stock: Stock,
   pub readonly shredder: Shredder,
-  pub readonly steps: Int = 0,
+  pub readonly steps: Size = 0,
   pub readonly time: F64 = 0.0,
   pub readonly held_up_at: F64? = none,
   pub readonly sparks: List<Spark> = [],
@@ -65,6 +69,8 @@ pub type Plant {
   }
   // No scrap stays loose for five minutes, whether it's at rest, in an eddy or riding round.
   claim every scrap in @stock.scraps { scrap.loose_steps < 5 * 60 * 60 }
+  // None is older than the line.
+  claim every scrap in @stock.scraps { scrap.loose_steps <= @steps }
   // No bale is short of weight, and each was pressed in the bay that holds its material's bin.
   claim every bale in @stock.bales {
     bale.mix.total() >= bale_grams(bale.wanted) and @order.bays[bale.trip.bay] == bale.wanted
@@ -123,7 +129,8 @@ pub fn Plant.step(edit self) {
       == old @stock.delivered.grams(material) + old @shredder.landing(material, F32(step_seconds))
   }
 
-  // Each loose scrap takes the step that its properties call for, and leaves only inside a bin.
+  // Each loose scrap that isn't freed takes the step that its properties call for, and leaves only
+  // inside a bin.
   spec shredded = after_shredding(old @shredder, old @stock).scraps
   claim every probe: Scrap {
     @has_loose(copies_after(old @order, old @course, shredded, probe), probe)
@@ -131,6 +138,7 @@ pub fn Plant.step(edit self) {
 
   claim @is_set_up_as(old self) and @steps == old @steps + 1
   claim never uses Stock.collect except [Plant.collect]
+  claim never uses Stock.free except [Plant.pass_time]
   claim never uses Stock.tip_out
 
   // No bin is left full, unless its last bale is still in the way.
@@ -138,10 +146,8 @@ pub fn Plant.step(edit self) {
 
   @earlier.push_back(@stock.tally)
   if @earlier.size > recent_seconds * steps_per_second { _ = @earlier.pop_front() }
-  @steps += 1
-  @time += step_seconds
+  @pass_time()
   @sparks.retain(spark => @time - spark.struck_at < spark_seconds)
-  @stock.tick()
   if @shredder.step(edit @stock, F32(step_seconds)) { @held_up_at = @time }
   @move_scraps()
   @press_full_bins()
@@ -171,7 +177,7 @@ pub fn Plant.fullness(self, wanted: Material) -> F32 {
   F32(@stock.bin(wanted).total()) / F32(bale_grams(wanted))
 }
 
-// Follows the scrap that's nearest to a place until it lands in a bin, or none if none is near.
+// Follows the scrap that's nearest to a place until it lands or is freed, or none if none is near.
 pub fn Plant.follow(edit self, place: Vec2) {
   claim identical(self, Plant { ..old self, followed: @followed })
 
@@ -198,6 +204,28 @@ pub fn Plant.stop_following(edit self) {
 }
 
 pub fn Plant.followed_scrap(self) -> Scrap? { @stock.scraps[try @followed] }
+
+// Moves every clock on by a step, and frees the scraps whose time is up.
+fn Plant.pass_time(edit self) {
+  // Nothing is freed in a line's first five minutes, so no trial is touched.
+  claim if @steps < 5 * 60 * 60 {
+    @stock.scraps.size == old @stock.scraps.size
+      and @stock.hopper == old @stock.hopper
+      and @stock.tally == old @stock.tally
+  }
+
+  @steps += 1
+  @time += step_seconds
+  @stock.tick()
+  if @followed is some(index) { @followed = index_once_freed(@stock.scraps, index) }
+  @stock.free(most_loose_steps)
+}
+
+// Where a scrap will be in the list once those before it have been freed, or none if it goes too.
+fn index_once_freed(scraps: [Scrap], index: Size) -> Size? {
+  if scraps[index].loose_steps >= most_loose_steps { return none }
+  scraps[..index].count(scrap => scrap.loose_steps < most_loose_steps)
+}
 
 // Going backward, a scrap that's added or moved at the end of the list isn't met twice.
 fn Plant.move_scraps(edit self) {
@@ -366,6 +394,7 @@ spec fn Plant.is_set_up_as(self, other: Plant) -> Bool {
 fn after_shredding(take shredder: Shredder, take stock: Stock) -> Stock {
   var (cutter, waste) = (shredder, stock)
   waste.tick()
+  waste.free(5 * 60 * 60)
   cutter.step(edit waste, F32(step_seconds))
   waste
 }

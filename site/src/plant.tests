@@ -223,6 +223,41 @@ test "whatever the machines and the bins, no scrap stays loose for five minutes"
   expect plant.stock.scraps.count(scrap => scrap.body.perch == 0.39) == 0
 }
 
+// It comes to rest on the top of the steel bin's left side, and stays there.
+fn balance_on_rim(edit plant: Plant, piece: Piece, stuck: Piece? = none) {
+  scrap = Scrap { piece, stuck, body: Body { at: vec2(hall.bin_sides(2)[0].from.x, 66.2) } }
+  plant.stock.deliver(scrap.mix())
+  expect plant.stock.shred(scrap)
+}
+
+test "a scrap goes back to the shredder at five minutes exactly, and Streams says Round again" {
+  var plant = Plant(Order { goods: [], clumping: 0.0, bays: one_bin }, 1)
+  material = each(Material.all)
+  balance_on_rim(edit plant, Piece { material, shape: :cap, grams: 7 }, stuck: label)
+  clump = plant.stock.scraps[0].mix()
+  for _ in 0..5 * 60 * 60 - 1 { plant.step() }
+  expect plant.stock.scraps.map(scrap => scrap.mix()) == [clump] and plant.stock.tally == Tally {}
+
+  plant.pass_time()
+  expect plant.stock.scraps.is_empty() and plant.stock.hopper == clump
+  expect plant.recent_tally() == Tally { round_again: clump }
+}
+
+test "a followed scrap stays the same one while others are freed, until it's freed itself" {
+  var plant = Plant(Order { goods: [], clumping: 0.0, bays: one_bin }, 1)
+  for grams in [21, 22, 23] {
+    balance_on_rim(edit plant, Piece { ..steel_curl, grams })
+    plant.run_for(1.0)
+  }
+
+  for _ in 0..2 { plant.follow_next() }
+  plant.run_for(297.5)
+  expect plant.stock.scraps.all(scrap => scrap.piece.grams != 21)
+  expect plant.followed_scrap()?.piece.grams == 22
+  plant.run_for(1.0)
+  expect plant.followed_scrap() is none
+}
+
 test "a machine that's put down exactly on a scrap doesn't lose it" (kind: machines.Kind) {
   var plant = with_clump([none; 5], vec2(100, 40), Vec2.zero())
   plant.install([Machine { kind, at: vec2(100, 40), power: 100 }])

@@ -93,7 +93,9 @@ pub fn Shredder.step(edit self, edit stock: Stock, seconds: F32) -> ignorable Bo
   claim has_the_drawn_bodies(stock.scraps[old stock.scraps.size..])
 
   // Their time starts now.
-  claim every scrap in stock.scraps[old stock.scraps.size..] { scrap.loose_steps == 0 and scrap.lap_steps == 0 }
+  claim every scrap in stock.scraps[old stock.scraps.size..] {
+    scrap.loose_steps == 0 and scrap.lap_steps == 0
+  }
 
   // It's held up only if it stops short at the limit with something to cut, and always if it can't
   // begin.

@@ -99,15 +99,49 @@ pub fn Stock.shred(edit self, take scrap: Scrap) -> Bool {
 // Counts one step of the line's time for each loose scrap.
 pub fn Stock.tick(edit self) {
   claim identical(self, Stock { ..old self, scraps: @scraps })
-  claim identical(
-    @scraps,
-    (old @scraps).map(scrap => Scrap { ..scrap, loose_steps: scrap.loose_steps + 1, lap_steps: scrap.lap_steps + 1 }),
-  )
+  claim identical(@scraps, (old @scraps).map(scrap => Scrap {
+    ..scrap,
+    loose_steps: scrap.loose_steps + 1,
+    lap_steps: scrap.lap_steps + 1,
+  }))
 
   for edit scrap in @scraps {
     scrap.loose_steps += 1
     scrap.lap_steps += 1
   }
+}
+
+// Sends each scrap that has been loose for `limit` steps back to the hopper, and counts it as going
+// round again.
+pub fn Stock.free(edit self, limit: Int) {
+  claim identical(@scraps, (old @scraps).filter(scrap => scrap.loose_steps < limit))
+  claim every material: Material {
+    freed =
+      (old @scraps).sum(scrap => if scrap.loose_steps < limit { 0 } else { scrap.grams(material) })
+    @hopper.grams(material) == old @hopper.grams(material) + freed
+      and @tally.round_again.grams(material) == old @tally.round_again.grams(material) + freed
+  }
+
+  // It puts nothing in a bin, so it sorts nothing for the visitor.
+  claim identical(self, Stock { ..old self, scraps: @scraps, hopper: @hopper, tally: @tally })
+  claim @tally.bins == old @tally.bins
+
+  var freed = Mix {}
+  for scrap in @scraps {
+    if scrap.loose_steps >= limit { freed.add(scrap.mix()) }
+  }
+
+  prove every material: Material {
+    @scraps.filter(scrap => scrap.loose_steps < limit).sum(scrap => scrap.grams(material))
+        + freed.grams(material)
+      == @scraps.sum(scrap => scrap.grams(material))
+  } by {
+    filter_sum(@scraps, scrap => scrap.loose_steps < limit, scrap => scrap.grams(material))
+  }
+
+  @scraps.retain(scrap => scrap.loose_steps < limit)
+  @hopper.add(freed)
+  @tally.round_again.add(freed)
 }
 
 // Flight, belts and the lift all come down to this, so none of them can change a weight.

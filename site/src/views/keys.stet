@@ -3,7 +3,7 @@ import widgets/dialog
 import widgets/shortcuts { Command }
 import ../grading { limit_percent }
 import ../machines { Kind }
-import ../plant { recent_seconds }
+import ../plant { most_loose_minutes, recent_seconds }
 import ../report { percent }
 import ../running
 import ../trials { held_up_seconds, high_score, trial_seconds }
@@ -71,13 +71,16 @@ pub view Help(on.close) {
     <p>
       "A full bin is pressed into a bale, which ships if under {limit_percent}% of its weight is other material. A refused bale goes back to the shredder, and whatever misses the bins rides round again."
     </p>
+    <p>
+      "No scrap stays in the hall for good. One that's still loose {most_loose_minutes} minutes after it left the shredder goes straight back into it, wherever it is and whatever it's made of. Streams counts that as Round again."
+    </p>
     <h3>"Tip out"</h3>
     <p>
       "Tip out sends the pile in every dirty bin straight back to the shredder, so you can see at once whether a mend has worked. A bin is dirty if {limit_percent}% or more of its weight is other material. Clean piles and pressed bales stay, and Streams keeps what the bin had caught."
     </p>
     <h3>"Streams"</h3>
     <p>
-      "Streams shows how many grams of each material fell into each bin, or went round again by the lift, in the last {recent_seconds} seconds. Its bar has the bins' colors, and gray for round again. A material's recovery is the share that reached its own bin. A gauge, and a refused bale, name the heaviest material that doesn't belong."
+      "Streams shows how many grams of each material fell into each bin, or went round again, in the last {recent_seconds} seconds. Its bar has the bins' colors, and gray for round again. A material's recovery is the share that reached its own bin. A gauge, and a refused bale, name the heaviest material that doesn't belong."
     </p>
     <h3>"Trials"</h3>
     <p>

@@ -44,7 +44,9 @@ pub view TrialResult(ruling: Ruling) {
     </p>
     if workshop.shift.gives_stars() { <p>{next_star(found.stars)}</p> }
     <p class="standing">"{comparison(ruling)} {fate_wording(ruling)}"</p>
-    if not held.is_empty() { <p class="held-up">"Held up in the hall: {held.join(", ")}."</p> }
+    if not held.is_empty() {
+      <p class="held-up">"Held up in the hall: {held.join(", ")}."</p>
+    }
     <StreamsTable rows={found.streams} label="The whole trial's streams, in grams"/>
   </section>
 }
