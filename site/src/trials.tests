@@ -148,6 +148,28 @@ test "a clump is held up from 20 s on, piece by piece, whether or not it has bro
   expect held_up(stock) == Mix {}
 }
 
+test "a magnet and a divider that are added to Clumps give one result in either order" {
+  set_time_limit(120s)
+  shown = Shift.clumps.job().solution
+  magnet = Machine { kind: :magnet, at: vec2(98, 48), degrees: 72, power: 50 }
+  divider = Machine { kind: :divider, at: vec2(103, 42), degrees: -37, power: 50 }
+  expect trial(:clumps, shown + [magnet, divider]) == trial(:clumps, shown + [divider, magnet])
+}
+
+test "three machines on Clumps give one result in all six orders" {
+  set_time_limit(240s)
+  machines = [
+    Machine { kind: :divider, at: vec2(76, 26), degrees: 108, power: 36 },
+    Machine { kind: :magnet, at: vec2(71, 37), degrees: -52, power: 45 },
+    Machine { kind: :jet, at: vec2(59, 51), degrees: -26, power: 100 },
+  ]
+
+  first = trial(:clumps, machines)
+  for order in [[0, 2, 1], [1, 0, 2], [1, 2, 0], [2, 0, 1], [2, 1, 0]] {
+    expect trial(:clumps, order.map(index => machines[index])) == first
+  }
+}
+
 test "following scraps, and putting up the same machines again, make no difference to a trial" {
   set_time_limit(240s)
   shift = each(Shift.all)
