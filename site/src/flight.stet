@@ -19,6 +19,12 @@ pub fn Course.new(fixtures: [Surface], machines: [Machine]) -> Course {
   Course { surfaces: fields.filter_map(field => field.surface()) + fixtures, fields }
 }
 
+// The course is all that a scrap meets of the machines, so their order can't change any flight.
+pub proof fn order_makes_no_difference(fixtures: [Surface], one: [Machine], other: [Machine]) {
+  require is_permutation(one, other)
+  claim identical(Course(fixtures, one), Course(fixtures, other))
+}
+
 // Moves a body on by one short step, and returns the speed of the hardest blow that it took.
 pub fn Course.fly(self, edit body: Body, properties: Properties, seconds: F32) -> F32 {
   claim not is_outside(body.at)
