@@ -79,6 +79,7 @@ The rules below are proved, for any arrangement of machines and any length of pl
 
 - **A trial is judged at exactly 60 s, and at no other time.** Its score is the lowest recovery, and its stars follow the three rules above. That a trial starts on an empty line, gets its result and is called off when it should be is only tested, though it's proved that the trial is told of every tipping.
 - **A result is never 100.0% if a gram of a material that the shift delivers went astray or is held up.** Each row counts just the loose scraps that have gone 20 s without a new lap, and only the lift begins one.
+- **The order in which machines were put up changes no flight,** and so no result. The line always takes them from the top of the hall down, while the page numbers them in the order that they went up.
 - **A result is kept only if it has a star, beats the best and isn't Show me a way's,** and never on the open day. That it's compared with the latest saved best, and that Show me a way's machines are recognized in another order, are only tested.
 - **A new result never lowers a best.** The best is the highest of a shift's saved results, and saving one never writes over another. Which of two that tie is shown, and that only Start over removes them, are only tested.
 
@@ -94,7 +95,7 @@ The rules below are proved, for any arrangement of machines and any length of pl
 - The motion: that each kind of machine moves the right scraps, that shape changes a flight, and that a missed scrap comes round again. The table of materials' properties is taken as given by the proofs.
 - That no scrap gets into or through a divider, a drum, a belt or a bin's side. Each flight checks its own move, and generated layouts test that check. A machine that's put down on a scrap may let it out on either side.
 - That the machines and Undo's queue are saved after each change, and shared between tabs, so that neither a reload nor another tab loses an arrangement. Where saving fails, both work until the page is closed or reloaded.
-- That a trial's result depends only on the shift and its machines. It's tried at each pace, at three frame rates, after other play, while scraps are followed, after a Tip out that found nothing and while another tab tips. But the same machines can get another result if they were put up in another order (REVIEWS.md).
+- That a trial's result depends on nothing but the shift and its machines. It's tried at each pace, at three frame rates, after other play, while scraps are followed, after a Tip out that found nothing and while another tab tips.
 - That only Start over lowers or removes a saved best. It's tried with tabs that finish together, that missed another's result, and that have failed to save.
 - That "The line is full" shows just when the limit of 2,200 loose scraps has held the shredder up in the last two seconds of the line's time. Like the gauges, it's brought up to date four times a second.
 - That each shift can be done with its kit, even after a dirty start, and that none is done in 70 seconds with no machines and no tipping. These use the page's own seed.

@@ -84,6 +84,21 @@ test "each machine is drawn where it stands, facing the way that it's aimed" {
   expect colors_along(tab, (122.0, 27.0), (134.0, 27.0), 25).any(color => color.r > color.b + 15)
 }
 
+test "machines are numbered and drawn in the order that they were put up, whichever is higher" {
+  set_time_limit(480s)
+  tab = open_hall()
+  tab.click("Rush hour")
+  for (label, y) in [("Add rotor", 20.5), ("Add magnet", 20.0)] {
+    drag_to(tab, label, 128.0, y)
+    tab.type("Aim", "90")
+  }
+
+  develop(tab)
+  expect tab.is_visible("Rotor 1") and tab.is_visible("Magnet 2")
+  shoe = color_at(tab, 128.0, 22.3)
+  expect shoe.r > 180 and shoe.g < 80 and shoe.b < 100
+}
+
 test "piles grow in the bins, and shipped bales are stacked with a green stamp" {
   set_time_limit(480s)
   tab = open_hall()

@@ -12,10 +12,12 @@ const top_speed = 120
 const lift_speed = 42
 
 // All that a scrap can meet.
-pub type Course { surfaces: List<Surface>, pub readonly fields: List<Field> }
+pub type Course { surfaces: List<Surface>, fields: List<Field> }
 
+// Surfaces push a scrap in turn, and a sum of forces rounds by its order, so the machines are
+// always taken from the top of the hall down.
 pub fn Course.new(fixtures: [Surface], machines: [Machine]) -> Course {
-  fields = machines.map(machine => machine.field())
+  fields = machines.sorted_by(machine => machine.rank()).map(machine => machine.field())
   Course { surfaces: fields.filter_map(field => field.surface()) + fixtures, fields }
 }
 

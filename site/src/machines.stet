@@ -30,6 +30,11 @@ const rotor_speed = 130
 const rotor_grip = 30
 const drum_speed = 34
 
+// It puts the higher of two machines first, and only two that are just alike tie.
+pub fn Machine.rank(self) -> (u32, u32, Int, Int, Int) {
+  (@at.y.bits(), @at.x.bits(), Int(@kind), @degrees, @power)
+}
+
 pub fn Machine.field(self) -> Field {
   aim = direction(F32(@degrees).to_radians())
   Field { kind: @kind, at: @at, aim, strength: F32(@power) / 100 }

@@ -147,7 +147,7 @@ fn keep_running(edit line: Plant) {
 
     if @has_gpu == true and @screen is some(canvas) {
       graphics.resize_to_display(canvas, most_pixels: 2_500_000)
-      scene.draw(canvas, line, F32(lag), F32(elapsed))
+      scene.draw(canvas, line, workshop.layout.machines, F32(lag), F32(elapsed))
     }
   }
 }

@@ -122,7 +122,7 @@ test "Show me a way's lines hold up little or nothing, and keep their stars" {
     (Shift.rush_hour, Mix { paper: 19 }, 992, 12, 0),
   )
 
-  found = trial(shift, shift.job().solution)
+  found = trial(shift, each(shift.job().solution, shift.job().solution.reversed()))
   expect found.streams.all(row => row.held_up == held.grams(row.material))
   expect (found.score, found.bales_shipped, found.bales_refused) == (score, shipped, refused)
   expect found.stars == 3 or not shift.gives_stars()

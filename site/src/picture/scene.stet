@@ -4,6 +4,7 @@ import gpu
 import graphics { Frame, RenderPass }
 import shading { Camera2d, Vec2, black }
 import ../hall
+import ../machines { Machine }
 import ../plant { Plant }
 import ./backdrop
 import ./bales
@@ -24,8 +25,9 @@ const camera = Camera2d { top_left: Vec2.zero(), size: hall.size }
 // `time` is for things that only turn or flicker, and `pixel_size` is in the hall's units.
 data Shot { lag: F32, time: F32, pixel_size: F32 }
 
-// `elapsed` is how far the plant has run since the last picture.
-pub fn draw(canvas: HTMLCanvasElement, plant: Plant, lag: F32, elapsed: F32) {
+// `elapsed` is how far the plant has run since the last picture. Of two `machines` that overlap,
+// the later is in front, as its handle is.
+pub fn draw(canvas: HTMLCanvasElement, plant: Plant, machines: [Machine], lag: F32, elapsed: F32) {
   var frame = Frame.new(canvas)
 
   // Shaders have too few digits for a clock that runs all day, so theirs starts again each hour.
@@ -39,15 +41,15 @@ pub fn draw(canvas: HTMLCanvasElement, plant: Plant, lag: F32, elapsed: F32) {
     pass.fill_with_alpha(:add, pixel => trails.light_at(arcs, pixel.uv).opaque())
     shot.draw_parts(edit pass, fixtures.behind(plant.order, time))
     shot.draw_parts(edit pass, plant.shredder.arrivals.flat_map(goods.parts_of))
-    shot.draw_machines(edit pass, plant)
+    shot.draw_machines(edit pass, machines)
     shot.draw_scraps(edit pass, plant)
     shot.draw_bales(edit pass, plant)
     shot.draw_parts(edit pass, fixtures.in_front(plant.order, time) + marks.parts_of(plant, lag))
   })
 }
 
-fn Shot.draw_machines(self, edit pass: RenderPass, plant: Plant) {
-  fields = plant.course.fields
+fn Shot.draw_machines(self, edit pass: RenderPass, machines: [Machine]) {
+  fields = machines.map(machine => machine.field())
   pass.draw_quads(
     gpu.Buffer.of(fields),
     :add,
