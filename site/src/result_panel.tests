@@ -1,0 +1,60 @@
+// Whether a trial's result can be seen, with Streams open too.
+import test_tabs { BoundingBox, BrowserTab, css, open_blank_tab, wait }
+import ./looking { is_within }
+
+with test_tabs
+
+// Rush hour has the most rows, and so the tallest Streams.
+fn after_rush_hour(width: Int, height: Int) -> BrowserTab {
+  tab = open_blank_tab()
+  tab.add_touch_screen()
+  tab.resize(width, height)
+  tab.set_frame_rate(10)
+  tab.visit("/")
+  for label in ["Rush hour", "Show me a way", "Streams", "Fast forward", "Run a trial"] {
+    tab.tap(label)
+  }
+
+  wait(20500ms)
+  tab.tap("Pause")
+  tab
+}
+
+// For each match in a readout, whether it's whole, and cut off by nothing that it lies in.
+fn in_sight(tab: BrowserTab, readout: Str, parts: Str) -> List<Bool> {
+  frames = [readout, ".readouts", ".panel", "main"].map(frame => tab.bounding_box(css(frame)))
+  tab.bounding_boxes(css("{readout} {parts}"))
+    .map(box => frames.all(frame => is_within(box, frame)))
+}
+
+fn shows_the_score(tab: BrowserTab) -> Bool {
+  in_sight(tab, ".result", ":is(h2, .earned, header button)") == [true; 5]
+}
+
+// Scrolls down a little at a time, and counts the parts that come into sight on the way.
+fn count_in_reach(tab: BrowserTab, parts: Str) -> Int {
+  var seen = Set<Int>()
+  for _ in 0..16 {
+    for index, is_seen in in_sight(tab, ".result", parts) {
+      if is_seen { seen.add(index) }
+    }
+
+    tab.scroll_by(css(".readouts"), 0.0, 20.0)
+    wait(200ms)
+  }
+
+  seen.size
+}
+
+test "on a short phone, the score shows at once, the rest is in reach, and Streams comes back" {
+  set_time_limit(480s)
+  (width, height) = each((320, 568), (375, 553), (360, 640))
+  tab = after_rush_hour(width, height)
+  expect tab.texts(css(".result :is(h2, .held-up)"))
+    == ["Trial score: 99.2%", "Held up in the hall: 19 g of paper."]
+  expect shows_the_score(tab)
+  expect count_in_reach(tab, ":is(.held-up, .recovery)") == 6
+
+  tab.tap("Close the result")
+  expect in_sight(tab, ".streams", ":is(h2, .recovery)") == [true; 6]
+}
