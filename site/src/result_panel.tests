@@ -58,3 +58,20 @@ test "on a short phone, the score shows at once, the rest is in reach, and Strea
   tab.tap("Close the result")
   expect in_sight(tab, ".streams", ":is(h2, .recovery)") == [true; 6]
 }
+
+test "in a window of any size, the score is in sight and there's room to read on" {
+  set_time_limit(480s)
+  tab = after_rush_hour(1280, 800)
+  var cramped = List<(Int, Int)>()
+  for width in [320, 360, 390, 480, 568, 639, 667, 740, 844, 1280] {
+    for height in 320..=880 by 40 {
+      // No phone is both this narrow and this low.
+      if width < 568 and height < 520 { continue }
+      tab.resize(width, height)
+      has_room = in_sight(tab, ".result", "p")[0]
+      if not (shows_the_score(tab) and has_room) { cramped.push((width, height)) }
+    }
+  }
+
+  expect cramped == []
+}
