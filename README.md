@@ -99,7 +99,7 @@ The rules below are proved, for any arrangement of machines and any length of pl
 - That only Start over lowers or removes a saved best. It's tried with tabs that finish together, that missed another's result, and that have failed to save.
 - That "The line is full" shows just when the limit of 2,200 loose scraps has held the shredder up in the last two seconds of the line's time. Like the gauges, it's brought up to date four times a second.
 - That each shift can be done with its kit, even after a dirty start, and that none is done in 70 seconds with no machines and no tipping. These use the page's own seed.
-- All that the page draws or prints. Page tests look in the picture for scraps, arcs, goods, machines, piles, stamps and sparks, read the stacked bales tile by tile, and read back the gauges, the scales, Streams and a trial's result.
+- All that the page draws or prints. Page tests look in the picture for scraps, arcs, goods, machines, piles, stamps and sparks, read the stacked bales tile by tile, and read back the gauges, the scales, Streams and a trial's result. They check that a result's score is in sight at over a hundred sizes of window.
 
 It has been run only on Chromium's software GPU, so its frame rate on a real one is unknown.
 
@@ -111,7 +111,7 @@ It has been run only on Chromium's software GPU, so its frame rate on a real one
 - Going to another shift, or reloading, starts the line over with no bales shipped. The machines and Undo stay.
 - Undo's queue has no limit, and it's saved with each move of a machine. In Chromium that takes about 2 ms with 100 arrangements set aside, 5 ms with 1,000 and 40 ms with 10,000, which nearly fills the browser's storage. Start over empties it.
 - After Start over, another tab's line can still earn a tick, if it goes on to finish its shift. Tabs hear of a Start over through the browser's storage, so where that takes nothing at all, each keeps its own unsaved work.
-- Streams has its rows in the order of the scales, and its bins in the order that they stand in. It's brought up to date four times a second. It and a result stand beside the hall, or under it on an upright screen, and on a phone the shift's brief makes way for them.
+- Streams has its rows in the order of the scales, and its bins in the order that they stand in. It's brought up to date four times a second. It and a result stand beside the hall, or under it on an upright screen, and on a phone the shift's brief makes way for them. Where there's too little room for both, a result goes above Streams, and the two scroll together.
 - Tip out's notice lasts 5 seconds, and goes sooner if the line starts again. It doesn't replace the notice that a shift is done. Presses that fall between the same two frames count as one. On a narrow screen, toasts show at the top, so that they don't cover the tray.
 - The notice that a trial is off stays until it's closed or the line starts again, since the change may have come while its tab was hidden. A press that drags a machine by even a pixel is a change.
 - Undo never sets a bare hall aside, so if Put up my best replaced nothing, it's Clear that brings that back.

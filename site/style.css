@@ -30,7 +30,7 @@ main { display: grid; grid-template: auto auto minmax(0, 1fr) auto / minmax(0, 1
 
 /* The stage is the largest box of the hall's shape that fits. --unit is one of the hall's units. */
 
-.panel { display: grid; grid: minmax(0, 1fr) / minmax(0, 1fr); margin: 0; padding: 0; }
+.panel { display: grid; grid: minmax(0, 1fr) / minmax(0, 1fr); margin: 0; padding: 0; container: panel / size; }
 .window { grid-area: 1 / 1; display: flex; height: 100%; overflow: auto hidden; container-type: size; }
 .stage {
   --unit: min(100cqw / 192, 100cqh / 100);
@@ -119,6 +119,20 @@ canvas { display: block; width: 100%; height: 100%; border-radius: 10px; }
 [role="tab"] .stars { font-size: 0.7em; }
 .stars svg { width: 1em; height: 1em; }
 .stars .earned svg { color: #ffc94d; fill: currentColor; }
+
+/* Where Streams would crowd a result out, the result goes first, and the two scroll together. Under
+   the hall, they have only part of the panel's height. */
+@container panel (height < 17rem) {
+  .readouts:has(.result) { overflow: hidden auto; }
+  .result { order: -1; flex: none; }
+}
+
+@media (orientation: portrait) {
+  @container panel (height < 29rem) {
+    .readouts:has(.result) { overflow: hidden auto; }
+    .result { order: -1; flex: none; }
+  }
+}
 
 .stream-table { border: 0; background: none; }
 .stream-table table { width: 100%; min-width: 0 !important; table-layout: auto; font-size: inherit; }
