@@ -1,0 +1,67 @@
+// Telling a click on the tray from a drag, where the hall runs on out of sight behind the tray.
+import test_tabs { BrowserTab, css, open_blank_tab, wait }
+import ./looking { is_at }
+
+with test_tabs
+
+type Pointer = mouse | finger
+
+fn open_letters(pointer: Pointer, width: Int, height: Int) -> BrowserTab {
+  tab = open_blank_tab()
+  if pointer == :finger { tab.add_touch_screen() }
+  tab.resize(width, height)
+  tab.set_frame_rate(1)
+  tab.visit("/")
+  for label in ["Letters", "Streams"] { tab.click(label) }
+  tab
+}
+
+fn scroll_hall(tab: BrowserTab, pixels: F64) {
+  tab.scroll_by("The hall", pixels, 0.0)
+  wait(1s)
+}
+
+// Presses a point of Air jet in the tray, and lets go at a point of `target`.
+fn slide(tab: BrowserTab, pointer: Pointer, from: (F64, F64), target: Str, to: (F64, F64)) {
+  match pointer {
+    :mouse => {
+      tab.point_at("Add air jet", from.0, from.1)
+      tab.pointer_down()
+      tab.point_at(target, to.0, to.1)
+      tab.pointer_up()
+    }
+    :finger => {
+      tab.finger_down("Add air jet", from.0, from.1)
+      tab.finger_move(target, to.0, to.1)
+      tab.finger_up()
+    }
+  }
+}
+
+fn has_jets_on_the_hooks(tab: BrowserTab) -> Bool {
+  tab.count(css(".handle")) == 2
+    and is_at(tab, "Air jet 1", 88.0, 36.0)
+    and is_at(tab, "Air jet 2", 104.0, 26.0)
+}
+
+test "two clicks or taps that slip by a pixel hang their jets on the hooks" {
+  set_time_limit(480s)
+  (pointer, width, height) = each((Pointer.mouse, 700, 450), (Pointer.finger, 667, 375))
+  tab = open_letters(pointer, width, height)
+  if pointer == :finger { scroll_hall(tab, -2000.0) }
+  for _ in 0..2 {
+    slide(tab, pointer, (50.0, 16.0), "Add air jet", (51.0, 16.0))
+  }
+
+  expect has_jets_on_the_hooks(tab)
+}
+
+test "a drag into the part of the hall that's in sight hangs one jet, where it's let go" {
+  set_time_limit(480s)
+  (pointer, width, height) = each((Pointer.mouse, 700, 450), (Pointer.finger, 667, 375))
+  tab = open_letters(pointer, width, height)
+  scroll_hall(tab, -2000.0)
+  unit = tab.bounding_box(css("canvas")).width / 192.0
+  slide(tab, pointer, (50.0, 16.0), css("canvas"), (45.0 * unit, 40.0 * unit))
+  expect tab.count(css(".handle")) == 1 and is_at(tab, "Air jet 1", 45.0, 40.0)
+}
