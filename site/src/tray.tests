@@ -65,3 +65,26 @@ test "a drag into the part of the hall that's in sight hangs one jet, where it's
   slide(tab, pointer, (50.0, 16.0), css("canvas"), (45.0 * unit, 40.0 * unit))
   expect tab.count(css(".handle")) == 1 and is_at(tab, "Air jet 1", 45.0, 40.0)
 }
+
+test "any press that stays on its button is one click, whatever the window and the hall's scroll" {
+  set_time_limit(480s)
+  pointer = each(Pointer.all)
+  tab = open_letters(pointer, 1280, 800)
+  var missed = List<Text>()
+  for (width, height) in [(1280, 800), (320, 568), (568, 320), (667, 375), (700, 450), (844, 390)] {
+    tab.resize(width, height)
+    for pixels in [-2000.0, 2000.0] {
+      scroll_hall(tab, pixels)
+      for slip in [1.0, 8.0, 40.0] {
+        for y in [8.0, 24.0] {
+          slide(tab, pointer, (10.0, y), "Add air jet", (10.0 + slip, y))
+        }
+
+        if not has_jets_on_the_hooks(tab) { missed.push("{slip} px at {width} by {height}") }
+        if tab.is_enabled("Clear") { tab.press_in("Clear", "enter") }
+      }
+    }
+  }
+
+  expect missed == []
+}
