@@ -4,7 +4,7 @@ A recycling line in the browser, written in Stet and drawn by WebGPU. Letters, c
 
 Shape matters: foil blows about like paper, and a wad falls faster than a strip. Some scraps are stuck together until they hit something hard. A full bin is pressed into a bale whose face shows its mixture. A clean bale is shipped, a dirty one goes back to the shredder, and whatever misses the bins rides round again.
 
-- Drag a machine from the tray into the hall. Drag its knob to set its aim and its power. Help lists the keys.
+- Drag a machine from the tray into the part of the hall that's in sight, or click it to hang it on a free hook. Drag its knob to set its aim and its power. Help lists the keys.
 - Undo brings back what Clear, Take down or Show me a way replaced. Press it again for earlier arrangements, and it comes round to the latest. It outlasts a reload, and tabs share it.
 - Start over clears the screen for the next visitor. It asks first, and then takes away every shift's machines, Undo, ticks and best, and leaves the page as on a first visit. Other open tabs lose those too, and their lines run on. Nothing starts over by itself.
 - Play on the open day, where the line is already working, or take on five shifts. Each has its own waste, bins and kit, and is done when every bin has shipped a bale. The browser remembers which you've done, and the machines that are up in each.
@@ -86,7 +86,7 @@ The rules below are proved, for any arrangement of machines and any length of pl
 ### Machines
 
 - **No more machines are put up than the kit holds,** and a spare one can always be added.
-- **A machine that's added by a click or a key never hides another.** It's proved that there's always a free hook, more than 9 units from every machine, where machines can be dragged, and clear of the shredder and the conveyor. That a click or a key uses a hook, and the seven usual ones first, is only tested. In a low window, a click that slips breaks this rule (REVIEWS.md).
+- **A machine that's added by a click, a tap or a key never hides another.** It's proved that there's always a free hook, more than 9 units from every machine, where machines can be dragged, and clear of the shredder and the conveyor. That a click, a tap or a key uses a hook, and the seven usual ones first, is only tested, and so is that a press that never leaves its button is a click.
 - **Clear, Take down, Show me a way and Undo lose no arrangement.** What each replaces joins a queue, and Undo brings back the first in it. Three things are only tested: that the queue survives being saved and read back, which happens at every change; that pressing on comes round to them all; and that only Start over empties it.
 - **Start over happens only after a yes** to its question. What it then takes away is only tested.
 

@@ -12,7 +12,7 @@ fn open_letters(pointer: Pointer, width: Int, height: Int) -> BrowserTab {
   tab.resize(width, height)
   tab.set_frame_rate(1)
   tab.visit("/")
-  for label in ["Letters", "Streams"] { tab.click(label) }
+  for label in ["Letters", "Pause", "Streams"] { tab.click(label) }
   tab
 }
 
@@ -49,8 +49,9 @@ test "two clicks or taps that slip by a pixel hang their jets on the hooks" {
   (pointer, width, height) = each((Pointer.mouse, 700, 450), (Pointer.finger, 667, 375))
   tab = open_letters(pointer, width, height)
   if pointer == :finger { scroll_hall(tab, -2000.0) }
-  for _ in 0..2 {
+  for count in 1..=2 {
     slide(tab, pointer, (50.0, 16.0), "Add air jet", (51.0, 16.0))
+    expect tab.count(css(".handle")) == count
   }
 
   expect has_jets_on_the_hooks(tab)
@@ -76,15 +77,28 @@ test "any press that stays on its button is one click, whatever the window and t
     for pixels in [-2000.0, 2000.0] {
       scroll_hall(tab, pixels)
       for slip in [1.0, 8.0, 40.0] {
-        for y in [8.0, 24.0] {
-          slide(tab, pointer, (10.0, y), "Add air jet", (10.0 + slip, y))
+        slide(tab, pointer, (10.0, 8.0), "Add air jet", (10.0 + slip, 8.0))
+        has_one = tab.count(css(".handle")) == 1
+        slide(tab, pointer, (10.0, 24.0), "Add air jet", (10.0 + slip, 24.0))
+        if not (has_one and has_jets_on_the_hooks(tab)) {
+          missed.push("{slip} px at {width} by {height}")
         }
 
-        if not has_jets_on_the_hooks(tab) { missed.push("{slip} px at {width} by {height}") }
         if tab.is_enabled("Clear") { tab.press_in("Clear", "enter") }
       }
     }
   }
 
   expect missed == []
+}
+
+test "a right click, or a touch that's interrupted, adds no machine" {
+  set_time_limit(480s)
+  tab = open_letters(:finger, 667, 375)
+  tab.right_click("Add air jet")
+  tab.finger_down("Add air jet", 10.0, 8.0)
+  tab.cancel_touch()
+  expect tab.count(css(".handle")) == 0
+  tab.tap("Add air jet")
+  expect tab.count(css(".handle")) == 1
 }

@@ -1,5 +1,6 @@
 // The bar below the picture: a tray of spare machines, and the chosen machine's settings.
 import icons { Icon }
+import page
 import shading { Vec2 }
 import widgets/dialog
 import ../hall
@@ -93,15 +94,17 @@ action ask_to_start_over() {
 // A click hangs a machine on a free hook, and a drag carries it to the pointer.
 view Spare(kind: Kind) {
   var pressed_by: Int? = none
-  var is_carrying = false
+  var has_added = false
   live left = workshop.layout.spare(kind)
 
   fn carry(event: PointerEvent) {
     place = handles.place_of(event) else return
-    is_in_hall = place.x < hall.size.x and place.y < hall.size.y
-    if @pressed_by == event.id and is_in_hall and not @is_carrying {
-      @is_carrying = workshop.add(kind)
-      if @is_carrying { workshop.grab(event.id, :machine(Vec2.zero())) }
+
+    // A hall that scrolls runs on out of sight, behind the readouts and even the tray.
+    is_in_hall = place.x < hall.size.x and place.y < hall.size.y and is_over("#window", event)
+    if @pressed_by == event.id and is_in_hall and not @has_added {
+      @has_added = workshop.add(kind)
+      if @has_added { workshop.grab(event.id, :machine(Vec2.zero())) }
     }
 
     workshop.drag(event.id, place)
@@ -112,10 +115,20 @@ view Spare(kind: Kind) {
     workshop.let_go(event.id)
   }
 
-  // A mouse's drag ends with a click, which mustn't add a second machine. A key's click has no
-  // count.
+  // The browser sends no click for a finger that has slid far, even if it's still on the button.
+  fn lift(event: PointerEvent) {
+    is_on_button = 0.0 <= event.x < event.width and 0.0 <= event.y < event.height
+    if @pressed_by == event.id and event.button == 0 and is_on_button and not @has_added {
+      @has_added = workshop.add(kind)
+    }
+
+    let_go(event)
+  }
+
+  // The click that ends a press or a drag mustn't add a second machine. A key's click has no count.
   fn press(event: PointerEvent) {
-    if event.click_count == 0 or not @is_carrying { _ = workshop.add(kind) }
+    if event.click_count == 0 or not @has_added { _ = workshop.add(kind) }
+    @has_added = false
   }
 
   // It's never really disabled, since that would end a drag of the last one.
@@ -125,9 +138,9 @@ view Spare(kind: Kind) {
     aria-disabled={@left == 0}
     data-tip={purpose(kind)}
     data-tip-side="top"
-    on.pointerdown={(@pressed_by, @is_carrying) = (event.id, false)}
+    on.pointerdown={(@pressed_by, @has_added) = (event.id, false)}
     on.pointermove={carry(event)}
-    on.pointerup={let_go(event)}
+    on.pointerup={lift(event)}
     on.pointercancel={let_go(event)}
     on.click={press(event)}
   >
@@ -140,6 +153,11 @@ view Spare(kind: Kind) {
     {kind.label}
     <small>"{@left}"</small>
   </button>
+}
+
+fn is_over(selector: Str, event: PointerEvent) -> Bool {
+  box = page.rect(selector) else return false
+  0.0 <= event.client_x - box.x < box.width and 0.0 <= event.client_y - box.y < box.height
 }
 
 view Settings(machine: Machine) {
