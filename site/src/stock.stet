@@ -135,8 +135,6 @@ pub fn Stock.free(edit self, limit: Int) {
     @scraps.filter(scrap => scrap.loose_steps < limit).sum(scrap => scrap.grams(material))
         + freed.grams(material)
       == @scraps.sum(scrap => scrap.grams(material))
-  } by {
-    filter_sum(@scraps, scrap => scrap.loose_steps < limit, scrap => scrap.grams(material))
   }
 
   @scraps.retain(scrap => scrap.loose_steps < limit)
