@@ -18,7 +18,7 @@ To run it and check it:
     stet run                        # serves it at http://127.0.0.1:8080
     stet prove --thorough
     stet test --thorough --scripts  # needs Chromium
-    stet build slow/all_day.stet && tmp/all_day  # eight hours of each shift, in about six minutes
+    stet build slow/all_day.stet && tmp/all_day  # eight hours of each shift, in about four minutes
 
 ## Freeing stuck scraps
 
@@ -79,7 +79,7 @@ The rules below are proved, for any arrangement of machines and any length of pl
 
 - **A trial is judged at exactly 60 s, and at no other time.** Its score is the lowest recovery, and its stars follow the three rules above. That a trial starts on an empty line, gets its result and is called off when it should be is only tested, though it's proved that the trial is told of every tipping.
 - **A result is never 100.0% if a gram of a material that the shift delivers went astray or is held up.** Each row counts just the loose scraps that have gone 20 s without a new lap, and only the lift begins one.
-- **The order in which machines were put up changes no flight,** and so no result. The line always takes them from the top of the hall down, while the page numbers them in the order that they went up.
+- **The order in which machines were put up changes no flight,** and so no result.
 - **A result is kept only if it has a star, beats the best and isn't Show me a way's,** and never on the open day. That it's compared with the latest saved best, and that Show me a way's machines are recognized in another order, are only tested.
 - **A new result never lowers a best.** The best is the highest of a shift's saved results, and saving one never writes over another. Which of two that tie is shown, and that only Start over removes them, are only tested.
 
@@ -107,6 +107,7 @@ It has been run only on Chromium's software GPU, so its frame rate on a real one
 
 - Bottles are plastic or glass, and cans are steel or aluminum, which makes five materials with paper.
 - The physics is a toy's. Scraps don't collide with each other, they pass in front of a jet, and a rotor throws wherever it's aimed. A scrap that's wedged between two things jams until one is moved, or it's freed. Large shards of glass break too.
+- Where two machines act on one scrap, the higher acts first. The page numbers and draws them in the order that they went up. A best that was saved when the order still mattered may now get another result from its machines, and keeps its stars and its score.
 - A shift can't be lost. While refused bales fill the shredder, deliveries wait, and while 2,200 scraps are loose, the shredder does.
 - Going to another shift, or reloading, starts the line over with no bales shipped. The machines and Undo stay.
 - Undo's queue has no limit, and it's saved with each move of a machine. In Chromium that takes about 2 ms with 100 arrangements set aside, 5 ms with 1,000 and 40 ms with 10,000, which nearly fills the browser's storage. Start over empties it.
@@ -122,7 +123,7 @@ It's all in site/src. Start with plant.stet, which takes one step of the whole l
 
 - stock.stet owns all the waste. It and plant.stet have most of the claims, and outcomes.stet says what a step has to make of a scrap. grading.stet judges a bale, and faces.stet shares out its tiles.
 - flight.stet, machines.stet and surfaces.stet move a scrap. They're given its properties, and never its material.
-- tally.stet counts where scraps go, and streams.stet makes the table's rows. trials.stet judges a line, and bests.stet says which result is kept.
+- tally.stet counts where scraps go, and streams.stet makes the table's rows. trials.stet weighs what's held up and judges a line, and bests.stet says which result is kept.
 - picture/ draws it, starting from scene.stet. There are no images, since shaders cut each shape out of a quad.
 - running.stet, workshop.stet and judging.stet hold the page's state, and records.stet saves the bests. hooks.stet finds a place for a new machine, plans.stet is how machines and Undo are saved, and views/ has the controls.
 

@@ -1,5 +1,7 @@
 # Reviews
 
+Bugs 1 to 4, and the score of a line that jams, have since been fixed. The other points stand.
+
 ## 2027-01-09, of 210f591
 
 Four bugs, worst first. Each was seen on the page as it's committed. Times are by the line's own clock, and places are in the hall's units.
