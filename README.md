@@ -22,7 +22,7 @@ To run it and check it:
 
 ## Freeing stuck scraps
 
-**A scrap that's still loose 5 minutes after it left the shredder goes straight back into it,** wherever it is and whatever it's made of. Neither breaking nor the lift restarts that time, so the rule also takes a scrap that rides round and round without landing. Streams counts it as Round again, once, and it counts anew when it's shredded. Nothing is freed in a line's first 5 minutes, so no trial is touched. The rule doesn't mend a jam: machines that trap scraps go on to trap the next ones.
+**A scrap that's still loose 5 minutes after it left the shredder goes straight back into it,** wherever it is and whatever it's made of. Neither breaking nor the lift restarts that time, so the rule also takes a scrap that rides round and round without landing. It's then cut afresh, as a refused bale is. Streams counts it as Round again, once, and it counts anew when it lands. Nothing is freed in a line's first 5 minutes, so no trial is touched. The rule doesn't mend a jam: machines that trap scraps go on to trap the next ones.
 
 ## Tip out
 
