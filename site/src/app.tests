@@ -2,7 +2,7 @@ import test_tabs {
   BoundingBox, BrowserTab, TestColor, becomes_true, css, open_blank_tab, open_tab, wait,
 }
 import ./faces { Face }
-import ./looking {
+import ./test_helpers/hall_view {
   click_at, color_at, colors_along, develop, drag_to, is_at, is_within, material_seen, open_hall,
 }
 import ./machines { Kind }

@@ -1,5 +1,5 @@
 import shading { vec2 }
-import ./placings { letters_jet }
+import ./test_helpers/samples { letters_jet }
 
 fn on_letters(power: Int, stars: Stars, score: Score) -> Record {
   Record { shift: :letters, stars, score, placements: placements_of(letters_jet(power)) }

@@ -1,5 +1,5 @@
 import shading { direction }
-import ./placings { Placing, Placings, is_in_hall, machines_of }
+import ./test_helpers/samples { Placing, Placings, is_in_hall, machines_of }
 
 const heavy = Properties { sail: 0.1 }
 const light = Properties { sail: 4 }

@@ -1,5 +1,5 @@
 // No scrap stays in the hall for good.
-import ./placings { jamming_magnet }
+import ./test_helpers/samples { jamming_magnet }
 import ./plant { Plant }
 import ./scraps { Scrap }
 import ./shifts { Shift }

@@ -1,4 +1,4 @@
-import ./placings { Placings, machines_of }
+import ./test_helpers/samples { Placings, machines_of }
 
 test "a kit runs out, and a machine that's taken down goes back in it" {
   var layout = Layout([:jet, :jet, :magnet])

@@ -1,4 +1,4 @@
-import ./placings { Placings, machines_of }
+import ./test_helpers/samples { Placings, machines_of }
 
 test "a plan gives back just the machines that were recorded" (shift: Shift, placings: Placings) {
   var built = Layout(shift.job().kit, machines_of(placings)), plans = Plans()

@@ -1,6 +1,6 @@
 import shading { vec2 }
 import ./body { Body }
-import ./placings { Placings, is_in_hall, machines_of }
+import ./test_helpers/samples { Placings, is_in_hall, machines_of }
 import ./scraps { Piece }
 import ./shifts { Shift }
 

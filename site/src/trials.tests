@@ -1,7 +1,7 @@
 import shading { vec2 }
 import ./body { Body }
 import ./machines { Machine }
-import ./placings { jamming_magnet, letters_jet }
+import ./test_helpers/samples { jamming_magnet, letters_jet }
 import ./report { Report }
 import ./scraps { Piece, Scrap }
 import ./shifts { Shift }

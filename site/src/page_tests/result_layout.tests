@@ -1,6 +1,6 @@
 // Whether a trial's result can be seen, with Streams open too.
 import test_tabs { BoundingBox, BrowserTab, css, open_blank_tab, wait }
-import ./looking { is_within }
+import ../test_helpers/hall_view { is_within }
 
 with test_tabs
 

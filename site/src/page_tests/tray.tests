@@ -1,6 +1,6 @@
 // Telling a click on the tray from a drag, where the hall runs on out of sight behind the tray.
 import test_tabs { BrowserTab, css, open_blank_tab, wait }
-import ./looking { is_at }
+import ../test_helpers/hall_view { is_at }
 
 with test_tabs
 

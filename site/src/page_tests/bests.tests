@@ -1,5 +1,6 @@
+// Which results the page keeps as bests, and how tabs share them.
 import test_tabs { BrowserTab, css, open_blank_tab, wait }
-import ./visiting { go_to, open_shift, run_trial, set_power, trial_status, try_power }
+import ../test_helpers/visits { go_to, open_shift, run_trial, set_power, trial_status, try_power }
 
 with test_tabs
 

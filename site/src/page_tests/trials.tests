@@ -1,5 +1,6 @@
+// Running a trial on the page, and what calls one off.
 import test_tabs { BrowserTab, css, wait }
-import ./visiting { go_to, open_shift, run_trial, set_power, trial_status, try_power }
+import ../test_helpers/visits { go_to, open_shift, run_trial, set_power, trial_status, try_power }
 
 with test_tabs
 

@@ -1,6 +1,6 @@
 // Helpers for tests that open the page and look at its picture. Places are in the hall's units.
 import test_tabs { BoundingBox, BrowserTab, TestColor, css, open_blank_tab, wait }
-import ./materials { Material }
+import ../materials { Material }
 
 // Opens the page in a small window. Drawing in software is slow, so it's off until `develop`.
 pub fn open_hall() -> BrowserTab {

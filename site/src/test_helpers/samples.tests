@@ -1,6 +1,6 @@
 // Generated arrangements of machines, for tests that have to hold whatever a visitor puts up.
 import shading { Vec2, vec2 }
-import ./machines { Kind, Machine }
+import ../machines { Kind, Machine }
 
 // A machine is put near the stream, or in the right half of the hall if it `is_far`.
 pub data Placing { kind: Kind, x: u8, y: u8, is_far: Bool, turn: u8, power: u8 }

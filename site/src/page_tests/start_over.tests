@@ -1,5 +1,6 @@
+// Start over, which clears the page for the next visitor.
 import test_tabs { BrowserTab, becomes_true, css, open_blank_tab, open_tab, wait }
-import ./shifts { Shift }
+import ../shifts { Shift }
 
 with test_tabs
 
