@@ -15,7 +15,7 @@ table fewest_bales(shift: Shift) -> Int {
 data Day { shift: Shift, bales: Int, loose: List<Int>, was_full: Bool, adds_up: Bool }
 
 fn day_on(shift: Shift) -> Day {
-  var line = Plant(shift.job().order, 5), bales = 0, loose = List<Int>()
+  var line = Plant(shift.job().order, shifts.page_seed), bales = 0, loose = List<Int>()
   line.install(shift.job().solution)
   for _ in 0..8 {
     line.run_for(1800.0)

@@ -1,26 +1,13 @@
-import test_tabs {
-  BoundingBox, BrowserTab, TestColor, becomes_true, css, open_blank_tab, open_tab, wait,
-}
+import test_tabs { BoundingBox, BrowserTab, becomes_true, css, open_blank_tab, open_tab, wait }
 import ./faces { Face }
+import ./machines { Kind }
+import ./materials { Material }
 import ./test_helpers/hall_view {
   click_at, color_at, colors_along, develop, drag_to, is_at, is_within, material_seen, open_hall,
 }
-import ./machines { Kind }
-import ./materials { Material }
-import ./plant { Plant }
-import ./running
-import ./shifts { Shift }
+import ./test_helpers/lines { line_after, new_line }
 
 with test_tabs
-
-// The plant as the page should have it. The page opens at 30 seconds.
-fn open_day_after(seconds: F64) -> Plant {
-  job = Shift.open_day.job()
-  var twin = Plant(job.order, running.seed)
-  twin.install(job.solution)
-  twin.run_for(seconds)
-  twin
-}
 
 test "the conveyor carries scraps of every color" {
   set_time_limit(480s)
@@ -127,7 +114,7 @@ test "each shipped bale in the stack shows its own mixture, tile by tile" {
   develop(tab)
 
   var foreign = 0
-  for level, bale in open_day_after(33.3).stack {
+  for level, bale in line_after(:open_day, 33.3).stack {
     (face, bottom) = (Face(bale.mix), 97.5 - 9.1 * F64(level))
     for row in 0..14 {
       y = bottom - (F64(row) + 0.5) * 9.0 / 14.0
@@ -159,7 +146,7 @@ test "each gauge stands under its own bin" {
 
 test "the gauges read what's in the bins" {
   set_time_limit(480s)
-  twin = open_day_after(30.0)
+  twin = line_after(:open_day, 30.0)
 
   tab = open_tab("/")
   for bay, wanted in Material.all {
@@ -327,7 +314,7 @@ test "a pile is as high as its bin is full, and the rams and the scanner make it
   expect material_seen(color_at(tab, 64.8, 81.2)) is none
 
   // The plant has now run for 5.2 seconds. This waits until the scanner is about halfway across.
-  var twin = Plant(Shift.tins.job().order, running.seed)
+  var twin = new_line(:tins, [])
   while twin.stock.bales.is_empty() { twin.step() }
   wait(Duration.from_ms(((twin.time - 5.2 + 1.45) * 1000.0).to_int_clamped()))
   develop(tab)
@@ -726,7 +713,7 @@ test "the scales account for every gram" {
 
 test "each figure on the scales is under its own heading" {
   set_time_limit(480s)
-  stock = open_day_after(30.0).stock
+  stock = line_after(:open_day, 30.0).stock
 
   tab = open_tab("/")
   tab.click("Scales")

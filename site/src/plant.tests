@@ -1,18 +1,14 @@
 import shading { vec2 }
 import ./body { Body }
-import ./test_helpers/samples { Placings, is_in_hall, machines_of }
 import ./scraps { Piece }
 import ./shifts { Shift }
-
-// With no machines, heavy scraps fall into the middle bay.
-fn run(goods: List<Goods>, middle_bin: Material?, seconds: F64) -> Plant {
-  var plant = Plant(Order { goods, clumping: 0.0, bays: [none, none, middle_bin, none, none] }, 1)
-  plant.run_for(seconds)
-  plant
+import ./test_helpers/lines { new_line, plain_line, steel_bin_only }
+import ./test_helpers/samples {
+  Placings, is_in_hall, labeled_curl, machines_of, paper_label, steel_curl,
 }
 
 test "a stream of one material is baled, shipped and stacked" {
-  plant = run([:tin], :steel, 20.0)
+  plant = plain_line([:tin], steel_bin_only, seconds: 20.0)
   shipped = plant.stock.shipped[Int(Material.steel)]
   expect plant.stack.size >= 2
   expect plant.stack.all(bale => bale.mix.steel >= 3000 and bale.is_accepted())
@@ -20,14 +16,14 @@ test "a stream of one material is baled, shipped and stacked" {
 }
 
 test "a mixed stream is baled, but every bale goes back" {
-  plant = run([:tin, :glass_bottle], :steel, 20.0)
+  plant = plain_line([:tin, :glass_bottle], steel_bin_only, seconds: 20.0)
   expect plant.stock.bales.size > 0
   expect plant.stock.bales.all(bale => not bale.is_accepted())
   expect plant.stack.is_empty() and plant.stock.shipped.all(sold => sold == Mix {})
 }
 
 test "with no bin to catch them, scraps go round again" {
-  plant = run([:tin], none, 15.0)
+  plant = plain_line([:tin], [none; 5], seconds: 15.0)
   expect plant.stock.bins.all(bin => bin == Mix {})
   expect plant.stock.scraps.count(scrap => scrap.body.at.x < hall.left_wall) > 100
 }
@@ -43,7 +39,7 @@ test "clumps come apart on a divider, and not in the open air" {
 }
 
 test "a followed scrap stays the same one while others leave, until it lands" {
-  var plant = run([:tin, :glass_bottle], :steel, 6.0)
+  var plant = plain_line([:tin, :glass_bottle], steel_bin_only, seconds: 6.0)
   plant.follow(vec2(150, 20))
   expect plant.followed_scrap() is none
 
@@ -60,7 +56,7 @@ test "a followed scrap stays the same one while others leave, until it lands" {
 }
 
 test "following the next scrap comes to each loose one, and round again" {
-  var plant = run([:tin], none, 0.0)
+  var plant = plain_line([:tin], [none; 5])
   plant.follow_next()
   expect plant.followed_scrap() is none
 
@@ -73,8 +69,7 @@ test "following the next scrap comes to each loose one, and round again" {
 }
 
 test "no scrap sinks through the return belt at the mouth of the lift" {
-  var plant = Plant(Shift.clumps.job().order, 5)
-  plant.install([
+  var plant = new_line(:clumps, [
     Machine { kind: :divider, at: vec2(104, 42), degrees: 107, power: 16 },
     Machine { kind: :divider, at: vec2(90, 45), degrees: -137, power: 100 },
     Machine { kind: :divider, at: vec2(22, 19), degrees: -75, power: 24 },
@@ -90,35 +85,32 @@ test "no scrap sinks through the return belt at the mouth of the lift" {
 }
 
 test "the conveyor doesn't drag scraps through a divider that slopes down into it" {
-  var plant = Plant(Shift.tins.job().order, 5)
-  plant.install([Machine { kind: :divider, at: vec2(56, 23), degrees: each(20, 30), power: 70 }])
+  var plant = new_line(:tins, [
+    Machine { kind: :divider, at: vec2(56, 23), degrees: each(20, 30), power: 70 },
+  ])
   plant.run_for(6.0)
   expect plant.stock.scraps.count(scrap => scrap.body.at.x > 45) > 100
   expect plant.stock.scraps.count(scrap => scrap.body.at.x > 62) == 0
 }
 
-const steel_curl = Piece { material: :steel, shape: :curl, grams: 9 }
-const label = Piece { material: :paper, shape: :strip, grams: 2 }
-const one_bin: [Material?; 5] = [none, none, :steel, none, none]
-
 // A plant that has one clump in it, and takes no deliveries.
 fn with_clump(bays: [Material?; 5], at: Vec2, velocity: Vec2) -> Plant {
-  var plant = Plant(Order { goods: [], clumping: 0.0, bays }, 1)
+  var plant = plain_line([], bays)
   plant.stock.deliver(Mix { steel: 9, paper: 2 })
-  expect plant.stock.shred(Scrap { piece: steel_curl, stuck: label, body: Body { at, velocity } })
+  expect plant.stock.shred(Scrap { ..labeled_curl, body: Body { at, velocity } })
   plant
 }
 
 test "a scrap that flies underneath a bin isn't put in it" {
   // The bin's left side is at 81.8, and ends at 82.
-  var plant = with_clump(one_bin, vec2(80, 83), vec2(each(60, 90), 10))
+  var plant = with_clump(steel_bin_only, vec2(80, 83), vec2(each(60, 90), 10))
   plant.run_for(0.5)
   expect plant.stock.scraps.size == 1 and plant.stock.bin(:steel) == Mix {}
 }
 
 test "both halves of a clump stay in the bin that it breaks in, however near the floor" {
   for tenths in 0..60 {
-    var plant = with_clump(one_bin, vec2(108.5, 75 + F32(tenths) / 10), vec2(60, 100))
+    var plant = with_clump(steel_bin_only, vec2(108.5, 75 + F32(tenths) / 10), vec2(60, 100))
     plant.run_for(0.5)
     expect plant.stock.bin(:steel) == Mix { steel: 9, paper: 2 }
   }
@@ -148,7 +140,7 @@ test "a scrap that's dropped over a bin lands in that one, and over a gap in non
 
 // Whether a clump that's thrown from a place is in two pieces a fifth of a second later.
 fn is_broken_by(machines: [Machine], at: Vec2, velocity: Vec2) -> Bool {
-  var plant = with_clump(one_bin, at, velocity)
+  var plant = with_clump(steel_bin_only, at, velocity)
   plant.install(machines)
   plant.run_for(0.2)
   expect plant.stock.bin(:steel) == Mix {} and plant.sparks.size == plant.stock.scraps.size - 1
@@ -193,7 +185,7 @@ test "every scrap keeps a real place in the hall while machines are moved into t
   second: Placings,
 ) {
   set_time_limit(480s)
-  var plant = Plant(shift.job().order, 5)
+  var plant = new_line(shift, [])
   for placings in [first, second] {
     plant.install(machines_of(placings))
     for _ in 0..4 * 60 {
@@ -209,7 +201,7 @@ test "whatever the machines and the bins, no scrap stays loose for five minutes"
   pieces: [Piece; 6],
 ) {
   set_time_limit(480s)
-  var plant = Plant(Order { goods: [], clumping: 0.0, bays }, 1)
+  var plant = plain_line([], bays)
   plant.install(machines_of(placings))
 
   // The shredder never cuts a scrap with so low a perch.
@@ -231,9 +223,9 @@ fn balance_on_rim(edit plant: Plant, piece: Piece, stuck: Piece? = none) {
 }
 
 test "a scrap goes back to the shredder at five minutes exactly, and Streams says Round again" {
-  var plant = Plant(Order { goods: [], clumping: 0.0, bays: one_bin }, 1)
+  var plant = plain_line([], steel_bin_only)
   material = each(Material.all)
-  balance_on_rim(edit plant, Piece { material, shape: :cap, grams: 7 }, stuck: label)
+  balance_on_rim(edit plant, Piece { material, shape: :cap, grams: 7 }, stuck: paper_label)
   clump = plant.stock.scraps[0].mix()
   for _ in 0..5 * 60 * 60 - 1 { plant.step() }
   expect plant.stock.scraps.map(scrap => scrap.mix()) == [clump] and plant.stock.tally == Tally {}
@@ -244,7 +236,7 @@ test "a scrap goes back to the shredder at five minutes exactly, and Streams say
 }
 
 test "a followed scrap stays the same one while others are freed, until it's freed itself" {
-  var plant = Plant(Order { goods: [], clumping: 0.0, bays: one_bin }, 1)
+  var plant = plain_line([], steel_bin_only)
   for grams in [21, 22, 23] {
     balance_on_rim(edit plant, Piece { ..steel_curl, grams })
     plant.run_for(1.0)
@@ -267,7 +259,7 @@ test "a machine that's put down exactly on a scrap doesn't lose it" (kind: machi
 
 test "every bale is unloaded at the end of its trip, and not before" {
   goods: List<Goods> = if each(true, false) { [:tin] } else { [:tin, :glass_bottle] }
-  var plant = run(goods, :steel, 0.0), unloaded = 0
+  var plant = plain_line(goods, steel_bin_only), unloaded = 0
   for _ in 0..30 * 60 {
     under_way = copy plant.stock.bales
     plant.step()

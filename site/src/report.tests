@@ -1,10 +1,9 @@
-import ./plant { Order }
 import ./shifts { Shift }
 import ./shredder
+import ./test_helpers/lines { new_line, plain_line }
 
 fn report_after(goods: List<shredder.Goods>, seconds: F64) -> (Plant, Report) {
-  var plant = Plant(Order { goods, clumping: 0.0, bays: [none, none, :steel, none, :paper] }, 1)
-  plant.run_for(seconds)
+  plant = plain_line(goods, [none, none, :steel, none, :paper], seconds: seconds)
   (plant, Report.of(plant))
 }
 
@@ -47,11 +46,10 @@ fn is_about_to_wait(plant: Plant) -> Bool {
 test "a line is full just when its shredder has had to wait in the last two seconds" {
   set_time_limit(480s)
   (shift, bare_seconds) = each((Shift.letters, 90), (:foil, 240))
-  job = shift.job()
-  var plant = Plant(job.order, 5), last_wait: Int? = none, was_full = false
+  var plant = new_line(shift, []), last_wait: Int? = none, was_full = false
   for step in 0..(bare_seconds + 20) * 60 {
     // The line fills while it has no machines, and then they clear it.
-    if step == bare_seconds * 60 { plant.install(job.solution) }
+    if step == bare_seconds * 60 { plant.install(shift.job().solution) }
     if is_about_to_wait(plant) { last_wait = step }
     plant.step()
 

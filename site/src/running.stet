@@ -14,9 +14,6 @@ import ./shifts { Shift }
 import ./stock { Stock }
 import ./workshop
 
-// Every visit, and every trial, begins with the same deliveries.
-pub const seed = 5
-
 // Figures that change more often than this are hard to read.
 const report_milliseconds = 250.0
 
@@ -88,7 +85,7 @@ task run_plant {
   @is_asked_to_tip = false
   tell_of_tipping.stop()
 
-  var line = Plant(workshop.shift.job().order, seed)
+  var line = Plant(workshop.shift.job().order, shifts.page_seed)
   line.install(workshop.layout.machines)
   if judging.status == :under_way {
     if @pace == :paused { @pace = :usual }

@@ -1,5 +1,6 @@
+import ./test_helpers/samples { steel_curl }
+
 const paper_strip = Piece { material: :paper, shape: :strip, grams: 3 }
-const steel_curl = Piece { material: :steel, shape: :curl, grams: 9 }
 
 fn sail_of(material: Material, shape: Shape) -> F32 {
   Scrap { piece: Piece { material, shape, grams: 4 } }.properties().sail

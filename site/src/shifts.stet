@@ -5,6 +5,9 @@ import ./machines { Kind, Machine }
 import ./plant { Order }
 import ./shredder { Goods }
 
+// Every visit, and every trial, begins with the same deliveries.
+pub const page_seed = 5
+
 pub table Shift | title: Str {
   open_day      | "Open day"
   letters       | "Letters"

@@ -1,6 +1,5 @@
 import ./plant { Plant }
 import ./report { Report }
-import ./running
 
 // Plays a shift with no machines for `bare_seconds`, and then for 70 with these.
 fn is_done_with(job: Job, machines: [Machine], seed: Int, bare_seconds: F64 = 0.0) -> Bool {
@@ -13,7 +12,7 @@ fn is_done_with(job: Job, machines: [Machine], seed: Int, bare_seconds: F64 = 0.
 
 test "each shift can be done with its kit, and none does itself" {
   set_time_limit(480s)
-  seed = each(running.seed, 1)
+  seed = each(page_seed, 1)
   for shift in Shift.all {
     expect is_done_with(shift.job(), shift.job().solution, seed)
     expect not is_done_with(shift.job(), [], seed)
@@ -25,7 +24,7 @@ test "each shift can still be done once its bins are dirty and bales have been r
   set_time_limit(480s)
   bare_seconds = each(4.0, 40.0)
   for shift in Shift.all {
-    expect is_done_with(shift.job(), shift.job().solution, running.seed, bare_seconds: bare_seconds)
+    expect is_done_with(shift.job(), shift.job().solution, page_seed, bare_seconds: bare_seconds)
   }
 }
 
@@ -44,5 +43,5 @@ test "a visitor could put up each solution by hand" {
 
 test "the clumps' solution fails without its divider" {
   machines = clumps.solution.filter(machine => machine.kind != :divider)
-  expect not is_done_with(clumps, machines, each(running.seed, 1))
+  expect not is_done_with(clumps, machines, each(page_seed, 1))
 }

@@ -1,14 +1,13 @@
 import shading { vec2 }
 import ./scraps { Piece }
+import ./test_helpers/samples { labeled_curl, paper_label, steel_curl }
 
-const steel_curl = Piece { material: :steel, shape: :curl, grams: 9 }
-const label = Piece { material: :paper, shape: :strip, grams: 2 }
 const trip = Trip { bay: 0, way: :out, pressed_at: 0.0, dropped_at: 3.0 }
 
 fn with_labeled_tin() -> Stock {
   var stock = Stock()
   stock.deliver(Mix { steel: 10, paper: 2 })
-  expect stock.shred(Scrap { piece: steel_curl, stuck: label })
+  expect stock.shred(labeled_curl)
   stock
 }
 
@@ -36,7 +35,7 @@ test "a clump that's broken first makes a bale that's shipped" {
   stock.press(:steel, trip)
   stock.unload(0)
   expect stock.shipped[Int(Material.steel)] == Mix { steel: 9 }
-  expect stock.scraps.map(scrap => scrap.piece) == [label]
+  expect stock.scraps.map(scrap => scrap.piece) == [paper_label]
 }
 
 test "a clump goes round again each time that it enters the lift, piece by piece" {

@@ -1,14 +1,7 @@
 import ./materials { Mix }
-import ./plant { Plant }
 import ./report { Report }
 import ./shifts { Shift }
-
-fn line_after(shift: Shift, seconds: F64) -> Plant {
-  var line = Plant(shift.job().order, 5)
-  line.install(shift.first_layout().machines)
-  line.run_for(seconds)
-  line
-}
+import ./test_helpers/lines { line_after }
 
 test "at 30 s, the open day's streams are those of its last five seconds" {
   shown = Report.of(line_after(:open_day, 30.0)).streams

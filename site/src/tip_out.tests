@@ -2,14 +2,7 @@
 import ./materials { Material, Mix }
 import ./plant { Plant }
 import ./report { Report }
-import ./shifts { Shift }
-
-fn line_after(shift: Shift, seconds: F64) -> Plant {
-  var line = Plant(shift.job().order, 5)
-  line.install(shift.first_layout().machines)
-  line.run_for(seconds)
-  line
-}
+import ./test_helpers/lines { line_after }
 
 fn in_scales_order(mix: Mix) -> List<Int> { Material.all.map(material => Int(mix.grams(material))) }
 

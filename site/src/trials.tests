@@ -1,15 +1,15 @@
 import shading { vec2 }
 import ./body { Body }
 import ./machines { Machine }
-import ./test_helpers/samples { jamming_magnet, letters_jet }
 import ./report { Report }
-import ./scraps { Piece, Scrap }
+import ./scraps { Scrap }
 import ./shifts { Shift }
+import ./test_helpers/lines { new_line }
+import ./test_helpers/samples { jamming_magnet, labeled_curl, letters_jet }
 
 // Runs a trial, and calls `between_steps` all through it.
 fn watched_trial(shift: Shift, machines: [Machine], between_steps: fn(edit Plant)) -> Findings {
-  var line = Plant(shift.job().order, 5)
-  line.install(machines)
+  var line = new_line(shift, machines)
   loop {
     line.step()
     if findings(line) is some(found) { return found }
@@ -131,11 +131,7 @@ test "Show me a way's lines hold up little or nothing, and keep their stars" {
 test "a clump is held up from 20 s on, piece by piece, whether or not it has broken meanwhile" {
   var stock = Stock()
   stock.deliver(Mix { steel: 9, paper: 2 })
-  expect stock.shred(Scrap {
-    piece: Piece { material: :steel, shape: :curl, grams: 9 },
-    stuck: Piece { material: :paper, shape: :strip, grams: 2 },
-    body: Body { at: vec2(30, 90) },
-  })
+  expect stock.shred(Scrap { ..labeled_curl, body: Body { at: vec2(30, 90) } })
 
   for _ in 0..20 * 60 - 1 { stock.tick() }
   expect held_up(stock) == Mix {}

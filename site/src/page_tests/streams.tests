@@ -1,7 +1,7 @@
 // The Streams panel.
 import test_tabs { BoundingBox, css, open_blank_tab, open_tab, wait }
-import ../test_helpers/hall_view { colors_along, develop, is_at, is_within, material_seen }
 import ../materials { Material }
+import ../test_helpers/hall_view { colors_along, develop, is_at, is_within, material_seen }
 
 with test_tabs
 

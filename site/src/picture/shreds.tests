@@ -1,8 +1,9 @@
 import ../body { Body }
+import ../test_helpers/samples { steel_curl }
 
 test "both pieces of a clump are drawn, touching, where it was a moment ago" {
   clump = Scrap {
-    piece: Piece { material: :steel, shape: :curl, grams: 9 },
+    piece: steel_curl,
     stuck: Piece { material: :paper, shape: :strip, grams: 3 },
     body: Body { at: vec2(50, 40), velocity: vec2(8, 0) },
   }

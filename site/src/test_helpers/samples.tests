@@ -1,8 +1,14 @@
-// Generated arrangements of machines, for tests that have to hold whatever a visitor puts up.
+// Machines and scraps that several tests use.
 import shading { Vec2, vec2 }
 import ../machines { Kind, Machine }
+import ../scraps { Piece, Scrap }
 
-// A machine is put near the stream, or in the right half of the hall if it `is_far`.
+pub const steel_curl = Piece { material: :steel, shape: :curl, grams: 9 }
+pub const paper_label = Piece { material: :paper, shape: :strip, grams: 2 }
+pub const labeled_curl = Scrap { piece: steel_curl, stuck: paper_label }
+
+// Placings are generated, for tests that have to hold whatever a visitor puts up. A machine is put
+// near the stream, or in the right half of the hall if it `is_far`.
 pub data Placing { kind: Kind, x: u8, y: u8, is_far: Bool, turn: u8, power: u8 }
 
 pub type Placings = List<Placing> where it.size <= 16
