@@ -6,6 +6,7 @@ import ./test_helpers/hall_view {
   click_at, color_at, colors_along, develop, drag_to, is_at, is_within, material_seen, open_hall,
 }
 import ./test_helpers/lines { line_after, new_line }
+import ./test_helpers/visits { open_page }
 
 with test_tabs
 
@@ -231,8 +232,7 @@ test "a finger on one machine doesn't drag another that a second finger has touc
 
 test "whatever a finger is dragging, it leaves alone a machine that's chosen meanwhile" {
   set_time_limit(480s)
-  tab = open_tab("/")
-  tab.set_frame_rate(1)
+  tab = open_page(frame_rate: 1)
   tab.click("Rotor 1")
   tab.finger_down(each("Rotor 1", css(".knob"), "Add divider"), 16.0, 16.0)
   tab.finger_move(css("canvas"), 600.0, 100.0)
@@ -250,8 +250,7 @@ test "whatever a finger is dragging, it leaves alone a machine that's chosen mea
 
 test "however a drag from the tray ends, it adds one machine and so does the next press" {
   set_time_limit(480s)
-  tab = open_tab("/")
-  tab.set_frame_rate(1)
+  tab = open_page(frame_rate: 1)
   if each(true, false) {
     tab.finger_down("Add rotor", 16.0, 16.0)
     tab.finger_move(css("canvas"), 600.0, 100.0)
@@ -337,8 +336,7 @@ test "the belts and the visitors' walkway are drawn" {
 
 test "a shift begins bare, is done when each bin has shipped, and stays done after a reload" {
   set_time_limit(480s)
-  tab = open_tab("/")
-  tab.set_frame_rate(10)
+  tab = open_page()
   tab.click("Tins")
   expect tab.texts(css(".gauge b")) == ["Steel", "Glass"] and tab.count(css(".handle")) == 0
   expect tab.count(css(".spare")) == 2 and tab.count(css(".done")) == 0
@@ -418,8 +416,7 @@ fn undo(tab: BrowserTab) -> Bool {
 test "whatever two upsets follow each other, Undo brings back all that was built before either" {
   set_time_limit(480s)
   (first, second) = (Upset.all[each(0..3)], each(Upset.all))
-  tab = open_tab("/")
-  tab.set_frame_rate(1)
+  tab = open_page(frame_rate: 1)
   tab.click("Rush hour")
 
   var lost = List<List<Text>>()
@@ -463,8 +460,7 @@ fn settings_shown(tab: BrowserTab) -> List<Text> {
 
 test "every way of changing the machines is saved at once" {
   set_time_limit(480s)
-  tab = open_tab("/")
-  tab.set_frame_rate(1)
+  tab = open_page(frame_rate: 1)
   tab.click("Divider 5")
   match each(0..9) {
     0 => tab.click("Add rotor")
@@ -510,8 +506,7 @@ test "two tabs build on each other's machines, and don't overwrite them" {
 
 test "after a reload, Undo brings back what Show me a way replaced, and then the solution" {
   set_time_limit(480s)
-  tab = open_tab("/")
-  tab.set_frame_rate(1)
+  tab = open_page(frame_rate: 1)
   tab.click("Letters")
   for key in ["1", "d", "1", "w", "4", "a", "s"] { tab.press(key) }
   own = settings_shown(tab)
@@ -601,8 +596,7 @@ test "machines can still be put up when what's saved is unreadable, or there's n
 
 test "no edit starts the plant over, and nor does another tab" {
   set_time_limit(480s)
-  tab = open_tab("/")
-  tab.set_frame_rate(10)
+  tab = open_page()
   tab.click("Pause")
   wait(500ms)
   gauges = tab.texts(css(".gauge"))
@@ -618,8 +612,7 @@ test "no edit starts the plant over, and nor does another tab" {
 
 test "a pause holds the plant still, and fast forward runs it three times as fast" {
   set_time_limit(480s)
-  tab = open_tab("/")
-  tab.set_frame_rate(10)
+  tab = open_page()
   tab.click("Tins")
   tab.press("p")
   wait(20s)
@@ -776,9 +769,7 @@ test "a scrap can be followed, and let go, without a pointer" {
 
 test "where the hall has to scroll, the keyboard can bring either end into view" {
   set_time_limit(480s)
-  tab = open_blank_tab()
-  tab.resize(390, 800)
-  tab.visit("/")
+  tab = open_page(frame_rate: 60, window: (390, 800))
   tab.focus("Help")
   for _ in 0..2 { tab.press("tab") }
   for (key, gauge) in [("right", ".gauge.material-aluminum"), ("left", ".gauge.material-paper")] {
@@ -821,9 +812,7 @@ test "on a phone, the controls fit and the machines are in sight" {
 
 test "on a narrow or a low screen, every button on the bench is whole" {
   set_time_limit(480s)
-  tab = open_blank_tab()
-  if each(true, false) { tab.add_touch_screen() }
-  tab.visit("/")
+  tab = open_page(has_touch_screen: each(true, false))
   for label in ["Pause", "Magnet 2", "Streams"] { tab.click(label) }
   for (width, height) in [(320, 568), (360, 740), (390, 800), (740, 900), (840, 900), (844, 390)] {
     tab.resize(width, height)

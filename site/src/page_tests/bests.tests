@@ -1,6 +1,8 @@
 // Which results the page keeps as bests, and how tabs share them.
 import test_tabs { BrowserTab, css, open_blank_tab, wait }
-import ../test_helpers/visits { go_to, open_shift, run_trial, set_power, trial_status, try_power }
+import ../test_helpers/visits {
+  go_to, open_shift, run_trial, set_power, start_over, trial_status, try_power,
+}
 
 with test_tabs
 
@@ -20,11 +22,6 @@ fn reload(tab: BrowserTab) {
 }
 
 fn has_no_best(tab: BrowserTab) -> Bool { stars(tab) == 0 and tab.is_disabled("Put up my best") }
-
-fn start_over(tab: BrowserTab) {
-  for label in ["Start over", "Yes, start over"] { tab.click(label) }
-  go_to(tab, "Letters")
-}
 
 test "Letters keeps the visitor's own best result, with its machines" {
   set_time_limit(480s)
@@ -86,6 +83,7 @@ test "two tabs share the better result, until one of them starts over" {
   for label in ["Start over", "Cancel"] { one.click(label) }
   expect stars(one) == 3
   start_over(one)
+  go_to(one, "Letters")
   for tab in [one, other] {
     expect has_no_best(tab)
     reload(tab)
@@ -132,7 +130,10 @@ test "a best that couldn't be saved lasts until a reload, or a Start over in any
 
   match each(0..3) {
     0 => reload(tab)
-    1 => start_over(tab)
+    1 => {
+      start_over(tab)
+      go_to(tab, "Letters")
+    }
     else => {
       tab.set_storage_full(false)
       start_over(other)

@@ -1,22 +1,15 @@
 // Whether a trial's result can be seen, with Streams open too.
-import test_tabs { BoundingBox, BrowserTab, css, open_blank_tab, wait }
+import test_tabs { BrowserTab, css, wait }
 import ../test_helpers/hall_view { is_within }
+import ../test_helpers/visits { open_page, run_trial }
 
 with test_tabs
 
 // Rush hour has the most rows, and so the tallest Streams.
-fn after_rush_hour(width: Int, height: Int) -> BrowserTab {
-  tab = open_blank_tab()
-  tab.add_touch_screen()
-  tab.resize(width, height)
-  tab.set_frame_rate(10)
-  tab.visit("/")
-  for label in ["Rush hour", "Show me a way", "Streams", "Fast forward", "Run a trial"] {
-    tab.tap(label)
-  }
-
-  wait(20500ms)
-  tab.tap("Pause")
+fn with_rush_hour_result(width: Int, height: Int) -> BrowserTab {
+  tab = open_page(window: (width, height), has_touch_screen: true)
+  for label in ["Rush hour", "Show me a way", "Streams"] { tab.tap(label) }
+  run_trial(tab)
   tab
 }
 
@@ -49,7 +42,7 @@ fn count_in_reach(tab: BrowserTab, parts: Str) -> Int {
 test "on a short phone, the score shows at once, the rest is in reach, and Streams comes back" {
   set_time_limit(480s)
   (width, height) = each((320, 568), (375, 553), (360, 640))
-  tab = after_rush_hour(width, height)
+  tab = with_rush_hour_result(width, height)
   expect tab.texts(css(".result :is(h2, .held-up)"))
     == ["Trial score: 99.2%", "Held up in the hall: 19 g of paper."]
   expect shows_the_score(tab)
@@ -61,7 +54,7 @@ test "on a short phone, the score shows at once, the rest is in reach, and Strea
 
 test "in a window of any size, the score is in sight and there's room to read on" {
   set_time_limit(480s)
-  tab = after_rush_hour(1280, 800)
+  tab = with_rush_hour_result(1280, 800)
   var cramped = List<(Int, Int)>()
   for width in [320, 360, 390, 480, 568, 639, 667, 740, 844, 1280] {
     for height in 320..=880 by 40 {

@@ -1,25 +1,15 @@
 // Start over, which clears the page for the next visitor.
-import test_tabs { BrowserTab, becomes_true, css, open_blank_tab, open_tab, wait }
+import test_tabs { BrowserTab, becomes_true, css, wait }
 import ../shifts { Shift }
+import ../test_helpers/visits { open_page, start_over }
 
 with test_tabs
-
-fn open_slowly() -> BrowserTab {
-  tab = open_tab("/")
-  tab.set_frame_rate(10)
-  tab
-}
 
 // Finishes Tins, adds a jet on Letters, clears the open day and pauses.
 fn use_up(tab: BrowserTab) {
   for label in ["Tins", "Show me a way"] { tab.click(label) }
   expect becomes_true(30s, () => tab.count(css(".done")) == 1)
   for label in ["Letters", "Add air jet", "Open day", "Clear", "Pause"] { tab.click(label) }
-}
-
-fn start_over(tab: BrowserTab) {
-  tab.click("Start over")
-  tab.click("Yes, start over")
 }
 
 // It looks at each shift, and ends on the open day.
@@ -34,7 +24,7 @@ fn expect_nothing_left(tab: BrowserTab) {
 
 test "Start over asks first, and cancelling changes nothing" {
   set_time_limit(480s)
-  tab = open_slowly()
+  tab = open_page()
   use_up(tab)
   wait(15s)
   before = tab.screen()
@@ -51,7 +41,7 @@ test "Start over asks first, and cancelling changes nothing" {
 
 test "confirming leaves nothing of the last visitor, in another tab or after a reload" {
   set_time_limit(480s)
-  (tab, other) = (open_slowly(), open_slowly())
+  (tab, other) = (open_page(), open_page())
   other.click("Pause")
   use_up(tab)
   expect other.count(css(".done")) == 1 and other.is_enabled("Undo")
@@ -68,9 +58,8 @@ test "confirming leaves nothing of the last visitor, in another tab or after a r
 
 test "from any shift, starting over shows just what a first visit does" {
   set_time_limit(480s)
-  tab = open_tab("/")
+  tab = open_page()
   first = tab.texts(css("main"))
-  tab.set_frame_rate(10)
   (shift, notice) = each(
     ("Open day", ""),
     ("Tins", "Tins is done: every bin has shipped a bale."),
@@ -88,7 +77,7 @@ test "from any shift, starting over shows just what a first visit does" {
 
 test "another tab stays on its shift, and its line runs on" {
   set_time_limit(480s)
-  (tab, other) = (open_slowly(), open_slowly())
+  (tab, other) = (open_page(), open_page())
   tab.click("Pause")
   for label in ["Tins", "Show me a way"] { other.click(label) }
   expect becomes_true(30s, () => other.count(css(".done")) == 1)
@@ -101,7 +90,7 @@ test "another tab stays on its shift, and its line runs on" {
 
 test "a reload brings nothing back, even if there was no room to save the fresh start" {
   set_time_limit(480s)
-  tab = open_slowly()
+  tab = open_page()
   use_up(tab)
   tab.set_storage_full(true)
   tab.press("1")
@@ -113,7 +102,7 @@ test "a reload brings nothing back, even if there was no room to save the fresh 
 
 test "a tab that missed the fresh start doesn't save the old machines again" {
   set_time_limit(480s)
-  tab = open_slowly()
+  tab = open_page()
   for label in ["Letters", "Add air jet", "Open day", "Clear"] { tab.click(label) }
   tab.store(:local, "shreds.plans", `{"by_shift":{},"set_aside":{}}`, is_heard: false)
   tab.click("Undo")
@@ -123,7 +112,7 @@ test "a tab that missed the fresh start doesn't save the old machines again" {
 
 test "nothing starts over while the page is idle, even with the question open" {
   set_time_limit(480s)
-  tab = open_slowly()
+  tab = open_page()
   tab.click("Clear")
   tab.click("Start over")
   tab.hide()
@@ -135,7 +124,7 @@ test "nothing starts over while the page is idle, even with the question open" {
 
 test "a keyboard can start over, and the first Enter in the question is safe" {
   set_time_limit(480s)
-  tab = open_slowly()
+  tab = open_page()
   tab.click("Clear")
   tab.press_in("Start over", "enter")
   expect tab.is_focused("Cancel")
@@ -145,10 +134,7 @@ test "a keyboard can start over, and the first Enter in the question is safe" {
 
 test "on a phone, a finger can start over, and the stream is in sight again" {
   set_time_limit(480s)
-  tab = open_blank_tab()
-  tab.add_touch_screen()
-  tab.resize(390, 800)
-  tab.visit("/")
+  tab = open_page(window: (390, 800), has_touch_screen: true)
   wait(100ms)
   first = tab.bounding_box("Rotor 1")
   tab.scroll_by("The hall", 300.0, 0.0)
@@ -161,7 +147,7 @@ test "on a phone, a finger can start over, and the stream is in sight again" {
 
 test "another tab loses what it couldn't save too, and saves again from there" {
   set_time_limit(480s)
-  (tab, other) = (open_slowly(), open_slowly())
+  (tab, other) = (open_page(), open_page())
   tab.click("Pause")
   if each(true, false) { tab.press("1") }
   other.set_storage_full(true)

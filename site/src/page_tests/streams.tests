@@ -1,7 +1,8 @@
 // The Streams panel.
-import test_tabs { BoundingBox, css, open_blank_tab, open_tab, wait }
+import test_tabs { BoundingBox, css, open_tab, wait }
 import ../materials { Material }
 import ../test_helpers/hall_view { colors_along, develop, is_at, is_within, material_seen }
+import ../test_helpers/visits { open_page }
 
 with test_tabs
 
@@ -25,8 +26,7 @@ test "on a first visit, Streams has each figure under its own heading" {
 
 test "Letters opens with no recoveries, and Streams then follows the line" {
   set_time_limit(480s)
-  tab = open_tab("/")
-  tab.set_frame_rate(10)
+  tab = open_page()
   for label in ["Streams", "Letters"] { tab.click(label) }
   expect tab.texts(css(".streams tr"))
     == ["Material Glass bin Paper bin Round again Recovery", "Paper 0 0 0 none", "Glass 0 0 0 none"]
@@ -38,8 +38,7 @@ test "Letters opens with no recoveries, and Streams then follows the line" {
 
 test "each bar is shared out as its row's grams are" {
   set_time_limit(480s)
-  tab = open_tab("/")
-  tab.set_frame_rate(10)
+  tab = open_page()
   for label in ["Streams", "Letters"] { tab.click(label) }
   wait(10s)
   paper = ".streams tr:has(b.material-paper)"
@@ -57,12 +56,7 @@ test "each bar is shared out as its row's grams are" {
 test "on a phone, a finger drags a jet while the arcs and every recovery are in sight" {
   set_time_limit(480s)
   (width, height) = each((390, 800), (844, 390))
-  tab = open_blank_tab()
-  tab.add_gpu()
-  tab.add_touch_screen()
-  tab.resize(width, height)
-  tab.set_frame_rate(10)
-  tab.visit("/")
+  tab = open_page(window: (width, height), has_touch_screen: true, has_gpu: true)
   tab.tap("Streams")
   develop(tab, 2s)
 

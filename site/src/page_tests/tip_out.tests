@@ -1,7 +1,9 @@
 // Tip out, as a visitor sees it.
-import test_tabs { BrowserTab, css, open_blank_tab, open_tab, wait }
+import test_tabs { BrowserTab, css, open_tab, wait }
 import ../test_helpers/hall_view { colors_along, develop, material_seen, open_hall }
-import ../test_helpers/visits { open_shift, run_trial, set_power, trial_status }
+import ../test_helpers/visits {
+  open_page, open_shift, result_of, run_trial, set_power, trial_status,
+}
 
 with test_tabs
 
@@ -171,11 +173,11 @@ test "a trial outlasts a press that tips nothing and another tab's tipping, and 
   expect notices(other) == ["Tipped 3,402 g back into the shredder."]
 
   wait(20500ms)
-  result = tab.texts(css(".result :is(h2, p, tr)"))
+  result = result_of(tab)
   expect result[..2] == ["Trial score: 0.0%", "0 bales shipped, and 15 refused."]
   press_t(tab)
   expect notices(tab)[0].starts_with("Tipped ")
-  expect tab.texts(css(".result :is(h2, p, tr)")) == result and trial_status(tab) == ""
+  expect result_of(tab) == result and trial_status(tab) == ""
 }
 
 test "a trial that a change has called off still says so after a tipping" {
@@ -191,10 +193,7 @@ test "a trial that a change has called off still says so after a tipping" {
 
 test "the notice covers neither a button nor the news that a trial is off" {
   set_time_limit(480s)
-  tab = open_blank_tab()
-  tab.add_touch_screen()
-  tab.set_frame_rate(10)
-  tab.visit("/")
+  tab = open_page(has_touch_screen: true)
   for label in ["Tins", "Run a trial"] { tab.tap(label) }
   wait(6s)
   for label in ["Pause", "Tip out"] { tab.tap(label) }

@@ -1,18 +1,17 @@
 // Telling a click on the tray from a drag, where the hall runs on out of sight behind the tray.
-import test_tabs { BrowserTab, css, open_blank_tab, wait }
+import test_tabs { BrowserTab, css, wait }
 import ../test_helpers/hall_view { is_at }
+import ../test_helpers/visits { go_to, open_page }
 
 with test_tabs
 
 type Pointer = mouse | finger
 
-fn open_letters(pointer: Pointer, width: Int, height: Int) -> BrowserTab {
-  tab = open_blank_tab()
-  if pointer == :finger { tab.add_touch_screen() }
-  tab.resize(width, height)
-  tab.set_frame_rate(1)
-  tab.visit("/")
-  for label in ["Letters", "Pause", "Streams"] { tab.click(label) }
+// In a small window, Streams makes the hall run on out of sight behind the tray.
+fn letters_with_streams(pointer: Pointer, width: Int, height: Int) -> BrowserTab {
+  tab = open_page(frame_rate: 1, window: (width, height), has_touch_screen: pointer == :finger)
+  go_to(tab, "Letters")
+  tab.click("Streams")
   tab
 }
 
@@ -47,7 +46,7 @@ fn has_jets_on_the_hooks(tab: BrowserTab) -> Bool {
 test "two clicks or taps that slip by a pixel hang their jets on the hooks" {
   set_time_limit(480s)
   (pointer, width, height) = each((Pointer.mouse, 700, 450), (Pointer.finger, 667, 375))
-  tab = open_letters(pointer, width, height)
+  tab = letters_with_streams(pointer, width, height)
   if pointer == :finger { scroll_hall(tab, -2000.0) }
   for count in 1..=2 {
     slide(tab, pointer, (50.0, 16.0), "Add air jet", (51.0, 16.0))
@@ -60,7 +59,7 @@ test "two clicks or taps that slip by a pixel hang their jets on the hooks" {
 test "a drag into the part of the hall that's in sight hangs one jet, where it's let go" {
   set_time_limit(480s)
   (pointer, width, height) = each((Pointer.mouse, 700, 450), (Pointer.finger, 667, 375))
-  tab = open_letters(pointer, width, height)
+  tab = letters_with_streams(pointer, width, height)
   scroll_hall(tab, -2000.0)
   unit = tab.bounding_box(css("canvas")).width / 192.0
   slide(tab, pointer, (50.0, 16.0), css("canvas"), (45.0 * unit, 40.0 * unit))
@@ -70,7 +69,7 @@ test "a drag into the part of the hall that's in sight hangs one jet, where it's
 test "any press that stays on its button is one click, whatever the window and the hall's scroll" {
   set_time_limit(480s)
   pointer = each(Pointer.all)
-  tab = open_letters(pointer, 1280, 800)
+  tab = letters_with_streams(pointer, 1280, 800)
   var missed = List<Text>()
   for (width, height) in [(1280, 800), (320, 568), (568, 320), (667, 375), (700, 450), (844, 390)] {
     tab.resize(width, height)
@@ -94,7 +93,7 @@ test "any press that stays on its button is one click, whatever the window and t
 
 test "a right click, or a touch that's interrupted, adds no machine" {
   set_time_limit(480s)
-  tab = open_letters(:finger, 667, 375)
+  tab = letters_with_streams(:finger, 667, 375)
   tab.right_click("Add air jet")
   tab.finger_down("Add air jet", 10.0, 8.0)
   tab.cancel_touch()

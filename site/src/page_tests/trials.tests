@@ -1,12 +1,12 @@
 // Running a trial on the page, and what calls one off.
-import test_tabs { BrowserTab, css, wait }
-import ../test_helpers/visits { go_to, open_shift, run_trial, set_power, trial_status, try_power }
+import test_tabs { css, wait }
+import ../test_helpers/visits {
+  go_to, open_shift, result_of, run_trial, set_power, start_over, trial_status, try_power,
+}
 
 with test_tabs
 
 const notice = "The machines changed, so the trial is off."
-
-fn result_of(tab: BrowserTab) -> List<Text> { tab.texts(css(".result :is(h2, p, tr)")) }
 
 test "the open day's result is the same at any pace or frame rate, and after other play" {
   set_time_limit(480s)
@@ -206,7 +206,8 @@ test "leaving, reloading or Start over ends a trial with no result, as does news
     :reload => tab.reload()
     :start_over | :start_over_elsewhere => {
       chooser = if ending == :start_over { tab } else { open_shift("Tins") }
-      for label in ["Start over", "Yes, start over", "Pause"] { chooser.click(label) }
+      start_over(chooser)
+      chooser.click("Pause")
       expect trial_status(tab) == ""
     }
     :start_over_unheard => tab.store(:local, "shreds.start_overs", "1", is_heard: false)

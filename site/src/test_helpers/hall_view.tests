@@ -1,15 +1,12 @@
-// Helpers for tests that open the page and look at its picture. Places are in the hall's units.
-import test_tabs { BoundingBox, BrowserTab, TestColor, css, open_blank_tab, wait }
+// Helpers that look at the page's picture of the hall, and point in it. Places are in the hall's
+// units.
+import test_tabs { BoundingBox, BrowserTab, TestColor, css, wait }
 import ../materials { Material }
+import ./visits { open_page }
 
-// Opens the page in a small window. Drawing in software is slow, so it's off until `develop`.
+// Opens the page with a GPU. Drawing in software is slow, so the window is small.
 pub fn open_hall() -> BrowserTab {
-  tab = open_blank_tab()
-  tab.add_gpu()
-  tab.resize(800, 600)
-  tab.set_frame_rate(10)
-  tab.set_gpu_drawing(false)
-  tab.visit("/")
+  tab = open_page(window: (800, 600), has_gpu: true)
   wait(300ms)
   tab
 }
