@@ -1,6 +1,6 @@
-// Telling a click on the tray from a drag, where the hall runs on out of sight behind the tray.
-import test_tabs { BrowserTab, css, wait }
-import ../test_helpers/hall_view { is_at }
+// Adding a machine from the tray, by a click, a tap or a drag.
+import test_tabs { BrowserTab, css, open_tab, wait }
+import ../test_helpers/hall_view { are_all_apart, color_at, develop, drag_to, is_at, open_hall }
 import ../test_helpers/visits { go_to, open_page }
 
 with test_tabs
@@ -100,4 +100,49 @@ test "a right click, or a touch that's interrupted, adds no machine" {
   expect tab.count(css(".handle")) == 0
   tab.tap("Add air jet")
   expect tab.count(css(".handle")) == 1
+}
+
+test "clicks hang all of the open day's spares apart" {
+  set_time_limit(480s)
+  tab = open_tab("/")
+  for (kind, spares) in [("air jet", 2), ("magnet", 3), ("rotor", 3), ("divider", 3)] {
+    for _ in 0..spares { tab.click("Add {kind}") }
+  }
+
+  expect tab.count(css(".handle")) == 16 and are_all_apart(tab)
+}
+
+test "however a drag from the tray ends, it adds one machine and so does the next press" {
+  set_time_limit(480s)
+  tab = open_page(frame_rate: 1)
+  if each(true, false) {
+    tab.finger_down("Add rotor", 16.0, 16.0)
+    tab.finger_move(css("canvas"), 600.0, 100.0)
+    if each(true, false) { tab.finger_up() } else { tab.cancel_touch() }
+  } else {
+    drag_to(tab, "Add rotor", 150.0, 12.0)
+  }
+
+  expect tab.count(css(".handle")) == 6
+  if each(true, false) { tab.press_in("Add rotor", "enter") } else { tab.tap("Add rotor") }
+  expect tab.count(css(".handle")) == 7
+}
+
+test "a machine is dragged from the tray, aimed by its knob, nudged and taken down" {
+  set_time_limit(480s)
+  tab = open_hall()
+  drag_to(tab, "Add magnet", 150.0, 12.0)
+  expect tab.count(css(".handle")) == 6 and is_at(tab, "Magnet 6", 150.0, 12.0)
+
+  drag_to(tab, css(".knob"), 150.0, 24.0)
+  expect (tab.value("Aim").to_int() else 0) is 88..=92
+    and (tab.value("Power").to_int() else 0) is 48..=52
+  develop(tab)
+  expect color_at(tab, 150.0, 14.4).g < 80 and color_at(tab, 150.0, 14.4).r > 180
+
+  drag_to(tab, "Magnet 6", 60.0, 10.0)
+  tab.press_in("Magnet 6", "down")
+  expect is_at(tab, "Magnet 6", 60.0, 11.0)
+  tab.click("Take down")
+  expect tab.count(css(".handle")) == 5 and tab.texts(css(".spare small")) == ["2", "3", "3", "3"]
 }

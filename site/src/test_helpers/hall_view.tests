@@ -80,3 +80,33 @@ pub fn is_within(box: BoundingBox, frame: BoundingBox) -> Bool {
     and frame.y <= box.y
     and box.y + box.height <= frame.y + frame.height
 }
+
+// Whether every two machines are shown more than 9 units apart.
+pub fn are_all_apart(tab: BrowserTab) -> Bool {
+  unit = tab.bounding_box(css("canvas")).width / 192.0
+  boxes = tab.bounding_boxes(css(".handle"))
+  boxes.all(
+    one => boxes.count(other => (one.x - other.x).hypot(one.y - other.y) <= 9.0 * unit) == 1
+  )
+}
+
+// Each machine's name and place.
+pub fn machines_shown(tab: BrowserTab) -> List<Text> {
+  List.filled_by(tab.count(css(".handle")), k => {
+    handle = css(".handle:nth-of-type({k + 1})")
+    "{tab.name_of(handle)} {tab.attribute(handle, "style") else ""}"
+  })
+}
+
+// Each machine's name, place, aim and power.
+pub fn settings_shown(tab: BrowserTab) -> List<Text> {
+  var all = machines_shown(tab)
+  for k in 0..all.size {
+    tab.press_in(css(".handle:nth-of-type({k + 1})"), "enter")
+    for slider in 1..=2 {
+      all[k].add(" {tab.value(css(".settings label:nth-of-type({slider}) input"))}")
+    }
+  }
+
+  all
+}
