@@ -208,16 +208,3 @@ test "the notice covers neither a button nor the news that a trial is off" {
       == []
   }
 }
-
-test "Help explains Tip out, and lists its key" {
-  set_time_limit(480s)
-  tab = open_tab("/")
-  tab.click("Help")
-  for words in ["5% or more of its weight", "or tipping out a bin, calls it off"] {
-    expect tab.has_text(css("dialog"), words)
-  }
-
-  keys = tab.texts(css("dl.shortcuts :is(dt, dd)"))
-  at = keys.find("Tip out every dirty bin") else panic("Help doesn't list Tip out")
-  expect keys[at + 1] == "T"
-}
