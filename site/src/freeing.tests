@@ -1,8 +1,13 @@
 // No scrap stays in the hall for good.
-import ./scraps { Scrap }
+import shading { vec2 }
+import ./body { Body }
+import ./materials { Material }
+import ./plant { begin_step, set_loose }
+import ./scraps { Piece, Scrap }
 import ./shifts { Shift }
-import ./test_helpers/lines { new_line }
-import ./test_helpers/samples { jamming_magnet }
+import ./tally { Tally }
+import ./test_helpers/lines { new_line, on_the_rim, plain_line, steel_bin_only }
+import ./test_helpers/samples { Placings, jamming_magnet, machines_of, paper_label }
 
 // A scrap keeps its perch for life, and hardly ever shares it with another.
 fn mark_of(scrap: Scrap) -> u32 { scrap.body.perch.bits() }
@@ -16,4 +21,37 @@ test "no scrap that's loose at the end of a trial is still there five minutes la
   marks = Set.of(line.stock.scraps.map(mark_of))
   line.run_for(300.0)
   expect line.stock.scraps.count(scrap => marks.has(mark_of(scrap))) == 0
+}
+
+test "whatever the machines and the bins, no scrap stays loose for five minutes" (
+  placings: Placings,
+  bays: [Material?; 5],
+  pieces: [Piece; 6],
+) {
+  set_time_limit(480s)
+  var plant = plain_line([], bays)
+  plant.install(machines_of(placings))
+
+  // The shredder never cuts a scrap with so low a perch.
+  for index, piece in pieces {
+    body = Body { at: vec2(30 + 20 * F32(index), 15), perch: 0.39 }
+    set_loose(edit plant, Scrap { piece, body })
+  }
+
+  plant.run_for(300.0)
+  expect plant.stock.scraps.count(scrap => scrap.body.perch == 0.39) == 0
+}
+
+test "a scrap goes back to the shredder at five minutes exactly, and Streams says Round again" {
+  var plant = plain_line([], steel_bin_only)
+  material = each(Material.all)
+  piece = Piece { material, shape: :cap, grams: 7 }
+  set_loose(edit plant, Scrap { piece, stuck: paper_label, body: on_the_rim })
+  clump = plant.stock.scraps[0].mix()
+  for _ in 0..5 * 60 * 60 - 1 { plant.step() }
+  expect plant.stock.scraps.map(scrap => scrap.mix()) == [clump] and plant.stock.tally == Tally {}
+
+  begin_step(edit plant)
+  expect plant.stock.scraps.is_empty() and plant.stock.hopper == clump
+  expect plant.recent_tally() == Tally { round_again: clump }
 }

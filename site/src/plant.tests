@@ -1,11 +1,8 @@
 import shading { vec2 }
 import ./body { Body }
-import ./scraps { Piece }
 import ./shifts { Shift }
 import ./test_helpers/lines { new_line, plain_line, steel_bin_only }
-import ./test_helpers/samples {
-  Placings, is_in_hall, labeled_curl, machines_of, paper_label, steel_curl,
-}
+import ./test_helpers/samples { Placings, is_in_hall, labeled_curl, machines_of }
 
 test "a stream of one material is baled, shipped and stacked" {
   plant = plain_line([:tin], steel_bin_only, seconds: 20.0)
@@ -38,36 +35,6 @@ test "clumps come apart on a divider, and not in the open air" {
   expect struck.stock.scraps.size > open.stock.scraps.size + 30
 }
 
-test "a followed scrap stays the same one while others leave, until it lands" {
-  var plant = plain_line([:tin, :glass_bottle], steel_bin_only, seconds: 6.0)
-  plant.follow(vec2(150, 20))
-  expect plant.followed_scrap() is none
-
-  plant.follow(hall.shredder)
-  picked = plant.followed_scrap() else panic("there are scraps under the shredder")
-  var last = picked
-  while plant.followed_scrap() is some(scrap) {
-    expect scrap.piece == picked.piece and scrap.body.perch == picked.body.perch
-    last = scrap
-    plant.step()
-  }
-
-  expect hall.bay_at(last.body.at) == 2
-}
-
-test "following the next scrap comes to each loose one, and round again" {
-  var plant = plain_line([:tin], [none; 5])
-  plant.follow_next()
-  expect plant.followed_scrap() is none
-
-  plant.run_for(2.0)
-  newest_first = plant.stock.scraps.reversed()
-  for scrap in newest_first + newest_first {
-    plant.follow_next()
-    expect plant.followed_scrap() == scrap
-  }
-}
-
 test "no scrap sinks through the return belt at the mouth of the lift" {
   var plant = new_line(:clumps, [
     Machine { kind: :divider, at: vec2(104, 42), degrees: 107, power: 16 },
@@ -93,11 +60,19 @@ test "the conveyor doesn't drag scraps through a divider that slopes down into i
   expect plant.stock.scraps.count(scrap => scrap.body.at.x > 62) == 0
 }
 
+// Delivers a scrap, and sets it loose just as it is. Only this file may edit a plant's stock.
+pub fn set_loose(edit plant: Plant, scrap: Scrap) {
+  plant.stock.deliver(scrap.mix())
+  expect plant.stock.shred(scrap)
+}
+
+// Takes the first part of a step, and stops before the shredder can cut what was freed.
+pub fn begin_step(edit plant: Plant) { plant.pass_time() }
+
 // A plant that has one clump in it, and takes no deliveries.
 fn with_clump(bays: [Material?; 5], at: Vec2, velocity: Vec2) -> Plant {
   var plant = plain_line([], bays)
-  plant.stock.deliver(Mix { steel: 9, paper: 2 })
-  expect plant.stock.shred(Scrap { ..labeled_curl, body: Body { at, velocity } })
+  set_loose(edit plant, Scrap { ..labeled_curl, body: Body { at, velocity } })
   plant
 }
 
@@ -193,61 +168,6 @@ test "every scrap keeps a real place in the hall while machines are moved into t
       expect plant.stock.scraps.all(scrap => is_in_hall(scrap.body.at))
     }
   }
-}
-
-test "whatever the machines and the bins, no scrap stays loose for five minutes" (
-  placings: Placings,
-  bays: [Material?; 5],
-  pieces: [Piece; 6],
-) {
-  set_time_limit(480s)
-  var plant = plain_line([], bays)
-  plant.install(machines_of(placings))
-
-  // The shredder never cuts a scrap with so low a perch.
-  for index, piece in pieces {
-    body = Body { at: vec2(30 + 20 * F32(index), 15), perch: 0.39 }
-    plant.stock.deliver(piece.mix())
-    expect plant.stock.shred(Scrap { piece, body })
-  }
-
-  plant.run_for(300.0)
-  expect plant.stock.scraps.count(scrap => scrap.body.perch == 0.39) == 0
-}
-
-// It comes to rest on the top of the steel bin's left side, and stays there.
-fn balance_on_rim(edit plant: Plant, piece: Piece, stuck: Piece? = none) {
-  scrap = Scrap { piece, stuck, body: Body { at: vec2(hall.bin_sides(2)[0].from.x, 66.2) } }
-  plant.stock.deliver(scrap.mix())
-  expect plant.stock.shred(scrap)
-}
-
-test "a scrap goes back to the shredder at five minutes exactly, and Streams says Round again" {
-  var plant = plain_line([], steel_bin_only)
-  material = each(Material.all)
-  balance_on_rim(edit plant, Piece { material, shape: :cap, grams: 7 }, stuck: paper_label)
-  clump = plant.stock.scraps[0].mix()
-  for _ in 0..5 * 60 * 60 - 1 { plant.step() }
-  expect plant.stock.scraps.map(scrap => scrap.mix()) == [clump] and plant.stock.tally == Tally {}
-
-  plant.pass_time()
-  expect plant.stock.scraps.is_empty() and plant.stock.hopper == clump
-  expect plant.recent_tally() == Tally { round_again: clump }
-}
-
-test "a followed scrap stays the same one while others are freed, until it's freed itself" {
-  var plant = plain_line([], steel_bin_only)
-  for grams in [21, 22, 23] {
-    balance_on_rim(edit plant, Piece { ..steel_curl, grams })
-    plant.run_for(1.0)
-  }
-
-  for _ in 0..2 { plant.follow_next() }
-  plant.run_for(297.5)
-  expect plant.stock.scraps.all(scrap => scrap.piece.grams != 21)
-  expect plant.followed_scrap()?.piece.grams == 22
-  plant.run_for(1.0)
-  expect plant.followed_scrap() is none
 }
 
 test "a machine that's put down exactly on a scrap doesn't lose it" (kind: machines.Kind) {

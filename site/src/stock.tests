@@ -1,10 +1,9 @@
 import shading { vec2 }
-import ./scraps { Piece }
 import ./test_helpers/samples { labeled_curl, paper_label, steel_curl }
 
 const trip = Trip { bay: 0, way: :out, pressed_at: 0.0, dropped_at: 3.0 }
 
-fn with_labeled_tin() -> Stock {
+pub fn with_labeled_tin() -> Stock {
   var stock = Stock()
   stock.deliver(Mix { steel: 10, paper: 2 })
   expect stock.shred(labeled_curl)
@@ -57,33 +56,6 @@ test "a refused bale's ride isn't counted, but its scraps are when they're caugh
   stock.press(:steel, Trip { ..trip, way: :back })
   stock.unload(0)
   expect stock.shred(Scrap { piece: steel_curl })
-  expect stock.tally == once
-  stock.collect(0, :steel)
-  expect stock.tally.bin(:steel) == Mix { steel: 18, paper: 2 }
-}
-
-test "a pile is tipped if 5% or more of it is other material, however small it is" {
-  (paper, plastic, tipped) = each((95, 5, 100), (96, 5, 0), (0, 1, 1), (0, 0, 0))
-  pile = Mix { paper, plastic }
-  var stock = Stock()
-  stock.deliver(pile)
-  for material in Material.all {
-    for _ in 0..pile.grams(material) {
-      expect stock.shred(Scrap { piece: Piece { material, shape: :flake, grams: 1 } })
-      stock.collect(0, :paper)
-    }
-  }
-
-  expect stock.tip_out() == tipped
-  expect (stock.hopper, stock.bin(:paper))
-    == (if tipped > 0 { (pile, Mix {}) } else { (Mix {}, pile) })
-}
-
-test "tipping isn't counted, but the pile's scraps are when they're caught again" {
-  var stock = with_labeled_tin()
-  stock.collect(0, :steel)
-  once = copy stock.tally
-  expect stock.tip_out() == 11 and stock.shred(Scrap { piece: steel_curl })
   expect stock.tally == once
   stock.collect(0, :steel)
   expect stock.tally.bin(:steel) == Mix { steel: 18, paper: 2 }

@@ -2,7 +2,10 @@
 import ./materials { Material, Mix }
 import ./plant { Plant }
 import ./report { Report }
+import ./scraps { Piece, Scrap }
+import ./stock { Stock, with_labeled_tin }
 import ./test_helpers/lines { line_after }
+import ./test_helpers/samples { steel_curl }
 
 fn in_scales_order(mix: Mix) -> List<Int> { Material.all.map(material => Int(mix.grams(material))) }
 
@@ -91,4 +94,31 @@ test "deliveries wait until the shredder has worked through a tipped pile" {
 
   line.step()
   expect line.shredder.arrivals.size == 1
+}
+
+test "a pile is tipped if 5% or more of it is other material, however small it is" {
+  (paper, plastic, tipped) = each((95, 5, 100), (96, 5, 0), (0, 1, 1), (0, 0, 0))
+  pile = Mix { paper, plastic }
+  var stock = Stock()
+  stock.deliver(pile)
+  for material in Material.all {
+    for _ in 0..pile.grams(material) {
+      expect stock.shred(Scrap { piece: Piece { material, shape: :flake, grams: 1 } })
+      stock.collect(0, :paper)
+    }
+  }
+
+  expect stock.tip_out() == tipped
+  expect (stock.hopper, stock.bin(:paper))
+    == (if tipped > 0 { (pile, Mix {}) } else { (Mix {}, pile) })
+}
+
+test "tipping isn't counted, but the pile's scraps are when they're caught again" {
+  var stock = with_labeled_tin()
+  stock.collect(0, :steel)
+  once = copy stock.tally
+  expect stock.tip_out() == 11 and stock.shred(Scrap { piece: steel_curl })
+  expect stock.tally == once
+  stock.collect(0, :steel)
+  expect stock.tally.bin(:steel) == Mix { steel: 18, paper: 2 }
 }

@@ -1,4 +1,7 @@
 // Helpers for tests that run a line without the page.
+import shading { vec2 }
+import ../body { Body }
+import ../hall
 import ../machines { Machine }
 import ../materials { Material }
 import ../plant { Order, Plant }
@@ -29,3 +32,6 @@ pub fn plain_line(goods: List<Goods>, bays: [Material?; 5], seconds: F64 = 0.0) 
 }
 
 pub const steel_bin_only: [Material?; 5] = [none, none, :steel, none, none]
+
+// A scrap that starts here comes to rest on the middle bin's left side, and stays there.
+pub const on_the_rim = Body { at: vec2(hall.bin_sides(2)[0].from.x, 66.2) }
