@@ -1,8 +1,9 @@
 // No scrap stays in the hall for good.
 import shading { vec2 }
 import ./body { Body }
-import ./materials { Material }
+import ./materials { Material, Mix }
 import ./plant { begin_step, set_loose }
+import ./report { Report }
 import ./scraps { Piece, Scrap }
 import ./shifts { Shift }
 import ./tally { Tally }
@@ -54,4 +55,18 @@ test "a scrap goes back to the shredder at five minutes exactly, and Streams say
   begin_step(edit plant)
   expect plant.stock.scraps.is_empty() and plant.stock.hopper == clump
   expect plant.recent_tally() == Tally { round_again: clump }
+}
+
+test "freeing takes all that a jam has trapped, and the same machines then jam again" {
+  set_time_limit(480s)
+  var line = new_line(:tins, Shift.tins.job().solution + [jamming_magnet])
+  line.run_for(300.0)
+  jammed = Report.of(line)
+  expect jammed.is_full and line.bales_shipped.sum() == 2
+  expect line.stock.tally.round_again == Mix {}
+  expect jammed.ledger.map(entry => entry.loose) == [0, 0, 15_352, 10_379, 0]
+
+  line.run_for(60.0)
+  expect line.stock.tally.round_again == Mix { glass: 15_352, steel: 10_379 }
+  expect Report.of(line).is_full and line.bales_shipped.sum() == 4
 }

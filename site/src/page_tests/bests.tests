@@ -1,7 +1,7 @@
 // Which results the page keeps as bests, and how tabs share them.
 import test_tabs { BrowserTab, css, open_blank_tab, wait }
 import ../test_helpers/visits {
-  go_to, open_shift, run_trial, set_power, start_over, trial_status, try_power,
+  go_to, open_shift, result_of, run_trial, set_power, start_over, trial_status, try_power,
 }
 
 with test_tabs
@@ -174,4 +174,22 @@ test "what was saved before there were trials opens with its machines, Undo and 
   go_to(tab, "Letters")
   expect tab.count(css(".done")) == 2 and has_no_best(tab)
   expect power_after(tab, "Air jet 1") == "80" and power_after(tab, "Undo") == "53"
+}
+
+test "a best from before held-up waste counted keeps its stars, though its line now scores less" {
+  set_time_limit(480s)
+  tab = open_blank_tab()
+  best = `{"shift":"tins","stars":3,"score":1000,"placements":[`
+    + `{"kind":"magnet","x":68,"y":40,"degrees":-63,"power":45},`
+    + `{"kind":"magnet","x":36,"y":26,"degrees":92,"power":63}]}`
+  tab.store(:local, "shreds.best/tins/3/1000", best)
+  tab.set_frame_rate(10)
+  tab.visit("/")
+  go_to(tab, "Tins")
+  tab.click("Put up my best")
+  run_trial(tab)
+  expect result_of(tab)[0] == "Trial score: 23.6%"
+  expect standing(tab)
+    == "This falls short of your best of 3 stars and 100.0%. The earlier one stays."
+  expect stars(tab) == 3
 }

@@ -1,6 +1,7 @@
 // Picking a scrap, and the ring and the card that it gets.
 import test_tabs { css, open_tab, wait }
 import ../test_helpers/hall_view { click_at, colors_along, develop, open_hall }
+import ../test_helpers/visits { open_shift }
 
 with test_tabs
 
@@ -31,4 +32,18 @@ test "a scrap can be followed, and let go, without a pointer" {
   tab.press("escape")
   wait(500ms)
   expect tab.count(css(".specimen")) == 0
+}
+
+test "N goes from the newest scrap to older ones, and the card names each piece" {
+  set_time_limit(480s)
+  tab = open_shift("Clumps")
+  for card in [
+    "11 g steel curl stuck to 3 g plastic cap",
+    "12 g steel curl stuck to 4 g paper wad",
+    "3 g paper wad",
+  ] {
+    tab.press("n")
+    wait(100ms)
+    expect tab.texts(css(".specimen p")) == [card]
+  }
 }

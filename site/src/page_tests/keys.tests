@@ -1,6 +1,7 @@
 // The keys that add, tune and take down machines.
 import test_tabs { css, open_tab }
 import ../test_helpers/hall_view { are_all_apart, is_at }
+import ../test_helpers/visits { open_shift }
 
 with test_tabs
 
@@ -40,4 +41,17 @@ test "neither the keys nor an undo put up more than a shift's kit holds" {
   tab.click("Add divider")
   tab.click("Undo")
   expect tab.count(css(".handle")) == 3 and tab.texts(css(".spare small")) == ["0", "0"]
+}
+
+test "the keys turn a magnet on past 180, and take its power no lower than 10" {
+  set_time_limit(480s)
+  tab = open_shift("Tins")
+  tab.press("2")
+  expect tab.value("Aim") == "180"
+  tab.press("d")
+  expect tab.value("Aim") == "-177"
+  for _ in 0..14 { tab.press("s") }
+  expect tab.value("Power") == "10"
+  tab.press("w")
+  expect tab.value("Power") == "13"
 }

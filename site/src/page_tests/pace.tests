@@ -16,3 +16,15 @@ test "a pause holds the plant still, and fast forward runs it three times as fas
   tab.click("Fast forward")
   expect becomes_true(2500ms, () => tab.count(css(".verdict")) == 1)
 }
+
+test "P and F each choose their own pace, and go from that to the usual one" {
+  set_time_limit(480s)
+  tab = open_page()
+  for (key, pace) in [
+    ("f", "Fast forward"), ("p", "Pause"), ("p", "Usual pace"), ("f", "Fast forward"),
+    ("f", "Usual pace"),
+  ] {
+    tab.press(key)
+    expect tab.name_of(css(".segmented [aria-pressed=true]")) == pace
+  }
+}

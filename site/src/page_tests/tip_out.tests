@@ -2,7 +2,7 @@
 import test_tabs { BrowserTab, css, open_tab, wait }
 import ../test_helpers/hall_view { colors_along, develop, material_seen, open_hall }
 import ../test_helpers/visits {
-  open_page, open_shift, result_of, run_trial, set_power, trial_status,
+  notices, open_page, open_shift, result_of, run_trial, set_power, trial_status,
 }
 
 with test_tabs
@@ -13,10 +13,6 @@ const nothing_dirty = "No bin is dirty."
 fn press_t(tab: BrowserTab) {
   tab.press("t")
   wait(200ms)
-}
-
-fn notices(tab: BrowserTab) -> List<Text> {
-  tab.texts(css(".toast")).map(text => Text(text.cut_text(" OK").0))
 }
 
 // The scales' six columns of figures, from Delivered to Shipped.

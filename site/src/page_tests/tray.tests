@@ -146,3 +146,20 @@ test "a machine is dragged from the tray, aimed by its knob, nudged and taken do
   tab.click("Take down")
   expect tab.count(css(".handle")) == 5 and tab.texts(css(".spare small")) == ["2", "3", "3", "3"]
 }
+
+test "a drag that comes back to its button adds one jet, and one that ends on Clear is a click" {
+  set_time_limit(480s)
+  tab = open_page(frame_rate: 1, window: (1280, 800))
+  go_to(tab, "Letters")
+  unit = tab.bounding_box(css("canvas")).width / 192.0
+  tab.hover("Add air jet")
+  tab.pointer_down()
+  tab.point_at(css("canvas"), 100.0 * unit, 20.0 * unit)
+  tab.point_at("Add air jet", 50.0, 16.0)
+  tab.pointer_up()
+  expect tab.count(css(".handle")) == 1 and is_at(tab, "Air jet 1", 22.0, 63.0)
+
+  slide(tab, :mouse, (50.0, 16.0), "Clear", (16.0, 16.0))
+  expect tab.count(css(".handle")) == 2
+  expect is_at(tab, "Air jet 1", 22.0, 63.0) and is_at(tab, "Air jet 2", 88.0, 36.0)
+}

@@ -220,3 +220,19 @@ test "leaving, reloading or Start over ends a trial with no result, as does news
   expect result_of(tab) == []
   expect trial_status(tab) == (if ending == :change_unheard { notice } else { "" })
 }
+
+test "a bare Letters' result has no star, and gives the little paper that's held up" {
+  set_time_limit(480s)
+  tab = open_shift("Letters")
+  run_trial(tab)
+  expect result_of(tab) == [
+    "Trial score: 0.0%",
+    "1 bale shipped, and 12 refused.",
+    "For a star, every bin has to ship a bale.",
+    "Only a result with a star is kept.",
+    "Held up in the hall: 3 g of paper.",
+    "Material Glass bin Paper bin Round again Recovery",
+    "Paper 4,265 0 19,026 0.0%",
+    "Glass 49,087 0 0 100.0%",
+  ]
+}

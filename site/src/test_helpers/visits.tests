@@ -64,3 +64,8 @@ pub fn trial_status(tab: BrowserTab) -> Text { tab.texts(css(".trial-status p"))
 
 // The result's title, its sentences and its table's rows.
 pub fn result_of(tab: BrowserTab) -> List<Text> { tab.texts(css(".result :is(h2, p, tr)")) }
+
+// The text of each toast, without its OK button.
+pub fn notices(tab: BrowserTab) -> List<Text> {
+  tab.texts(css(".toast")).map(text => Text(text.cut_text(" OK").0))
+}
