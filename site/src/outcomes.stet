@@ -1,6 +1,6 @@
 // What a step has to make of the loose scraps. None of this runs: it's for the plant's claims.
 import ./flight { Course }
-import ./plant { Order }
+import ./orders { Order }
 import ./scraps { Scrap }
 
 // What a scrap becomes, if no bin catches it. The course is given its body and its properties, and

@@ -3,21 +3,17 @@ import shading { Vec2 }
 import ./flight { Course }
 import ./grading
 import ./hall { Bay }
+import ./history { History }
 import ./machines { Machine }
 import ./materials { Material, Mix }
+import ./orders { Order }
 import ./outcomes { copies, copies_after, left_loose, outcome }
 import ./scraps { Scrap }
-import ./shredder { Goods, Shredder }
+import ./shredder { Shredder }
 import ./stock { Bale, Stock }
-import ./surfaces { Surface }
 import ./tally { Tally }
+import ./timing { step_seconds, steps_per_second }
 import ./trips
-
-pub const steps_per_second = 60
-pub const step_seconds = 1.0 / F64(steps_per_second)
-
-// Streams looks back this far.
-pub const recent_seconds = 5
 
 // A scrap that's still loose this long after it was cut goes back to the shredder.
 pub const most_loose_minutes = 5
@@ -38,16 +34,12 @@ pub table bale_grams(wanted: Material) -> Int {
   :aluminum => 1600
 }
 
-// What comes in, and which material's bin stands in each bay.
-pub data Order { goods: List<Goods>, clumping: F64, bays: [Material?; 5] }
-
 // The flash where a scrap broke.
 pub data Spark { at: Vec2, struck_at: F64 }
 
 // `stack` is a record of the last few bales that were shipped, newest first. `bales_shipped` counts
 // them all, for each material. `held_up_at` is when the limit on loose scraps last held the
-// shredder up. `followed` is the index of a scrap that the visitor has picked. `earlier` has the
-// stock's tally as it was before each recent step, oldest first.
+// shredder up. `followed` is the index of a scrap that the visitor has picked.
 pub type Plant {
   pub readonly order: Order,
   pub readonly stock: Stock,
@@ -60,7 +52,7 @@ pub type Plant {
   pub readonly bales_shipped: [Int; 5] = [0; 5],
   pub readonly course: Course,
   followed: Size? = none,
-  earlier: Deque<Tally> = Deque(),
+  history: History = History(),
 }
   // The stock answers for all the goods that have ever fallen in, so it can't be swapped for
   // another.
@@ -102,26 +94,6 @@ pub fn Plant.install(edit self, machines: [Machine]) {
   @course = Course(@order.fixtures(), machines)
 }
 
-fn Order.fixtures(self) -> List<Surface> {
-  var fixtures: List<Surface> = [hall.conveyor, hall.return_belt]
-  for (bay, _) in @bins() { fixtures.extend(hall.bin_sides(bay)) }
-  fixtures
-}
-
-pub fn Order.bins(self) -> List<(Bay, Material)> {
-  claim every bin in result { @bays[bin.0] == bin.1 }
-  claim every bay: Bay {
-    if @bays[bay] is some(wanted) { result.has((bay, wanted)) }
-  }
-
-  var bins = List<(Bay, Material)>()
-  for bay, wanted in @bays {
-    if wanted is some(material) { bins.push((bay, material)) }
-  }
-
-  bins
-}
-
 pub fn Plant.step(edit self) {
   // The plant gains the goods that reach the rollers, and otherwise holds just what it did.
   claim every material: Material {
@@ -144,8 +116,7 @@ pub fn Plant.step(edit self) {
   // No bin is left full, unless its last bale is still in the way.
   claim every bay: Bay { @is_pressed_unless_busy(bay, old @stock.bales) }
 
-  @earlier.push_back(@stock.tally)
-  if @earlier.size > recent_seconds * steps_per_second { _ = @earlier.pop_front() }
+  @history.record(@stock.tally)
   @pass_time()
   @sparks.retain(spark => @time - spark.struck_at < spark_seconds)
   if @shredder.step(edit @stock, F32(step_seconds)) { @held_up_at = @time }
@@ -170,7 +141,7 @@ pub fn Plant.tip_out(edit self) -> Int {
 }
 
 // Where scraps have gone in the last few seconds.
-pub fn Plant.recent_tally(self) -> Tally { @stock.tally.since(@earlier.first() else Tally {}) }
+pub fn Plant.recent_tally(self) -> Tally { @history.recent_part(@stock.tally) }
 
 // How full a bin is, where 1 is a bale's worth.
 pub fn Plant.fullness(self, wanted: Material) -> F32 {
@@ -369,9 +340,6 @@ fn Plant.unload_bales(edit self) {
 
   @stock.unload(index)
 }
-
-// Whose bin a place is in.
-pub spec fn Order.bin_at(self, at: Vec2) -> Material? { @bays[try hall.bay_at(at)] }
 
 // Whether just `expected` loose scraps are exactly like `probe`. There may be fewer if it's inside
 // a bin, which may have caught them.

@@ -1,6 +1,7 @@
 import shading { vec2 }
 import ./body { Body }
 import ./shifts { Shift }
+import ./shredder { Goods }
 import ./test_helpers/lines { new_line, plain_line, steel_bin_only }
 import ./test_helpers/samples { Placings, is_in_hall, labeled_curl, machines_of }
 

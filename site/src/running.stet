@@ -6,12 +6,13 @@ import shading { Vec2 }
 import widgets/toasts
 import ./judging
 import ./picture/scene
-import ./plant { Plant, step_seconds }
+import ./plant { Plant }
 import ./records
 import ./report { Report }
 import ./scraps { Scrap }
 import ./shifts { Shift }
 import ./stock { Stock }
+import ./timing { step_seconds }
 import ./workshop
 
 // Figures that change more often than this are hard to read.

@@ -2,7 +2,7 @@
 import shading { vec2 }
 import ./layout { Kit, Layout }
 import ./machines { Kind, Machine }
-import ./plant { Order }
+import ./orders { Order }
 import ./shredder { Goods }
 
 // Every visit, and every trial, begins with the same deliveries.

@@ -1,7 +1,7 @@
 // The rows of the Streams table, which say where each material went.
 import fields
 import ./materials { Material, Mix }
-import ./plant { Order }
+import ./orders { Order }
 import ./tally { Tally }
 
 // `to_bins` has the grams of this material that each material's bin caught. Only a trial's result

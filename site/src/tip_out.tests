@@ -6,6 +6,7 @@ import ./scraps { Piece, Scrap }
 import ./stock { Stock, with_labeled_tin }
 import ./test_helpers/lines { line_after }
 import ./test_helpers/samples { steel_curl }
+import ./timing
 
 fn in_scales_order(mix: Mix) -> List<Int> { Material.all.map(material => Int(mix.grams(material))) }
 
@@ -58,12 +59,12 @@ test "a refused bale keeps its verdict when its bin is tipped, and rides back wh
 
   [bale] = copy line.stock.bales else panic("one bale has been pressed")
   expect bale.wanted == :glass and bale.mix.total() == 4004
-  while line.time + plant.step_seconds < bale.trip.ends_at() { line.step() }
+  while line.time + timing.step_seconds < bale.trip.ends_at() { line.step() }
   expect line.stock.bales.has(bale)
 
   // The bale is unloaded after the shredder has had its turn.
   var (cutter, without_bale) = (copy line.shredder, copy line.stock)
-  cutter.step(edit without_bale, F32(plant.step_seconds))
+  cutter.step(edit without_bale, F32(timing.step_seconds))
   line.step()
   expect not line.stock.bales.has(bale)
   expect line.stock.hopper.total() == without_bale.hopper.total() + 4004

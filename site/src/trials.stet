@@ -1,9 +1,10 @@
 // How a line that's on trial is judged.
 import ./grading { is_pure_enough }
 import ./materials { Material, Mix }
-import ./plant { Plant, steps_per_second }
+import ./plant { Plant }
 import ./stock { Stock }
 import ./streams { Stream }
+import ./timing { steps_per_second }
 
 pub const trial_seconds = 60
 

@@ -2,7 +2,7 @@
 import shading { rgb, vec2 }
 import ../hall { Bay, bin_floor, bin_half_width, bin_rim }
 import ../materials { Material }
-import ../plant { Order }
+import ../orders { Order }
 import ../surfaces { Surface }
 import ./paint
 import ./parts { Part, box, chrome, dark_iron, disc, enamel, iron, rod, safety_yellow }

@@ -4,7 +4,8 @@ import ../body { Body }
 import ../hall
 import ../machines { Machine }
 import ../materials { Material }
-import ../plant { Order, Plant }
+import ../orders { Order }
+import ../plant { Plant }
 import ../shifts { Shift }
 import ../shredder { Goods }
 

@@ -2,8 +2,9 @@
 import widgets/dialog
 import widgets/shortcuts { Command }
 import ../grading { limit_percent }
+import ../history { recent_seconds }
 import ../machines { Kind }
-import ../plant { most_loose_minutes, recent_seconds }
+import ../plant { most_loose_minutes }
 import ../report { percent }
 import ../running
 import ../trials { held_up_seconds, high_score, trial_seconds }

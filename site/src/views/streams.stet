@@ -1,7 +1,7 @@
 // The Streams panel, and the table in it.
 import extra/data_table
+import ../history { recent_seconds }
 import ../materials { Material }
-import ../plant { recent_seconds }
 import ../report { percent }
 import ../running
 import ../streams { Stream }
