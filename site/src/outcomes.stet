@@ -16,7 +16,7 @@ pub spec fn outcome(course: Course, scrap: Scrap) -> [Scrap] {
   if blow > 10 and scrap.fragments() is some((first, second)) {
     [
       Scrap { ..moved, piece: first, stuck: none },
-      Scrap { ..moved, piece: second, stuck: none, body: body.flung() },
+      Scrap { ..moved, piece: second, stuck: none, body: body.flung(), is_followed: false },
     ]
   } else {
     [moved]

@@ -1,6 +1,7 @@
 // The whole plant at work: shredding, flight, bins and bales.
 import shading { Vec2 }
 import ./flight { Course }
+import ./following { Pick }
 import ./grading
 import ./hall { Bay }
 import ./history { History }
@@ -21,7 +22,6 @@ const most_loose_steps = most_loose_minutes * 60 * steps_per_second
 
 // A blow on something hard has to be this fast to break a scrap.
 const breaking_speed = 10
-const picking_distance = 8
 const stack_height = 12
 pub const spark_seconds = 0.35
 
@@ -39,7 +39,7 @@ pub data Spark { at: Vec2, struck_at: F64 }
 
 // `stack` is a record of the last few bales that were shipped, newest first. `bales_shipped` counts
 // them all, for each material. `held_up_at` is when the limit on loose scraps last held the
-// shredder up. `followed` is the index of a scrap that the visitor has picked.
+// shredder up.
 pub type Plant {
   pub readonly order: Order,
   pub readonly stock: Stock,
@@ -51,7 +51,6 @@ pub type Plant {
   pub readonly stack: List<Bale> = [],
   pub readonly bales_shipped: [Int; 5] = [0; 5],
   pub readonly course: Course,
-  followed: Size? = none,
   history: History = History(),
 }
   // The stock answers for all the goods that have ever fallen in, so it can't be swapped for
@@ -148,33 +147,17 @@ pub fn Plant.fullness(self, wanted: Material) -> F32 {
   F32(@stock.bin(wanted).total()) / F32(bale_grams(wanted))
 }
 
-// Follows the scrap that's nearest to a place until it lands or is freed, or none if none is near.
-pub fn Plant.follow(edit self, place: Vec2) {
-  claim identical(self, Plant { ..old self, followed: @followed })
+pub fn Plant.follow(edit self, asked: Pick) {
+  // Whatever is picked, only the mark moves.
+  claim @stock.is_marked_from(old @stock, asked.index_in(old @stock.scraps))
+  claim identical(self, Plant { ..old self, stock: @stock })
 
-  var nearest: F32 = picking_distance
-  @followed = none
-  for index, scrap in @stock.scraps {
-    distance = (scrap.body.at - place).length()
-    if distance < nearest { (@followed, nearest) = (index, distance) }
-  }
+  @stock.mark_followed(asked.index_in(@stock.scraps))
 }
 
-// Follows each loose scrap in turn, beginning with the newest.
-pub fn Plant.follow_next(edit self) {
-  claim identical(self, Plant { ..old self, followed: @followed })
-
-  index = @followed else 0
-  @followed = Size.of((if index > 0 { index } else { @stock.scraps.size }) - 1)
+pub fn Plant.followed_scrap(self) -> Scrap? {
+  @stock.scraps.first_where(scrap => scrap.is_followed)
 }
-
-pub fn Plant.stop_following(edit self) {
-  claim identical(self, Plant { ..old self, followed: none })
-
-  @followed = none
-}
-
-pub fn Plant.followed_scrap(self) -> Scrap? { @stock.scraps[try @followed] }
 
 // Moves every clock on by a step, and frees the scraps whose time is up.
 fn Plant.pass_time(edit self) {
@@ -188,14 +171,7 @@ fn Plant.pass_time(edit self) {
   @steps += 1
   @time += step_seconds
   @stock.tick()
-  if @followed is some(index) { @followed = index_once_freed(@stock.scraps, index) }
   @stock.free(most_loose_steps)
-}
-
-// Where a scrap will be in the list once those before it have been freed, or none if it goes too.
-fn index_once_freed(scraps: [Scrap], index: Size) -> Size? {
-  if scraps[index].loose_steps >= most_loose_steps { return none }
-  scraps[..index].count(scrap => scrap.loose_steps < most_loose_steps)
 }
 
 // Going backward, a scrap that's added or moved at the end of the list isn't met twice.
@@ -254,7 +230,7 @@ fn Plant.fly_scrap(edit self, index: Size) -> Bool {
   has_broken
 }
 
-// The last scrap takes this one's place in the list, so `followed` may have to go with it.
+// The step's only way to put a scrap in a bin, so that the rule below covers every one.
 fn Plant.collect(edit self, index: Size, wanted: Material) {
   require index < @stock.scraps.size
 
@@ -267,11 +243,6 @@ fn Plant.collect(edit self, index: Size, wanted: Material) {
   }
 
   @stock.collect(index, wanted)
-  if @followed == index {
-    @followed = none
-  } else if @followed == @stock.scraps.size {
-    @followed = index
-  }
 }
 
 // A scrap is caught when it reaches the top of a bin's pile, but not as it passes underneath.

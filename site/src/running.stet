@@ -2,8 +2,8 @@
 import browser
 import gpu
 import graphics
-import shading { Vec2 }
 import widgets/toasts
+import ./following { Pick }
 import ./judging
 import ./picture/scene
 import ./plant { Plant }
@@ -24,9 +24,6 @@ pub table Pace | label: Str     | speed: F64 {
   usual        | "Usual pace"   | 1.0
   fast         | "Fast forward" | 3.0
 }
-
-// Which scrap the visitor has asked to follow.
-pub type Pick = nearest(Vec2) | next | nothing
 
 pub var pace = Pace.usual
 
@@ -115,12 +112,7 @@ fn keep_running(edit line: Plant) {
     last_frame = now
     line.install(workshop.layout.machines)
     if @picked.take() is some(asked) {
-      match asked {
-        :nearest(place) => line.follow(place)
-        :next => line.follow_next()
-        :nothing => line.stop_following()
-      }
-
+      line.follow(asked)
       @specimen = line.followed_scrap()
     }
 

@@ -22,13 +22,14 @@ pub data Piece { material: Material, shape: Shape, grams: PieceGrams }
 
 // A scrap is one piece, or two that are still stuck together. `loose_steps` counts the line's
 // steps since it left the shredder, and `lap_steps` those since then or since it last entered the
-// lift.
+// lift. `is_followed` marks the one that the visitor has picked.
 pub data Scrap {
   piece: Piece,
   stuck: Piece? = none,
   body: Body = Body {},
   loose_steps: Size = 0,
   lap_steps: Size = 0,
+  is_followed: Bool = false,
 }
 
 pub fn Piece.mix(self) -> Mix { Mix.only(@material, @grams) }

@@ -96,6 +96,22 @@ pub fn Stock.shred(edit self, take scrap: Scrap) -> Bool {
   true
 }
 
+// Marks the scrap at `index` as followed, and takes the mark off any other.
+pub fn Stock.mark_followed(edit self, index: Size?) {
+  claim @is_marked_from(old self, index)
+
+  for place, edit scrap in @scraps { scrap.is_followed = index == place }
+}
+
+// Whether just the scrap at `index` is followed, and all else is as it was.
+pub spec fn Stock.is_marked_from(self, before: Stock, index: Size?) -> Bool {
+  identical(self, Stock { ..before, scraps: @scraps })
+    and @scraps.size == before.scraps.size
+    and every place, scrap in before.scraps {
+      identical(@scraps[place], Scrap { ..scrap, is_followed: index == place })
+    }
+}
+
 // Counts one step of the line's time for each loose scrap.
 pub fn Stock.tick(edit self) {
   claim identical(self, Stock { ..old self, scraps: @scraps })
@@ -164,14 +180,14 @@ pub fn Stock.move(edit self, index: Size, body: Body) {
 }
 
 // Breaks a scrap, if it's one that breaks. The second fragment is added at the end of the list,
-// with the body `flung`.
+// with the body `flung`. Whoever was following the scrap now follows the first.
 pub fn Stock.break_up(edit self, index: Size, flung: Body) -> Bool {
   require index < @scraps.size
   claim @delivered == old @delivered
 
   (first, second) = @scraps[index].fragments() else return false
   @scraps[index] = Scrap { ..@scraps[index], piece: first, stuck: none }
-  @scraps.push(Scrap { ..@scraps[index], piece: second, body: flung })
+  @scraps.push(Scrap { ..@scraps[index], piece: second, body: flung, is_followed: false })
   true
 }
 

@@ -173,9 +173,9 @@ test "following scraps, and putting up the same machines again, make no differen
   meddled_with = watched_trial(shift, machines, (edit line) => {
     line.install(machines)
     match line.steps % 400 {
-      0 | 1 => line.follow_next()
-      290 | 380 => line.follow(vec2(75, 26))
-      390 => line.stop_following()
+      0 | 1 => line.follow(:next)
+      290 | 380 => line.follow(:nearest(vec2(75, 26)))
+      390 => line.follow(:nothing)
       else => {}
     }
   })
