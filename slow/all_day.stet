@@ -28,7 +28,7 @@ fn day_on(shift: Shift) -> Day {
   adds_up = Report.of(line).ledger.all(
     row => row.delivered == row.in_shredder + row.loose + row.in_bins + row.in_bales + row.shipped
   )
-  Day { shift, bales, loose, was_full: line.held_up_at is not none, adds_up }
+  Day { shift, bales, loose, was_full: line.shredder_waited_at is not none, adds_up }
 }
 
 // A line that gathers scraps would fill on a longer day, even if it lasts this one.

@@ -7,7 +7,7 @@ import ./trials { Findings }
 import ./workshop
 
 // How the workshop stood when the trial began, and whether a pile has been tipped out of its line.
-data Entry { shift: Shift, changes: Int, fresh_starts: Int, is_tipped: Bool = false }
+data Trial { shift: Shift, changes: Int, fresh_starts: Int, is_tipped: Bool = false }
 
 pub type Cause = machines_changed | pile_tipped
 pub type Status = no_trial | under_way | called_off(Cause)
@@ -15,16 +15,16 @@ pub type Status = no_trial | under_way | called_off(Cause)
 // `rival` is the shift's best from before this trial.
 pub data Ruling { found: Findings, record: Record, rival: Record?, fate: Fate, is_saved: Bool }
 
-var entry: Entry? = none
-pub live status = status_of(@entry)
+var trial: Trial? = none
+pub live status = status_of(@trial)
 
 // How many trials this tab has begun.
 pub var starts = 0
 pub var seconds_left = trials.trial_seconds
 pub var ruling: Ruling? = none
 
-fn status_of(entered: Entry?) -> Status {
-  began = entered else return :no_trial
+fn status_of(latest: Trial?) -> Status {
+  began = latest else return :no_trial
   if began.shift != workshop.shift or began.fresh_starts != workshop.fresh_starts {
     return :no_trial
   }
@@ -35,7 +35,7 @@ fn status_of(entered: Entry?) -> Status {
 
 pub fn start() {
   workshop.read_again()
-  @entry = Entry {
+  @trial = Trial {
     shift: workshop.shift,
     changes: workshop.changes,
     fresh_starts: workshop.fresh_starts,
@@ -46,11 +46,11 @@ pub fn start() {
 }
 
 // Puts away the trial, its notice or its result.
-pub fn dismiss() { (@entry, @ruling) = (none, none) }
+pub fn dismiss() { (@trial, @ruling) = (none, none) }
 
 // A result has to depend only on the shift and its machines, so a line that's tipped isn't judged.
 pub fn note_tipping() {
-  if @status == :under_way and edit @entry is some(began) { began.is_tipped = true }
+  if @status == :under_way and edit @trial is some(began) { began.is_tipped = true }
 }
 
 // It's called after every step, since a frame may run the line past the end of the trial.
@@ -60,7 +60,7 @@ pub fn observe(line: Plant) {
   found = trials.findings(line) else return
 
   workshop.read_again()
-  if @status == :under_way { (@entry, @ruling) = (none, rule_on(found)) }
+  if @status == :under_way { (@trial, @ruling) = (none, rule_on(found)) }
 }
 
 fn rule_on(found: Findings) -> Ruling {

@@ -2,6 +2,19 @@
 import ./flight { Course }
 import ./orders { Order }
 import ./scraps { Scrap }
+import ./shredder { Shredder }
+import ./stock { Stock }
+import ./timing { step_seconds }
+
+// The stock once its scraps have aged, those whose time is up have been freed, and the shredder has
+// had its turn. A claim can't make calls that edit, so this makes them on copies.
+pub fn stock_before_flight(take shredder: Shredder, take stock: Stock) -> Stock {
+  var (cutter, waste) = (shredder, stock)
+  waste.age_scraps()
+  waste.free(5 * 60 * 60)
+  cutter.step(edit waste, F32(step_seconds))
+  waste
+}
 
 // What a scrap becomes, if no bin catches it. The course is given its body and its properties, and
 // nothing else. It comes apart at a blow that's faster than 10, if it can, and at no other time.

@@ -8,7 +8,7 @@ import ./history { History }
 import ./machines { Machine }
 import ./materials { Material, Mix }
 import ./orders { Order }
-import ./outcomes { copies, copies_after, left_loose, outcome }
+import ./outcomes { copies, copies_after, left_loose, outcome, stock_before_flight }
 import ./scraps { Scrap }
 import ./shredder { Shredder }
 import ./stock { Bale, Stock }
@@ -38,15 +38,15 @@ pub table bale_grams(wanted: Material) -> Int {
 pub data Spark { at: Vec2, struck_at: F64 }
 
 // `stack` is a record of the last few bales that were shipped, newest first. `bales_shipped` counts
-// them all, for each material. `held_up_at` is when the limit on loose scraps last held the
-// shredder up.
+// them all, for each material. `shredder_waited_at` is when the shredder last had to wait
+// because too many scraps were loose.
 pub type Plant {
   pub readonly order: Order,
   pub readonly stock: Stock,
   pub readonly shredder: Shredder,
   pub readonly steps: Size = 0,
   pub readonly time: F64 = 0.0,
-  pub readonly held_up_at: F64? = none,
+  pub readonly shredder_waited_at: F64? = none,
   pub readonly sparks: List<Spark> = [],
   pub readonly stack: List<Bale> = [],
   pub readonly bales_shipped: [Int; 5] = [0; 5],
@@ -102,9 +102,9 @@ pub fn Plant.step(edit self) {
 
   // Each loose scrap that isn't freed takes the step that its properties call for, and leaves only
   // inside a bin.
-  spec shredded = after_shredding(old @shredder, old @stock).scraps
+  spec flying = stock_before_flight(old @shredder, old @stock).scraps
   claim every probe: Scrap {
-    @has_loose(copies_after(old @order, old @course, shredded, probe), probe)
+    @has_loose(copies_after(old @order, old @course, flying, probe), probe)
   }
 
   claim @is_set_up_as(old self) and @steps == old @steps + 1
@@ -118,7 +118,7 @@ pub fn Plant.step(edit self) {
   @history.record(@stock.tally)
   @pass_time()
   @sparks.retain(spark => @time - spark.struck_at < spark_seconds)
-  if @shredder.step(edit @stock, F32(step_seconds)) { @held_up_at = @time }
+  if @shredder.step(edit @stock, F32(step_seconds)) { @shredder_waited_at = @time }
   @move_scraps()
   @press_full_bins()
   @unload_bales()
@@ -170,7 +170,7 @@ fn Plant.pass_time(edit self) {
 
   @steps += 1
   @time += step_seconds
-  @stock.tick()
+  @stock.age_scraps()
   @stock.free(most_loose_steps)
 }
 
@@ -327,13 +327,4 @@ spec fn Plant.is_pressed_unless_busy(self, bay: Bay, bales: [Bale]) -> Bool {
 
 spec fn Plant.is_set_up_as(self, other: Plant) -> Bool {
   identical(@course, other.course) and identical(@order, other.order)
-}
-
-// A claim can't make calls that edit, so this makes them on copies.
-fn after_shredding(take shredder: Shredder, take stock: Stock) -> Stock {
-  var (cutter, waste) = (shredder, stock)
-  waste.tick()
-  waste.free(5 * 60 * 60)
-  cutter.step(edit waste, F32(step_seconds))
-  waste
 }

@@ -49,7 +49,7 @@ pub fn Report.of(plant: Plant) -> Report {
     gauges: plant.order.bins().map(((bay, wanted)) => gauge(plant, bay, wanted)),
     ledger: Material.all.map(material => ledger.entry(plant.stock, material)),
     streams: streams.rows(plant.recent_tally(), plant.order),
-    is_full: plant.held_up_at is some(moment) and plant.time - moment < full_seconds,
+    is_full: plant.shredder_waited_at is some(moment) and plant.time - moment < full_seconds,
   }
 }
 

@@ -74,7 +74,7 @@ pub fn Shredder.new(take goods: List<Goods>, clumping: F64, seed: Int) -> Shredd
   Shredder { goods, clumping, rng: random.new(seed) }
 }
 
-// Returns true if the limit on loose scraps held it up.
+// Returns true if it had to wait, because too many scraps are loose.
 pub fn Shredder.step(edit self, edit stock: Stock, seconds: F32) -> ignorable Bool {
   claim every material: Material {
     stock.delivered.grams(material)
@@ -97,7 +97,7 @@ pub fn Shredder.step(edit self, edit stock: Stock, seconds: F32) -> ignorable Bo
     scrap.loose_steps == 0 and scrap.lap_steps == 0
   }
 
-  // It's held up only if it stops short at the limit with something to cut, and always if it can't
+  // It has waited only if it stops short at the limit with something to cut, and always if it can't
   // begin.
   claim if result {
     stock.hopper.total() > 0 and 2200 <= stock.scraps.size < old stock.scraps.size + 2

@@ -25,7 +25,7 @@ test "when nothing leaves the line, the shredder and then the deliveries wait" {
   expect later.delivered == full.delivered
 }
 
-test "a shredder at the limit is held up only if it has something to cut" {
+test "a shredder at the limit is said to wait only if it has something to cut" {
   spare_grams = each(0, 1)
   var shredder = Shredder([], 0.0, 7), stock = Stock()
   stock.deliver(Mix { paper: most_scraps + spare_grams })

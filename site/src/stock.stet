@@ -113,7 +113,7 @@ pub spec fn Stock.is_marked_from(self, before: Stock, index: Size?) -> Bool {
 }
 
 // Counts one step of the line's time for each loose scrap.
-pub fn Stock.tick(edit self) {
+pub fn Stock.age_scraps(edit self) {
   claim identical(self, Stock { ..old self, scraps: @scraps })
   claim identical(@scraps, (old @scraps).map(scrap => Scrap {
     ..scrap,
@@ -163,7 +163,7 @@ pub fn Stock.move(edit self, index: Size, body: Body) {
   require index < @scraps.size
   claim @delivered == old @delivered
 
-  // Each piece goes round again as it passes the left wall into the lift, and at no other time.
+  // A move counts each piece as going round again just when it passes the left wall into the lift.
   spec moved = old @scraps[index]
   claim every material: Material {
     @tally.round_again.grams(material)

@@ -1,7 +1,8 @@
 // A count of where scraps have gone.
 import ./materials { Material, Mix }
 
-// `bins` has what each material's bin has caught, and `round_again` what has entered the lift.
+// `bins` has what each material's bin has caught. `round_again` has what has entered the lift, and
+// what has been freed for staying loose too long.
 pub data Tally { bins: [Mix; 5] = [Mix {}; 5], round_again: Mix = Mix {} }
 
 pub fn Tally.bin(self, wanted: Material) -> Mix { @bins[Int(wanted)] }

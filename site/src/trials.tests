@@ -95,7 +95,7 @@ test "paper that a jet holds up counts against Letters, though the line never fi
   set_time_limit(120s)
   jet = Machine { kind: :jet, at: vec2(45, 49), degrees: -84, power: 82 }
   found = watched_trial(:letters, Shift.letters.job().solution + [jet], (edit line) => {
-    expect line.held_up_at is none
+    expect line.shredder_waited_at is none
   })
 
   expect (found.stars, found.score, found.bales_shipped) == (2, 825, 13)
@@ -133,10 +133,10 @@ test "a clump is held up from 20 s on, piece by piece, whether or not it has bro
   stock.deliver(Mix { steel: 9, paper: 2 })
   expect stock.shred(Scrap { ..labeled_curl, body: Body { at: vec2(30, 90) } })
 
-  for _ in 0..20 * 60 - 1 { stock.tick() }
+  for _ in 0..20 * 60 - 1 { stock.age_scraps() }
   expect held_up(stock) == Mix {}
   if each(true, false) { expect stock.break_up(0, Body { at: vec2(30, 90) }) }
-  stock.tick()
+  stock.age_scraps()
   expect held_up(stock) == Mix { steel: 9, paper: 2 }
 
   // Entering the lift starts the time again.

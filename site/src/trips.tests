@@ -5,8 +5,8 @@ test "a bale goes from its bin to the stack or the shredder, without a jump" {
 
   goal = if way == :out { vec2(hall.stack_x, 93) } else { hall.shredder }
   expect (trip.place(trip.ends_at()) - goal).length() < 0.01
-  for tick in 6000..7200 {
-    expect (trip.place(F64(tick + 1) / 60.0) - trip.place(F64(tick) / 60.0)).length() < 1.2
+  for step in 6000..7200 {
+    expect (trip.place(F64(step + 1) / 60.0) - trip.place(F64(step) / 60.0)).length() < 1.2
   }
 }
 

@@ -4,7 +4,7 @@ import ../test_helpers/hall_view { open_hall }
 
 with test_tabs
 
-test "the line is said to be full only while that holds the shredder up" {
+test "the line is said to be full only while the shredder has to wait" {
   set_time_limit(480s)
   notice = "The line is full, so the shredder is waiting. Get some scraps into the bins."
   tab = open_hall()
