@@ -3,6 +3,7 @@ import shading { Vec2, sin, vec2 }
 import ./body { Body, Properties }
 import ./hall
 import ./machines { Field, Machine }
+import ./stated
 import ./surfaces { Surface }
 
 // The hall is in slow motion, so that the eye can follow an arc.
@@ -38,7 +39,9 @@ pub fn Course.fly(self, edit body: Body, properties: Properties, seconds: F32) -
   claim every Surface.deflect(_, _, _) returned struck { not (struck > result) }
 
   // The left wall holds too, above the lift's mouth.
-  claim not (old body.at.x >= 18 and body.at.x < 18 and body.at.y < 84)
+  claim not (old body.at.x >= stated.left_wall
+    and body.at.x < stated.left_wall
+    and body.at.y < stated.lift_mouth)
 
   body.angle = (body.angle + body.spin * seconds).floor_mod(6.2831855)
   if body.at.x < hall.left_wall {
@@ -77,8 +80,13 @@ pub fn Course.flown(self, take start: Body, properties: Properties, seconds: F32
   (body, blow)
 }
 
-// Past a wall, over the ceiling, or sunk into the return belt, whose top is at 92.2.
-pub spec fn is_outside(at: Vec2) -> Bool { at.x < 3 or at.x > 174 or at.y < 1 or at.y > 92.2 }
+// Past a wall, over the ceiling, or sunk into the return belt.
+pub spec fn is_outside(at: Vec2) -> Bool {
+  at.x < stated.lift_far_side
+    or at.x > stated.right_wall
+    or at.y < stated.ceiling
+    or at.y > stated.floor
+}
 
 fn Course.acceleration(self, body: Body, properties: Properties) -> Vec2 {
   var force = gravity, wind = Vec2.zero()

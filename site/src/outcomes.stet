@@ -1,32 +1,33 @@
-// What a step has to make of the loose scraps. None of this runs: it's for the plant's claims.
+// What a step has to make of the loose scraps. None of this runs: it's for the plant's claims. It
+// repeats what the code does on purpose, so that a slip in one can't change the other.
 import ./flight { Course }
 import ./orders { Order }
 import ./scraps { Scrap }
 import ./shredder { Shredder }
+import ./stated
 import ./stock { Stock }
-import ./timing { step_seconds }
 
 // The stock once its scraps have aged, those whose time is up have been freed, and the shredder has
 // had its turn. A claim can't make calls that edit, so this makes them on copies.
 pub fn stock_before_flight(take shredder: Shredder, take stock: Stock) -> Stock {
   var (cutter, waste) = (shredder, stock)
   waste.age_scraps()
-  waste.free(5 * 60 * 60)
-  cutter.step(edit waste, F32(step_seconds))
+  waste.free(stated.most_loose_steps)
+  cutter.step(edit waste, F32(stated.step_seconds))
   waste
 }
 
 // What a scrap becomes, if no bin catches it. The course is given its body and its properties, and
-// nothing else. It comes apart at a blow that's faster than 10, if it can, and at no other time.
+// nothing else. It comes apart at a blow that's fast enough, if it can, and at no other time.
 // Entering the lift begins a new lap, and breaking doesn't.
 pub spec fn outcome(course: Course, scrap: Scrap) -> [Scrap] {
   claim 1 <= result.size <= 2
   claim identical(result[result.size - 1].body.at, result[0].body.at)
 
-  (body, blow) = course.flown(scrap.body, scrap.properties(), F32(1.0 / 60.0))
-  enters_lift = scrap.body.at.x >= 18 and body.at.x < 18
+  (body, blow) = course.flown(scrap.body, scrap.properties(), F32(stated.step_seconds))
+  enters_lift = scrap.body.at.x >= stated.left_wall and body.at.x < stated.left_wall
   moved = Scrap { ..scrap, body, lap_steps: if enters_lift { 0 } else { scrap.lap_steps } }
-  if blow > 10 and scrap.fragments() is some((first, second)) {
+  if blow > stated.breaking_speed and scrap.fragments() is some((first, second)) {
     [
       Scrap { ..moved, piece: first, stuck: none },
       Scrap { ..moved, piece: second, stuck: none, body: body.flung(), is_followed: false },
@@ -39,7 +40,9 @@ pub spec fn outcome(course: Course, scrap: Scrap) -> [Scrap] {
 // The most that can be left of it, since one that comes down to a bin's floor has to be caught.
 pub spec fn left_loose(order: Order, course: Course, scrap: Scrap) -> [Scrap] {
   at = outcome(course, scrap)[0].body.at
-  if scrap.body.at.y <= 82 and at.y > 81.5 and order.bin_at(at) is not none {
+  if scrap.body.at.y <= stated.bin_floor
+      and at.y > stated.catching_height
+      and order.bin_at(at) is not none {
     []
   } else {
     outcome(course, scrap)

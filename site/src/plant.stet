@@ -11,6 +11,7 @@ import ./orders { Order }
 import ./outcomes { copies, copies_after, left_loose, outcome, stock_before_flight }
 import ./scraps { Scrap }
 import ./shredder { Shredder }
+import ./stated
 import ./stock { Bale, Stock }
 import ./tally { Tally }
 import ./timing { step_seconds, steps_per_second }
@@ -59,7 +60,7 @@ pub type Plant {
     @stock.delivered.grams(material) == @shredder.swallowed(material)
   }
   // No scrap stays loose for five minutes, whether it's at rest, in an eddy or riding round.
-  claim every scrap in @stock.scraps { scrap.loose_steps < 5 * 60 * 60 }
+  claim every scrap in @stock.scraps { scrap.loose_steps < stated.most_loose_steps }
   // None is older than the line.
   claim every scrap in @stock.scraps { scrap.loose_steps <= @steps }
   // No bale is short of weight, and each was pressed in the bay that holds its material's bin.
@@ -162,7 +163,7 @@ pub fn Plant.followed_scrap(self) -> Scrap? {
 // Moves every clock on by a step, and frees the scraps whose time is up.
 fn Plant.pass_time(edit self) {
   // Nothing is freed in a line's first five minutes, so no trial is touched.
-  claim if @steps < 5 * 60 * 60 {
+  claim if @steps < stated.most_loose_steps {
     @stock.scraps.size == old @stock.scraps.size
       and @stock.hopper == old @stock.hopper
       and @stock.tally == old @stock.tally
@@ -248,7 +249,11 @@ fn Plant.collect(edit self, index: Size, wanted: Material) {
 // A scrap is caught when it reaches the top of a bin's pile, but not as it passes underneath.
 fn Plant.bin_that_catches(self, from: Vec2, at: Vec2) -> Material? {
   claim result is none or result == @order.bin_at(at)
-  claim if from.y <= 82 and at.y > 81.5 { result == @order.bin_at(at) }
+
+  // One that comes down to the floor is always caught, however empty the bin is.
+  claim if from.y <= stated.bin_floor and at.y > stated.catching_height {
+    result == @order.bin_at(at)
+  }
 
   if from.y > hall.bin_floor { return none }
   wanted = try @order.bays[try hall.bay_at(at)]

@@ -5,6 +5,7 @@ import ./body { Body }
 import ./hall
 import ./materials { Material, Mix }
 import ./scraps { Piece, PieceGrams, Scrap, Shape }
+import ./stated
 import ./stock { Stock }
 
 pub table Goods  | material: Material | grams: Size {
@@ -100,10 +101,10 @@ pub fn Shredder.step(edit self, edit stock: Stock, seconds: F32) -> ignorable Bo
   // It has waited only if it stops short at the limit with something to cut, and always if it can't
   // begin.
   claim if result {
-    stock.hopper.total() > 0 and 2200 <= stock.scraps.size < old stock.scraps.size + 2
+    stock.hopper.total() > 0 and stated.most_scraps <= stock.scraps.size < old stock.scraps.size + 2
   }
 
-  claim if stock.hopper.total() > 0 and old stock.scraps.size >= 2200 { result }
+  claim if stock.hopper.total() > 0 and old stock.scraps.size >= stated.most_scraps { result }
 
   @receive(edit stock, seconds)
   for _ in 0..2 {

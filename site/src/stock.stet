@@ -5,6 +5,7 @@ import ./grading { is_dirty, is_pure_enough }
 import ./hall
 import ./materials { Material, Mix }
 import ./scraps { Scrap }
+import ./stated
 import ./tally { Tally }
 import ./trips { Trip }
 
@@ -165,10 +166,11 @@ pub fn Stock.move(edit self, index: Size, body: Body) {
 
   // A move counts each piece as going round again just when it passes the left wall into the lift.
   spec moved = old @scraps[index]
+  spec enters_lift = moved.body.at.x >= stated.left_wall and body.at.x < stated.left_wall
   claim every material: Material {
     @tally.round_again.grams(material)
       == old @tally.round_again.grams(material)
-        + (if moved.body.at.x >= 18 and body.at.x < 18 { moved.grams(material) } else { 0 })
+        + (if enters_lift { moved.grams(material) } else { 0 })
   }
 
   if body.at.x < hall.left_wall <= @scraps[index].body.at.x {
