@@ -7,6 +7,7 @@ import ../hall
 import ../judging
 import ../layout { least_power }
 import ../machines { Kind, Machine }
+import ../presses { Happening, Press }
 import ../records
 import ../running
 import ../workshop
@@ -93,42 +94,37 @@ action ask_to_start_over() {
 
 // A click hangs a machine on a free hook, and a drag carries it to the pointer.
 view Spare(kind: Kind) {
-  var pressed_by: Int? = none
-  var has_added = false
+  var press = Press.idle
   live left = workshop.layout.spare(kind)
+
+  // Returns true if it added a machine, which nothing else here does.
+  fn hear(happening: Happening) -> ignorable Bool {
+    is_added = @press.calls_for_machine(happening) and workshop.add(kind)
+    @press = @press.after(happening, is_added)
+    is_added
+  }
 
   fn carry(event: PointerEvent) {
     place = handles.place_of(event) else return
 
     // A hall that scrolls runs on out of sight, behind the readouts and even the tray.
     is_in_hall = place.x < hall.size.x and place.y < hall.size.y and is_over("#window", event)
-    if @pressed_by == event.id and is_in_hall and not @has_added {
-      @has_added = workshop.add(kind)
-      if @has_added { workshop.grab(event.id, :machine(Vec2.zero())) }
+    if is_in_hall and hear(:moved_in_hall(event.id)) {
+      workshop.grab(event.id, :machine(Vec2.zero()))
     }
 
     workshop.drag(event.id, place)
   }
 
-  fn let_go(event: PointerEvent) {
-    @pressed_by = none
+  fn lift(event: PointerEvent) {
+    is_on_button = 0.0 <= event.x < event.width and 0.0 <= event.y < event.height
+    hear(if event.button == 0 and is_on_button { :lifted_on_button(event.id) } else { :let_go })
     workshop.let_go(event.id)
   }
 
-  // The browser sends no click for a finger that has slid far, even if it's still on the button.
-  fn lift(event: PointerEvent) {
-    is_on_button = 0.0 <= event.x < event.width and 0.0 <= event.y < event.height
-    if @pressed_by == event.id and event.button == 0 and is_on_button and not @has_added {
-      @has_added = workshop.add(kind)
-    }
-
-    let_go(event)
-  }
-
-  // The click that ends a press or a drag mustn't add a second machine. A key's click has no count.
-  fn press(event: PointerEvent) {
-    if event.click_count == 0 or not @has_added { _ = workshop.add(kind) }
-    @has_added = false
+  fn cancel(event: PointerEvent) {
+    hear(:let_go)
+    workshop.let_go(event.id)
   }
 
   // It's never really disabled, since that would end a drag of the last one.
@@ -138,11 +134,11 @@ view Spare(kind: Kind) {
     aria-disabled={@left == 0}
     data-tip={purpose(kind)}
     data-tip-side="top"
-    on.pointerdown={(@pressed_by, @has_added) = (event.id, false)}
+    on.pointerdown={hear(:down(event.id))}
     on.pointermove={carry(event)}
     on.pointerup={lift(event)}
-    on.pointercancel={let_go(event)}
-    on.click={press(event)}
+    on.pointercancel={cancel(event)}
+    on.click={hear(if event.click_count == 0 { :key_click } else { :click })}
   >
     match kind {
       :jet => <Icon name={icons.fan}/>
