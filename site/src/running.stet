@@ -12,7 +12,7 @@ import ./report { Report }
 import ./scraps { Scrap }
 import ./shifts { Shift }
 import ./stock { Stock }
-import ./timing { step_seconds }
+import ./timing { FrameClock }
 import ./workshop
 
 // Figures that change more often than this are hard to read.
@@ -103,43 +103,34 @@ fn keep_running(edit line: Plant) {
   claim never uses Plant.new
   claim never uses Stock.tip_out except [tip_out]
 
-  var last_frame = await Window.next_frame(), lag = 0.0, next_report = 0.0
+  var clock = FrameClock(await Window.next_frame()), next_report = 0.0
   loop {
     now = await Window.next_frame()
-
-    // A hidden tab gets no frames, so the gap is limited.
-    elapsed = min((now - last_frame) / 1000.0, 0.1) * @pace.speed
-    last_frame = now
     line.install(workshop.layout.machines)
-    if @picked.take() is some(asked) {
-      line.follow(asked)
-      @specimen = line.followed_scrap()
-    }
-
-    if @is_asked_to_tip {
-      @is_asked_to_tip = false
-      tell_of_tipping(tip_out(edit line))
-      next_report = now
-    }
-
-    lag -= elapsed
-    while lag < 0.0 {
-      line.step()
-      judging.observe(line)
-      lag += step_seconds
-    }
-
-    if now >= next_report {
-      publish(Report.of(line))
-      if line.followed_scrap() is some(scrap) { @specimen = scrap }
+    take_up_pick(edit line)
+    was_asked_to_tip = take_up_tipping(edit line)
+    run_steps(edit line, clock.advance(now, @pace.speed))
+    if was_asked_to_tip or now >= next_report {
+      publish(line)
       next_report = now + report_milliseconds
     }
 
-    if @has_gpu == true and @screen is some(canvas) {
-      graphics.resize_to_display(canvas, most_pixels: 2_500_000)
-      scene.draw(canvas, line, workshop.layout.machines, F32(lag), F32(elapsed))
-    }
+    draw(line, clock)
   }
+}
+
+fn take_up_pick(edit line: Plant) {
+  asked = @picked.take() else return
+  line.follow(asked)
+  @specimen = line.followed_scrap()
+}
+
+// Returns true if Tip out has been pressed since the last frame.
+fn take_up_tipping(edit line: Plant) -> Bool {
+  if not @is_asked_to_tip { return false }
+  @is_asked_to_tip = false
+  tell_of_tipping(tip_out(edit line))
+  true
 }
 
 fn tip_out(edit line: Plant) -> Int {
@@ -174,10 +165,27 @@ fn warm_up(edit line: Plant) {
   line.run_for(if @report.gauges.is_empty() { 30.0 } else { 4.0 })
 }
 
-fn publish(take latest: Report) {
+fn run_steps(edit line: Plant, count: Int) {
+  for _ in 0..count {
+    line.step()
+    judging.observe(line)
+  }
+}
+
+// Brings the page's figures up to date. The card of a scrap that has landed stays as it last was.
+fn publish(line: Plant) {
+  latest = Report.of(line)
   if latest.is_done() and not @report.is_done() and workshop.shift != :open_day {
     workshop.finish()
   }
 
   @report = latest
+  if line.followed_scrap() is some(scrap) { @specimen = scrap }
+}
+
+fn draw(line: Plant, clock: FrameClock) {
+  if @has_gpu == true and @screen is some(canvas) {
+    graphics.resize_to_display(canvas, most_pixels: 2_500_000)
+    scene.draw(canvas, line, workshop.layout.machines, F32(clock.lag), F32(clock.elapsed))
+  }
 }
