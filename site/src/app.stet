@@ -23,7 +23,7 @@ view Page() {
 
   // Where the hall has to scroll, it starts at the end of the conveyor. A readout changes its size.
   task show_the_stream {
-    restart on running.visits, @has_readouts
+    restart on running.start_overs_here, @has_readouts
 
     await next_draw()
     Window.scroll("window", 170, 0)

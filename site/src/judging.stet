@@ -7,7 +7,7 @@ import ./trials { Findings }
 import ./workshop
 
 // How the workshop stood when the trial began, and whether a pile has been tipped out of its line.
-data Trial { shift: Shift, changes: Int, fresh_starts: Int, is_tipped: Bool = false }
+data Trial { shift: Shift, changes: Int, start_overs: Int, is_tipped: Bool = false }
 
 pub type Cause = machines_changed | pile_tipped
 pub type Status = no_trial | under_way | called_off(Cause)
@@ -25,9 +25,7 @@ pub var ruling: Ruling? = none
 
 fn status_of(latest: Trial?) -> Status {
   began = latest else return :no_trial
-  if began.shift != workshop.shift or began.fresh_starts != workshop.fresh_starts {
-    return :no_trial
-  }
+  if began.shift != workshop.shift or began.start_overs != workshop.start_overs { return :no_trial }
 
   if began.is_tipped { return :called_off(:pile_tipped) }
   if began.changes == workshop.changes { :under_way } else { :called_off(:machines_changed) }
@@ -38,7 +36,7 @@ pub fn start() {
   @trial = Trial {
     shift: workshop.shift,
     changes: workshop.changes,
-    fresh_starts: workshop.fresh_starts,
+    start_overs: workshop.start_overs,
   }
 
   (@seconds_left, @ruling) = (trials.trial_seconds, none)

@@ -17,7 +17,7 @@ live other_tabs = storage.watch(key_prefix, on.outside_change: read_again())
 var unsaved: List<Record> = []
 
 task drop_unsaved {
-  restart on workshop.fresh_starts
+  restart on workshop.start_overs
 
   @unsaved = []
 }

@@ -15,6 +15,11 @@ import ./stock { Stock }
 import ./timing { FrameClock }
 import ./workshop
 
+// A shift begins with its line already running. At the start of a visit it has run for long enough
+// to have shipped some bales, which takes a moment to work out.
+const shift_warm_up_seconds = 4.0
+const visit_warm_up_seconds = 30.0
+
 // Figures that change more often than this are hard to read.
 const report_milliseconds = 250.0
 
@@ -34,10 +39,14 @@ pub var shows_streams = false
 var picked: Pick? = none
 pub var specimen: Scrap? = none
 var is_asked_to_tip = false
-
-// How many times this tab has started over for a new visitor.
-pub var visits = 0
 var screen: HTMLCanvasElement? = none
+
+// How many of `workshop.start_overs` were this tab's, since it was loaded. Only those start its
+// line again.
+pub var start_overs_here = 0
+
+// This is true from when the page is loaded or starts over, until its first line is made.
+var is_new_visit = true
 
 pub fn draw_on(canvas: HTMLCanvasElement) { @screen = canvas }
 
@@ -54,12 +63,12 @@ pub fn toggle_pace(chosen: Pace) {
 
 pub fn toggle_streams() { @shows_streams = not @shows_streams }
 
-// Leaves the page as on a first visit.
+// Leaves the page as on a first visit. The new count makes `run_plant` start again.
 pub fn start_over() {
   workshop.start_over()
   records.remove_all()
-  (@report, @picked, @shows_streams) = (Report {}, none, false)
-  @visits += 1
+  (@is_new_visit, @picked, @shows_streams) = (true, none, false)
+  @start_overs_here += 1
 }
 
 // A browser may take its GPU away, as after a long sleep. The plant is kept on the CPU, so it loses
@@ -77,7 +86,7 @@ task find_gpu {
 }
 
 task run_plant {
-  restart on workshop.shift, @visits, judging.starts
+  restart on workshop.shift, @start_overs_here, judging.starts
 
   // A press of Tip out, and its notice, belong to the line that was running then.
   @is_asked_to_tip = false
@@ -89,11 +98,11 @@ task run_plant {
     if @pace == :paused { @pace = :usual }
   } else {
     judging.dismiss()
-    warm_up(edit line)
+    line.run_for(if @is_new_visit { visit_warm_up_seconds } else { shift_warm_up_seconds })
     @pace = :usual
   }
 
-  (@report, @specimen) = (Report.of(line), none)
+  (@is_new_visit, @report, @specimen) = (false, Report.of(line), none)
   await keep_running(edit line)
 }
 
@@ -156,13 +165,6 @@ action tell_of_tipping(grams: Int) {
 
   // Only a toast that has a button goes when this is restarted or stopped.
   _ = await toasts.show_with_button(notice, "OK", duration: 5s)
-}
-
-// A shift begins with its line already running. At the start of a visit, when there's no report
-// yet, it has been running for long enough to have shipped some bales, which takes a moment to work
-// out.
-fn warm_up(edit line: Plant) {
-  line.run_for(if @report.gauges.is_empty() { 30.0 } else { 4.0 })
 }
 
 fn run_steps(edit line: Plant, count: Int) {

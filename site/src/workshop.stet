@@ -37,9 +37,10 @@ Progress is Json
 const progress_key = "shreds.progress"
 live progress = storage.slot(progress_key, Progress {})
 
-// A slot that has failed to save takes nothing from other tabs, so this tells of a Start over.
-live start_overs = storage.slot("shreds.start_overs", 0, on.outside_change: drop_unsaved())
-pub live fresh_starts = @start_overs.value
+// How many times any tab has started over. A slot that has failed to save takes nothing from other
+// tabs, so it's this one that tells of a Start over.
+live saved_start_overs = storage.slot("shreds.start_overs", 0, on.outside_change: drop_unsaved())
+pub live start_overs = @saved_start_overs.value
 
 fn machine_at(index: Size?) -> Machine? { @layout.machines.get(try index) }
 
@@ -70,7 +71,7 @@ pub fn start_over() {
   for key in [plans_key, progress_key] { _ = Storage.set(:local, key, none) }
   @saved.set(Plans())
   @progress.set(Progress {})
-  @start_overs.change(count => count += 1)
+  @saved_start_overs.change(count => count += 1)
   begin(:open_day)
 }
 
@@ -161,7 +162,7 @@ fn put_up(take latest: Layout) {
 
 // Takes up what another tab has done, even if the browser has yet to tell of it.
 pub fn read_again() {
-  @start_overs.read_again()
+  @saved_start_overs.read_again()
   @saved.read_again()
 }
 
