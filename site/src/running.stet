@@ -10,7 +10,7 @@ import ./plant { Plant }
 import ./records
 import ./report { Report }
 import ./scraps { Scrap }
-import ./shifts { Shift }
+import ./shifts
 import ./stock { Stock }
 import ./timing { FrameClock }
 import ./workshop
