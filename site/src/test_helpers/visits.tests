@@ -1,6 +1,9 @@
 // Helpers that open the page, and do what a visitor does there.
 import test_tabs { BrowserTab, css, open_blank_tab, wait }
 
+// A tab opens this by its address. Without the import, `stet test` lists the page as not tested.
+import ../app
+
 // Opens a tab with fewer frames than `open_tab`'s 60 a second, which makes waiting quicker. At
 // fewer than ten, the line falls behind the page's clock. A GPU draws nothing until `develop`.
 pub fn open_page(
